@@ -66,6 +66,11 @@ pub fn Number.text(self) -> Text {
   "{sign}{digits[..point]}.{digits[point..]}"
 }
 
+// Returns none unless the number is whole, isn't negative and fits.
+pub fn Number.to_size(self) -> Size? {
+  if @places > 0 { none } else { Size.of(try @units.to_int()) }
+}
+
 fn Number.units_at(self, places: Size) -> Integer {
   require places >= @places
 
