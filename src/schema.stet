@@ -1,0 +1,143 @@
+// The `feed` half of a mapping file: which fields a seller sends, and in what order.
+//
+// That order gives a timeline of *points*, at each of which a handler can run. A scalar has one
+// point. A list has one where an item opens, the item's own points, one where the item closes, and
+// one where the list ends. Those between the opening and the closing come again for each item.
+import scan { Scanner }
+import ./tokens
+import ./value { Kind }
+
+pub type FieldId = index of Schema.fields
+
+// A position on the timeline.
+pub type Point = Size
+
+pub table Scalar | kind: Kind | expected: Str {
+  text           | :text      | "text"
+  number         | :number    | "a number such as 1234.56"
+  comma_number   | :number    | "a number such as 1.234,56"
+  flag           | :flag      | "true or false"
+}
+
+pub type Form = scalar(Scalar) | record(List<FieldId>) | list(item: FieldId)
+
+pub data Field {
+  name: Text,
+  path: Text,  // as in `products[].sku`
+  form: Form,
+  scope: FieldId,  // the innermost list that it's inside
+  first: Point,
+  last: Point,
+}
+
+pub type Milestone = open(FieldId) | value(FieldId) | close(FieldId) | end(FieldId)
+
+pub data Schema { fields: List<Field>, timeline: List<Milestone> }
+
+// The document counts as a list whose only item is the root. That puts every other field inside
+// some list, so the top level needs no special handling.
+pub const document = FieldId(0)
+
+pub const root = FieldId(1)
+
+pub fn Schema.item(self, list: FieldId) -> FieldId {
+  :list(item) = @fields[list].form else panic("only a list has items")
+  item
+}
+
+pub fn Schema.opening(self, list: FieldId) -> Point { @fields[list].first }
+
+pub fn Schema.closing(self, list: FieldId) -> Point { @fields[list].last - 1 }
+
+// Returns the innermost list that has an item open at this point.
+pub fn Schema.scope_at(self, point: Point) -> FieldId {
+  match @timeline[point] {
+    :open(list) | :close(list) => list
+    :value(field) | :end(field) => @fields[field].scope
+  }
+}
+
+// Returns none unless `record` is a record that has such a member.
+pub fn Schema.member(self, record: FieldId, name: [u8]) -> FieldId? {
+  :record(members) = @fields[record].form else return none
+  members.first_where(member => @fields[member].name.bytes == name)
+}
+
+pub fn Schema.describe(self, point: Point) -> Text {
+  match @timeline[point] {
+    :open(list) => "open {@fields[@item(list)].path}"
+    :value(field) => "value {@fields[field].path}"
+    :close(list) => "close {@fields[@item(list)].path}"
+    :end(list) => "close {@fields[list].path}"
+  }
+}
+
+pub fn parse(edit input: Scanner) -> Schema {
+  tokens.expect_keyword(edit input, "feed")
+  tokens.expect_keyword(edit input, "json")
+  var schema = Schema { fields: [], timeline: [] }
+  _ = schema.add_field("", "", document)
+  schema.parse_items(edit input, document, "feed")
+  schema.fields[document].last = schema.timeline.size - 1
+  schema
+}
+
+// The field's form and its last point are filled in once they've been parsed.
+fn Schema.add_field(edit self, name: Str, path: Str, scope: FieldId) -> FieldId {
+  first = @timeline.size
+  @fields.push(Field { name, path, form: :record([]), scope, first, last: first })
+  FieldId(@fields.size - 1)
+}
+
+fn Schema.parse_field(
+  edit self,
+  edit input: Scanner,
+  name: Str,
+  path: Str,
+  scope: FieldId,
+) -> FieldId {
+  max_depth tokens.max_nesting
+
+  field = @add_field(name, path, scope)
+  at = tokens.start(edit input)
+  if input.eat("[") {
+    @parse_items(edit input, field, "{path}[]")
+    input.expect_token("]")
+  } else if input.eat("\{") {
+    @parse_members(edit input, field)
+  } else {
+    scalar = Scalar.from_name(tokens.word(edit input))
+      else fail input.error_at(at, "expected text, number, comma_number, flag, \{…} or […]")
+    @fields[field].form = :scalar(scalar)
+    @timeline.push(:value(field))
+  }
+
+  @fields[field].last = @timeline.size - 1
+  field
+}
+
+fn Schema.parse_items(edit self, edit input: Scanner, list: FieldId, item_path: Str) {
+  @timeline.push(:open(list))
+  item = @parse_field(edit input, "", item_path, list)
+  @fields[list].form = :list(item)
+  @timeline.extend([:close(list), :end(list)])
+}
+
+fn Schema.parse_members(edit self, edit input: Scanner, record: FieldId) {
+  scope = @fields[record].scope
+  prefix = if record == root { "" } else { "{@fields[record].path}." }
+  var members = List<FieldId>()
+  while not input.eat_token("}") {
+    at = tokens.start(edit input)
+    name = tokens.name(edit input)
+    if members.any(member => @fields[member].name == name) {
+      fail input.error_at(at, "`{tokens.spell(name)}` is declared twice")
+    }
+
+    input.expect_token(":")
+    members.push(@parse_field(edit input, name, prefix + tokens.spell(name), scope))
+    _ = input.eat_token(",")
+  }
+
+  @fields[record].form = :record(members)
+}
