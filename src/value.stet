@@ -115,6 +115,25 @@ pub fn Operation.apply(self, arguments: [Value]) -> Value {
 // A way to reduce many values to one. The text is what `join` puts between them.
 pub type Summary = count | sum | min | max | first | last | any | all | join(Text)
 
+pub fn Summary.word(self) -> Str {
+  match self {
+    :count => "count"
+    :sum => "sum"
+    :min => "min"
+    :max => "max"
+    :first => "first"
+    :last => "last"
+    :any => "any"
+    :all => "all"
+    :join(_) => "join"
+  }
+}
+
+const summaries: List<Summary> = [:count, :sum, :min, :max, :first, :last, :any, :all, :join("")]
+
+// A `join` comes back with an empty separator.
+pub fn summary_named(word: Str) -> Summary? { summaries.first_where(known => known.word() == word) }
+
 // Returns none if the summary doesn't apply to entries of this kind.
 pub fn Summary.result_kind(self, entries: Kind) -> Kind? {
   match (self, entries) {
