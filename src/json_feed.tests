@@ -1,0 +1,105 @@
+import ./helpers { Chunks, show_event }
+import ./input { FeedError }
+import ./parser
+
+const sample = `
+  feed json { a: text, unused: number, n: number, br: comma_number, ok: flag, xs: [{ é: text }] }
+  output [a, n, br, ok, xs]
+  `
+
+fn events_in_chunks(feed: [u8], chunk_size: Size) -> Text {
+  parsed = parser.parse(sample)
+  var source = Input.new(), wanted = Selection.new(parsed), shown = List<Text>()
+  with input.Source = Chunks { bytes: feed, chunk_size } {
+    read(
+      edit source,
+      edit wanted,
+      event => shown.push(show_event(parsed.schema, event)),
+    ) catch FeedError(e) {
+      return "{e.line}:{e.column}: {e.message}"
+    }
+  }
+
+  shown.join(" ")
+}
+
+fn events(feed: [u8]) -> Text {
+  shown = events_in_chunks(feed, 1000)
+  for chunk_size in 1..4 { expect events_in_chunks(feed, chunk_size) == shown }
+  shown
+}
+
+test "used fields become events, and null is missing" {
+  expect events(
+    `{"a": "x\"\u00e9", "n": -1.50e1, "ok": true, "xs": [{"\u00e9": "1"}, null, {"é": null}]}`
+  ) == `( a="x\"é" n=-15 ok=true ( xs[].é="1" ) ( ) ( ) )`
+  expect events("\u{FEFF} \{\"xs\": null} ") == "( )"
+}
+
+test "a value may be quoted or not" {
+  expect events(`{"a": 1.50, "n": " 7 ", "br": "1.234,5", "ok": "0"}`)
+    == `( a="1.50" n=7 br=1234.5 ok=false )`
+  expect events(`{"a": "", "n": "", "br": 1.234}`) == `( a="" n=null br=1.234 )`
+}
+
+test "other fields are passed over, whatever they hold" {
+  expect events(
+    `{"unused": {"a": [[], {}, "]", {"n": 1}]}, "aaaaaaaaaaaaaaaaaaaaaaaaaaaaaaaaaaaaaaaaaaaa": 1}`
+  ) == "( )"
+  expect events(`{"x": ` + "[".repeat(5000) + "]".repeat(5000) + "}") == "( )"
+}
+
+test "nothing is kept of a field that's passed over" {
+  long = "x".repeat(1000)
+  var source = Input.new(), wanted = Selection.new(parser.parse(sample))
+  with input.Source = Chunks { bytes: "\{\"{long}\": \"{long}\"}".bytes, chunk_size: 16 } {
+    read(edit source, edit wanted, _ => {})
+  }
+
+  expect source.kept.size <= 6 * "unused".size + 2
+}
+
+test "a feed that doesn't fit its declaration is refused" {
+  expect events("\{\n  \"n\": \"abc\"}") == "2:13: n should be a number such as 1234.56"
+  expect events(`{"br": "19.90"}`) == "1:15: br should be a number such as 1.234,56"
+  expect events(`{"a": []}`) == "1:7: expected text for a"
+  expect events(`{"xs": {}}`) == "1:8: expected a list for xs"
+  expect events(`{"xs": [], "xs": []}`) == "1:17: xs comes twice"
+  expect events(concat([`{"a": "`, [0xE9], `"}`])) == "1:10: a isn't UTF-8"
+  expect events(`{"a": "x`) == "1:9: expected a closing quote, but the feed ends"
+  expect events("null") == "1:1: expected an object or a list"
+}
+
+table Piece    | text: Str {
+  open_object  | `{`
+  close_object | `}`
+  open_list    | `[`
+  close_list   | `]`
+  comma        | `,`
+  key          | `"k":`
+  quote        | `"`
+  backslash    | `\`
+  u            | `u00e`
+  zero         | `0`
+  one          | `1`
+  minus        | `-`
+  dot          | `.`
+  e            | `e`
+  null         | `null`
+  space        | ` `
+}
+
+test "it accepts the same short texts as the standard library's parser" {
+  parsed = parser.parse(sample)
+  var wanted = Selection.new(parsed)
+  for code in 0..Piece.all.size.pow(4) {
+    value = [1, 16, 256, 4096].map(place => Piece.all[code / place % 16].text).join("")
+    feed = "\{\"other\": [{value}]}"
+    var source = Input.new(), is_accepted = true
+    with input.Source = Chunks { bytes: feed.bytes, chunk_size: 100 } {
+      read(edit source, edit wanted, _ => {}) catch FeedError(_) { is_accepted = false }
+    }
+
+    expect (feed, is_accepted) == (feed, json.find_error(feed, false) is none)
+  }
+}

@@ -1,0 +1,76 @@
+// The fields that a reader reports. It passes over all others, whether they're declared or not.
+import ./input { Input }
+import ./mapping { Mapping }
+import ./number { Number }
+import ./schema { FieldId, Scalar, Schema }
+import ./value { Value }
+
+pub type Selection {
+  pub readonly schema: Schema,
+  pub readonly longest_name: Size,
+  used: SideTable<FieldId, Bool>,
+  members: SideTable<FieldId, Map<List<u8>, FieldId>>,
+  has_arrived: SideTable<FieldId, Bool>,  // in the record that's being read
+}
+
+pub fn Selection.new(mapping: Mapping) -> Selection {
+  fields = mapping.schema.fields
+  used = mapping.used_fields()
+  members = SideTable<FieldId, Map<List<u8>, FieldId>>.filled_by(fields, field => {
+    :record(declared) = field.form else return Map()
+    Map.of(declared.filter(id => used[id]), id => (copy mapping.schema.fields[id].name.bytes, id))
+  })
+
+  Selection {
+    schema: mapping.schema,
+    longest_name: fields.map(field => field.name.size).max() else panic("a schema has a root"),
+    used,
+    members,
+    has_arrived: SideTable.filled(fields, false),
+  }
+}
+
+pub fn Selection.is_used(self, field: FieldId) -> Bool { @used[field] }
+
+// Returns none unless the record has a member of that name which the mapping uses.
+pub fn Selection.member(self, record: FieldId, name: [u8]) -> FieldId? {
+  @members[record].get(name)
+}
+
+pub fn Selection.begin_record(edit self, record: FieldId) {
+  for _, member in @members[record] { @has_arrived[member] = false }
+}
+
+// Refuses a member that has already come in this record, since either one could be the right one.
+pub fn Selection.arrive(edit self, member: FieldId, input: Input) {
+  if @has_arrived[member] {
+    fail input.error("{@schema.fields[member].path} comes twice")
+  }
+
+  @has_arrived[member] = true
+}
+
+// Reads a field's text as the type that was declared for it.
+pub fn Selection.read(
+  self,
+  field: FieldId,
+  scalar: Scalar,
+  take text: Text,
+  input: Input,
+) -> Value {
+  if scalar == :text { return :text(text) }
+  parse_scalar(scalar, text.trim())
+    else fail input.error("{@schema.fields[field].path} should be {scalar.expected}")
+}
+
+fn parse_scalar(scalar: Scalar, text: Str) -> Value? {
+  match (scalar, text) {
+    (:text, _) => Value.text(text)
+    (_, "") => Value.missing
+    (:number, _) => Value.number(try Number.parse(text))
+    (:comma_number, _) => Value.number(try Number.parse_with_comma(text))
+    (:flag, "true" | "1") => Value.flag(true)
+    (:flag, "false" | "0") => Value.flag(false)
+    (:flag, _) => none
+  }
+}
