@@ -107,7 +107,7 @@ fn summarize(summary: Summary, entries: [Value]) -> Value {
 fn extreme(values: [Value], beats: Operation) -> Value {
   var best = values.first() else return :missing
   for value in values {
-    if beats.apply([value, best]).is_true() { best = value }
+    if beats.apply([value, copy best]).is_true() { best = value }
   }
 
   best
