@@ -1,0 +1,93 @@
+// The holding areas of a running program. Each belongs to one of the feed's lists, and this module
+// is what keeps an item's data from outliving the item, whatever the handlers do.
+import ./value { Summary, Value }
+
+// An empty area holds a missing value. Rows are frozen so that a replay, or a row of an outer list,
+// can share them without a copy.
+pub type Cell = value(Value) | rows(Frozen<Rows>)
+
+// What's been kept of a list's items, a row for each.
+pub data Rows { all: List<List<Cell>> = [] }
+
+pub type Holding {
+  pub readonly cells: List<Cell>,
+  pub readonly lists: List<Size>,    // the list that each area belongs to
+  pub readonly is_open: List<Bool>,  // whether each list is in the middle of an item
+}
+  claim @cells.size == @lists.size
+  claim every list in @lists { list < @is_open.size }
+
+  // Between items, a list's areas hold nothing.
+  claim every area, cell in @cells { @is_open[@lists[area]] or cell is :value(:missing) }
+
+pub fn Holding.new(lists: [Size], list_count: Size) -> Holding {
+  require lists.all(list => list < list_count)
+  claim result.lists == lists
+
+  Holding {
+    cells: List.filled(lists.size, Cell.value(:missing)),
+    lists,
+    is_open: List.filled(list_count, false),
+  }
+}
+
+pub fn Holding.open_item(edit self, list: Size) {
+  require list < @is_open.size and not @is_open[list]
+
+  // An item starts with nothing left over from the one before it.
+  claim every area, cell in @cells {
+    if @lists[area] == list { cell is :value(:missing) }
+  }
+
+  claim identical(@cells, old @cells) and @lists == old @lists
+
+  @is_open[list] = true
+}
+
+pub fn Holding.close_item(edit self, list: Size) {
+  require list < @is_open.size
+  claim not @is_open[list] and @lists == old @lists
+
+  // What's held for the items around it stays.
+  claim every area, cell in @cells {
+    if @lists[area] != list { identical(cell, (old @cells)[area]) }
+  }
+
+  for area in 0..@cells.size {
+    if @lists[area] == list { @cells[area] = :value(:missing) }
+  }
+
+  @is_open[list] = false
+}
+
+pub fn Holding.is_in_use(self, area: Size) -> Bool { area < @lists.size and @is_open[@lists[area]] }
+
+spec fn differ_only_at(area: Size, before: Holding, after: Holding) -> Bool {
+  after.lists == before.lists
+    and after.is_open == before.is_open
+    and every other, cell in after.cells { other == area or identical(cell, before.cells[other]) }
+}
+
+pub fn Holding.set(edit self, area: Size, take value: Value) {
+  require @is_in_use(area)
+  claim @cells[area] is :value(held) and held == old value
+  claim differ_only_at(area, old self, self)
+
+  @cells[area] = :value(value)
+}
+
+pub fn Holding.add(edit self, area: Size, summary: Summary, take entry: Value) {
+  require @is_in_use(area)
+  claim differ_only_at(area, old self, self)
+
+  :value(total) = edit @cells[area] else panic("an area for a total never holds rows")
+  summary.add(edit total, entry)
+}
+
+pub fn Holding.keep(edit self, area: Size, row: [Cell]) {
+  require @is_in_use(area)
+  claim differ_only_at(area, old self, self)
+
+  if @cells[area] is :value(_) { @cells[area] = :rows(Frozen.of(Rows {})) }
+  if edit @cells[area] is :rows(frozen) { frozen.edit_value(rows => rows.all.push(row)) }
+}
