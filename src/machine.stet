@@ -1,0 +1,132 @@
+// Runs a program's handlers as a feed's events arrive.
+import ./event { Event }
+import ./holding { Cell, Holding, Rows }
+import ./mapping { Mapping }
+import ./program { Code, Program, Slot, Statement }
+import ./schema { FieldId, Point, Schema }
+import ./value { Value }
+import ./writer { Layout, Writer }
+
+// `late` is declared before `after`, but came after it.
+pub data OutOfOrder { late: FieldId, after: FieldId }
+
+// The row that a replay has reached.
+type Replay { rows: Frozen<Rows>, at: Size }
+
+pub type Machine {
+  pub readonly holding: Holding,
+  writer: Writer,
+  replays: List<Replay?>,  // for each variable
+  next: Point = 0,         // the earliest point that the feed may still reach
+  latest: FieldId = schema.document,
+}
+
+pub fn Machine.new(mapping: Mapping, program: Program, layout: Layout) -> Machine {
+  Machine {
+    holding: Holding.new(
+      program.areas.map(area => Size(Int(area.scope))),
+      mapping.schema.fields.size,
+    ),
+    writer: Writer.new(layout),
+    replays: List.filled(mapping.variables.size, none),
+  }
+}
+
+pub fn Machine.handle<E>(
+  edit self,
+  declared: Schema,
+  program: Program,
+  event: Event,
+  send: fn([u8]) fails E,
+) {
+  (field, point) = match event {
+    :open(list) => (list, declared.opening(list))
+    :value(scalar, _) => (scalar, declared.fields[scalar].first)
+    :close(list) => (list, declared.closing(list))
+  }
+
+  if point < @next { fail OutOfOrder { late: field, after: @latest } }
+  @catch_up(declared, program, point, send)
+  @latest = field
+  @next = point + 1
+  match event {
+    :open(list) => {
+      @holding.open_item(Int(list))
+      @run(program.handlers[point], :missing, send)
+    }
+    :value(_, value) => @run(program.handlers[point], value, send)
+    :close(list) => {
+      @run(program.handlers[point], :missing, send)
+      @holding.close_item(Int(list))
+      @next = declared.opening(list)
+    }
+  }
+
+  @writer.flush(send)
+}
+
+// The feed has skipped the points before `point`. So the fields there are missing, and the lists
+// there have no more items. Their handlers still have to run.
+fn Machine.catch_up<E>(
+  edit self,
+  declared: Schema,
+  program: Program,
+  point: Point,
+  send: fn([u8]) fails E,
+) {
+  while @next < point {
+    if declared.timeline[@next] is :open(list) { @next = declared.fields[list].last }
+    @run(program.handlers[@next], :missing, send)
+    @next += 1
+  }
+}
+
+fn Machine.run<E>(edit self, statements: [Statement], current: Value, send: fn([u8]) fails E) {
+  for statement in statements {
+    match statement {
+      :put(token) => @writer.put(token)
+      :write(code) => @writer.put_value(@evaluate(code, current))
+      :set(area, code) => @holding.set(Int(area), @evaluate(code, current))
+      :add(area, summary, code) => @holding.add(Int(area), summary, @evaluate(code, current))
+      :keep(area, columns) =>
+        @holding.keep(Int(area), columns.map(column => @holding.cells[Int(column)]))
+      :drop(area) => @holding.set(Int(area), :missing)
+      :when(code, yes, no) =>
+        @run(if @evaluate(code, current).is_true() { yes } else { no }, current, send)
+      :replay(variable, slot, body) => {
+        // The area is still empty if no item was kept.
+        :rows(rows) = copy @cell(slot) else continue
+        for at in 0..rows.all.size {
+          @replays[Int(variable)] = Replay { rows: copy rows, at }
+          @run(body, current, send)
+          @writer.flush(send)
+        }
+
+        @replays[Int(variable)] = none
+      }
+    }
+  }
+}
+
+fn Machine.evaluate(self, code: Code, current: Value) -> Value {
+  match code {
+    :constant(value) => value
+    :current => current
+    :held(slot) => {
+      :value(value) = @cell(slot) else panic("only a replay reads rows")
+      value
+    }
+    :call(operation, arguments) =>
+      operation.apply(arguments.map(argument => @evaluate(argument, current)))
+  }
+}
+
+fn Machine.cell(self, slot: Slot) -> read Cell {
+  match slot {
+    :area(area) => @holding.cells[Int(area)]
+    :column(variable, column) => {
+      some(replay) = @replays[Int(variable)] else panic("a column is only read in its replay")
+      replay.rows.all[replay.at][column]
+    }
+  }
+}

@@ -1,0 +1,44 @@
+// What a mapping compiles to: a handler for each point of the feed's timeline, and holding areas.
+import ./mapping { Variable }
+import ./schema { FieldId, Point }
+import ./value { Operation, Summary, Value }
+import ./writer { Token }
+
+pub type AreaId = index of Program.areas
+
+pub data Program { areas: List<Area>, handlers: List<List<Statement>> }
+
+// An area is emptied at `until`, and belongs to the current item of the list `scope`.
+pub data Area { purpose: Purpose, scope: FieldId, until: Point }
+
+pub type Purpose =
+  | field(FieldId)  // a field that came too early
+  | decision        // whether a filter passed, or a branch was taken
+  | total(Summary)  // a running total
+  | rows(HeldList)  // some fields of each item of a list that came too early
+
+// Each row is a copy of the areas in `columns`, as they were when an item closed.
+pub data HeldList { variable: Variable, columns: List<AreaId>, reason: Reason }
+
+// Why a loop can't run while its list goes by.
+pub type Reason =
+  | needs(FieldId)        // its body uses a field that's only complete later
+  | paired_with(FieldId)  // its body uses the items of an unrelated list
+  | inside(FieldId)       // the list around it is held
+  | wanted_at(Point)      // its entries aren't wanted until then
+
+// Where something is held: in an area, or in the row that a replay has reached.
+pub type Slot = area(AreaId) | column(Variable, Size)
+
+// `current` is the value that the handler was called with.
+pub type Code = constant(Value) | current | held(Slot) | call(Operation, List<Code>)
+
+pub type Statement =
+  | put(Token)
+  | write(Code)
+  | set(AreaId, Code)
+  | add(AreaId, Summary, Code)
+  | keep(AreaId, columns: List<AreaId>)
+  | drop(AreaId)
+  | when(Code, yes: List<Statement>, no: List<Statement>)
+  | replay(Variable, rows: Slot, List<Statement>)
