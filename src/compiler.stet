@@ -1,0 +1,332 @@
+// Turns a mapping into handlers.
+//
+// The output has to be written in order, so the compiler walks it from start to finish with a
+// *cursor*: the point of the feed's timeline at which the previous piece was written. Each piece
+// goes in the handler for the cursor or for the last field that it uses, whichever is later. A
+// field is held exactly when it's used from some handler other than its own.
+//
+// A loop *streams* if the cursor hasn't reached its list, and all that its body uses from outside
+// comes before the list. Its body is then spread over the item's handlers in the same way. Any
+// other loop is *replayed*: each item leaves a row of the fields that the body uses, and one later
+// handler runs over the rows. A summary is a loop that adds to a total in place of the output, and
+// so has a cursor of its own.
+import ./lifetimes
+import ./mapping { Expr, Loop, Mapping, Place, Shape, Variable }
+import ./program { Area, AreaId, Code, HeldList, Program, Purpose, Reason, Slot, Statement }
+import ./schema { FieldId, Point }
+import ./value { Summary }
+import ./writer { Token }
+
+// Where a shape's entries go.
+type Sink = output | total(AreaId, Summary)
+
+// The statements for a sink only run while the `guard` area, if there is one, holds true.
+data Lane { sink: Sink, guard: AreaId? = none }
+
+// Where some code runs: in which handler, and inside which replays. Any other variable that the
+// code mentions stands for the item that's open in the feed.
+data Site { point: Point, replays: List<Variable> = [] }
+
+type Compiler {
+  mapping: read Mapping,
+  program: Program,
+  field_areas: Map<FieldId, AreaId> = Map(),
+  columns: SideTable<Variable, List<AreaId>>,  // what each replay has read so far
+}
+
+pub fn compile(mapping: Mapping) -> Program {
+  var compiler = Compiler {
+    mapping,
+    program: Program { areas: [], handlers: List.filled(mapping.schema.timeline.size, []) },
+    columns: SideTable.filled(mapping.variables, []),
+  }
+
+  // The last bracket waits for the end of the feed, so the output of a feed that's refused is never
+  // valid JSON.
+  lane = Lane { sink: :output }
+  (_, bracket) =
+    compiler.stream_unclosed(mapping.output, mapping.schema.opening(schema.document), lane)
+  compiler.emit(mapping.schema.closing(schema.document), lane, [:put(bracket)])
+
+  var compiled = take compiler.program
+  lifetimes.add_drops(edit compiled, mapping.schema)
+  compiled
+}
+
+// Spreads a shape over the handlers from `cursor` on, and returns the point at which it's finished.
+fn Compiler.stream(edit self, shape: Shape, cursor: Point, lane: Lane) -> Point {
+  point = max(cursor, @ready(@mapping.places_in_shape(shape)))
+  match shape {
+    :object(_) | :list(_) if point > cursor => {
+      (end, bracket) = @stream_unclosed(shape, cursor, lane)
+      @emit(end, lane, [:put(bracket)])
+    }
+    :choice(condition, yes, no) if point > max(cursor, @ready(@mapping.places_in(condition))) =>
+      @stream_choice(condition, yes, no, cursor, lane)
+    :each(each) if @can_stream(each, cursor) => @stream_loop(each, lane)
+    else => @emit(point, lane, @at_once(shape, Site { point }, lane.sink))
+  }
+
+  point
+}
+
+// Streams an object or a list, and returns where it got to and the bracket that has to follow.
+fn Compiler.stream_unclosed(edit self, shape: Shape, start: Point, lane: Lane) -> (Point, Token) {
+  var cursor = start
+  match shape {
+    :object(members) => {
+      @emit(cursor, lane, [:put(:open_object)])
+      for member in members {
+        @emit(cursor, lane, [:put(:key(member.key))])
+        cursor = @stream(member.shape, cursor, lane)
+      }
+
+      (cursor, :close_object)
+    }
+    :list(entries) => {
+      @emit(cursor, lane, [:put(:open_list)])
+      for entry in entries { cursor = @stream(entry, cursor, lane) }
+      (cursor, :close_list)
+    }
+    else => panic("only an object or a list has brackets")
+  }
+}
+
+fn Compiler.stream_choice(
+  edit self,
+  condition: Expr,
+  yes: Shape,
+  no: Shape,
+  cursor: Point,
+  lane: Lane,
+) {
+  point = max(cursor, @ready(@mapping.places_in(condition)))
+  is_yes = @decide(condition, point, lane)
+  is_no = @new_area(:decision, @mapping.schema.scope_at(point))
+  @emit(point, lane, [:set(is_no, :call(:opposite, [:held(:area(is_yes))]))])
+  _ = @stream(yes, point, Lane { ..lane, guard: is_yes })
+  _ = @stream(no, point, Lane { ..lane, guard: is_no })
+}
+
+fn Compiler.can_stream(self, each: Loop, cursor: Point) -> Bool {
+  cursor < @mapping.schema.opening(@list_of(each.variable)) and @obstacle(each) is none
+}
+
+// Returns what the loop's body needs from outside, and can't have while the list goes by.
+fn Compiler.obstacle(self, each: Loop) -> Reason? {
+  source = @mapping.source(each.variable)
+  places = outside(@mapping.places_in_body(each), each.variable)
+  if places.first_where(place => not @encloses(place.variable, source.variable)) is some(place) {
+    return :paired_with(@list_of(place.variable))
+  }
+
+  latest = try places.max_by(place => @ready([place]))
+  if @ready([latest]) < @mapping.schema.opening(source.field) { none } else { :needs(latest.field) }
+}
+
+// Each filter is tested as soon as it can be, and guards all that follows.
+fn Compiler.stream_loop(edit self, each: Loop, outer: Lane) {
+  var cursor = @mapping.schema.opening(@list_of(each.variable)), lane = outer
+  end = max(cursor, @ready(@mapping.places_in_body(each)))
+  filters = each.filters.sorted_by(filter => @ready(@mapping.places_in(filter)))
+  for index, filter in filters {
+    cursor = max(cursor, @ready(@mapping.places_in(filter)))
+    if cursor == end {
+      return @emit(
+        end,
+        lane,
+        @filtered(filters[index..], each.body, Site { point: end }, lane.sink),
+      )
+    }
+
+    lane.guard = @decide(filter, cursor, lane)
+  }
+
+  _ = @stream(each.body, cursor, lane)
+}
+
+// Returns an area that holds the condition's value. It stays empty if the lane isn't running.
+fn Compiler.decide(edit self, condition: Expr, point: Point, lane: Lane) -> AreaId {
+  var block = List<Statement>()
+  code = @code(condition, Site { point }, edit block)
+  area = @new_area(:decision, @mapping.schema.scope_at(point))
+  @emit(point, lane, block + [:set(area, code)])
+  area
+}
+
+// Returns statements that produce a whole shape in one handler, from what's been held.
+fn Compiler.at_once(edit self, shape: Shape, site: Site, sink: Sink) -> List<Statement> {
+  var block = List<Statement>()
+  match shape {
+    :value(expr) => {
+      code = @code(expr, site, edit block)
+      block.push(match sink {
+        :output => :write(code)
+        :total(area, summary) => :add(area, summary, code)
+      })
+    }
+    :object(members) => {
+      block.push(:put(:open_object))
+      for member in members {
+        block.push(:put(:key(member.key)))
+        block.append(@at_once(member.shape, site, sink))
+      }
+
+      block.push(:put(:close_object))
+    }
+    :list(entries) => {
+      block.push(:put(:open_list))
+      for entry in entries { block.append(@at_once(entry, site, sink)) }
+      block.push(:put(:close_list))
+    }
+    :choice(condition, yes, no) => {
+      code = @code(condition, site, edit block)
+      block.push(:when(code, @at_once(yes, site, sink), @at_once(no, site, sink)))
+    }
+    :each(each) => block.push(@replay(each, site, sink))
+  }
+
+  block
+}
+
+fn Compiler.filtered(
+  edit self,
+  filters: [Expr],
+  body: Shape,
+  site: Site,
+  sink: Sink,
+) -> List<Statement> {
+  filter = filters.first() else return @at_once(body, site, sink)
+  var block = List<Statement>()
+  code = @code(filter, site, edit block)
+  block + [:when(code, @filtered(filters[1..], body, site, sink), [])]
+}
+
+// Has each item leave a row, and returns the statement that runs the loop over those rows. A filter
+// that can be tested as the item goes by is, so rejected items and the filter's fields aren't kept.
+fn Compiler.replay(edit self, each: Loop, site: Site, sink: Sink) -> Statement {
+  variable = each.variable
+  source = @mapping.source(variable)
+  var early = List<Expr>(), late = List<Expr>()
+  for filter in each.filters {
+    places = outside(@mapping.places_in(filter), Variable(Int(variable) + 1))
+    if @is_known_in(variable, places) { early.push(filter) } else { late.push(filter) }
+  }
+
+  body = @filtered(late, each.body, Site { ..site, replays: site.replays + [variable] }, sink)
+
+  // `keep` uses no sink, so any will do.
+  var lane = Lane { sink }
+  for filter in early.sorted_by(filter => @ready(@mapping.places_in(filter))) {
+    point = max(@mapping.schema.opening(source.field), @ready(@mapping.places_in(filter)))
+    lane.guard = @decide(filter, point, lane)
+  }
+
+  columns = copy @columns[variable]
+  reason = @obstacle(each)
+    else if site.replays.has(source.variable) {
+      :inside(@list_of(source.variable))
+    } else {
+      :wanted_at(site.point)
+    }
+
+  rows = @new_area(:rows(HeldList { variable, columns, reason }), @list_of(source.variable))
+  @emit(@mapping.schema.closing(source.field), lane, [:keep(rows, columns)])
+  :replay(variable, @slot(source.variable, rows, site), body)
+}
+
+// Any statements that have to run just before the code are added to `block`.
+fn Compiler.code(edit self, expr: Expr, site: Site, edit block: List<Statement>) -> Code {
+  match expr {
+    :constant(value) => :constant(value)
+    :field(place) if @ready([place]) == site.point and not site.replays.has(place.variable) =>
+      :current
+    :field(place) => :held(@slot(place.variable, @hold(place.field), site))
+    :call(operation, arguments) =>
+      :call(operation, arguments.map(argument => @code(argument, site, edit block)))
+    :summary(summary, each) => {
+      total = Code.held(@total(summary, each, site, edit block))
+      empty = summary.when_empty()
+      if empty is :missing { total } else { :call(:otherwise, [total, :constant(empty)]) }
+    }
+  }
+}
+
+fn Compiler.hold(edit self, field: FieldId) -> AreaId {
+  if @field_areas.get(field) is some(area) { return area }
+  area = @new_area(:field(field), @mapping.schema.fields[field].scope)
+  @field_areas[field] = area
+  @program.handlers[@mapping.schema.fields[field].first].push(:set(area, :current))
+  area
+}
+
+// A summary that's settled within one item is worked out there, as early as it can be, so that only
+// its result is held. Any other has to be worked out afresh where it's used.
+fn Compiler.total(
+  edit self,
+  summary: Summary,
+  each: Loop,
+  site: Site,
+  edit block: List<Statement>,
+) -> Slot {
+  places = outside(@mapping.places_in_shape(:each(each)), each.variable)
+  if places.first_where(place => @is_known_in(place.variable, places)) is some(innermost) {
+    list = @list_of(innermost.variable)
+    area = @new_area(:total(summary), list)
+    _ = @stream(:each(each), @mapping.schema.opening(list), Lane { sink: :total(area, summary) })
+    return @slot(innermost.variable, area, site)
+  }
+
+  area = @new_area(:total(summary), @mapping.schema.scope_at(site.point))
+  block.extend([:drop(area), @replay(each, site, :total(area, summary))])
+  :area(area)
+}
+
+// Returns where to find an area of the variable's item. In a replay, that adds it to the rows.
+fn Compiler.slot(edit self, variable: Variable, area: AreaId, site: Site) -> Slot {
+  if not site.replays.has(variable) { return :area(area) }
+  edit columns = @columns[variable]
+  columns.push_unique(area)
+  :column(variable, columns.find(area) else panic("it was just added"))
+}
+
+// Returns the point by which all these fields have arrived, or are known to be missing.
+fn Compiler.ready(self, places: [Place]) -> Point {
+  places.map(place => @mapping.schema.fields[place.field].last).max() else 0
+}
+
+// Whether these places are all known by the time that one of the variable's items closes.
+fn Compiler.is_known_in(self, variable: Variable, places: [Place]) -> Bool {
+  places.all(place => @encloses(place.variable, variable))
+    and @ready(places) < @mapping.schema.closing(@list_of(variable))
+}
+
+// Whether `inner`'s item is `outer`'s, or is inside it.
+fn Compiler.encloses(self, outer: Variable, inner: Variable) -> Bool {
+  outer == inner or (inner != mapping.feed and @encloses(outer, @mapping.variables[inner].parent))
+}
+
+// Leaves out the places of `first` and of the variables inside it. Variables are numbered in the
+// order that they're written, so those have the higher numbers.
+fn outside(places: [Place], first: Variable) -> List<Place> {
+  places.filter(place => place.variable < first)
+}
+
+fn Compiler.list_of(self, variable: Variable) -> FieldId { @mapping.variables[variable].list }
+
+// `lifetimes.add_drops` fills in `until`.
+fn Compiler.new_area(edit self, purpose: Purpose, scope: FieldId) -> AreaId {
+  @program.areas.push(Area { purpose, scope, until: 0 })
+  AreaId(@program.areas.size - 1)
+}
+
+fn Compiler.emit(edit self, point: Point, lane: Lane, statements: [Statement]) {
+  edit handler = @program.handlers[point]
+  guard = lane.guard else return handler.extend(statements)
+  test = Code.held(:area(guard))
+  if edit handler.last() is some(:when(code, guarded, [])) and code == test {
+    return guarded.extend(statements)
+  }
+
+  handler.push(:when(test, statements, []))
+}
