@@ -111,7 +111,7 @@ fn Machine.run<E>(edit self, statements: [Statement], current: Value, send: fn([
 fn Machine.evaluate(self, code: Code, current: Value) -> Value {
   match code {
     :constant(value) => value
-    :current => current
+    :current => copy current
     :held(slot) => {
       :value(value) = @cell(slot) else panic("only a replay reads rows")
       value

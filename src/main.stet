@@ -16,6 +16,7 @@ type Command =
 data Conversion {
   feed: cli.FileOrDash?,  // the feed, or else standard input
   out: cli.File?,         // save the output here, only if all of it converts
+  whole: Bool,            // load the whole feed first, which takes its fields in any order
   compact: Bool,          // write the output on one line
 }
 
@@ -58,10 +59,10 @@ fn run_conversion(file: cli.File, options: Conversion) {
   reader = io.reader_or_stdin(path)
   name = copy reader.name
   with Source = Feed { reader } {
-    io.save_or_print(
-      options.out?.path(),
-      send => convert.in_memory(mapping, layout, send),
-    ) catch FeedError(at) {
+    io.save_or_print(options.out?.path(), send => {
+      if options.whole { return convert.in_memory(mapping, layout, send) }
+      convert.streaming(mapping, layout, send)
+    }) catch FeedError(at) {
       fail Refusal { message: "{name}:{at.line}:{at.column}: {at.message}" }
     }
   }

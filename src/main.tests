@@ -19,6 +19,7 @@ test "a feed is converted from a file or from standard input" with scenarios {
   with_tool(() => {
     expected = CommandResult { stdout: "{converted}\n" }
     expect run_command("convert shop.map feed.json --compact") == expected
+    expect run_command("convert shop.map feed.json --compact --whole") == expected
     expect run_command("convert shop.map --compact", input: feed) == expected
     expect run_command("convert shop.map -", input: "\{}") == CommandResult { stdout: "[]\n" }
   })
@@ -48,5 +49,19 @@ test "each kind of failure has its message and exit code" with scenarios {
     expect run_command("convert shop.map x")
       == CommandResult { exit_code: 2, stderr: "feedmap: \"x\": no such file or folder\n" }
     expect run_command("--help").stdout.contains("usage")
+  })
+}
+
+test "a feed that's out of order is refused, unless it's loaded whole" with scenarios {
+  with_tool(() => {
+    write_file("early.json", `{"currency": "BRL", "products": [{"price": 1}]}`)
+    expect run_command("convert shop.map early.json --compact") == CommandResult {
+      exit_code: 1,
+      stdout: "[",
+      stderr: "feedmap: early.json:1:34: products is declared before currency, but comes after it\n",
+    }
+
+    expect run_command("convert shop.map early.json --compact --whole").stdout
+      == `[{"id":null,"price":1,"currency":"BRL"}]` + "\n"
   })
 }
