@@ -1,0 +1,145 @@
+// The rules in NOTES.md, tried on random declarations, mappings and feeds.
+import json
+import ./helpers { Chunks }
+import ./holding { Cell }
+import ./input { FeedError, Source }
+import ./parser
+import ./samples { Data, Named, Node, Samples, declaration, reachable }
+
+data Outcome { output: Text, is_refused: Bool }
+
+fn attempt(parsed: Mapping, feed: Str, is_whole: Bool = false) -> Outcome {
+  var output = List<u8>(), is_refused = false
+  with Source = Chunks { bytes: feed.bytes, chunk_size: 50 } {
+    {
+      if is_whole {
+        in_memory(parsed, :compact, bytes => output.extend(bytes))
+      } else {
+        streaming(parsed, :compact, bytes => output.extend(bytes))
+      }
+    } catch FeedError(_) {
+      is_refused = true
+    }
+  }
+
+  Outcome { output: output.utf8_lossy(), is_refused }
+}
+
+fn streamed(parsed: Mapping, feed: Data) -> Text {
+  outcome = attempt(parsed, feed.json())
+  expect not outcome.is_refused
+  outcome.output
+}
+
+data Sample { root: Node, source: Text, parsed: Mapping }
+
+fn sample_of(root: Node, output: Str) -> Sample {
+  source = "feed json {declaration(root)} output {output}"
+  Sample { root, source, parsed: parser.parse(source) }
+}
+
+fn any_sample(edit samples: Samples) -> Sample {
+  root = Node.record(samples.members(2))
+  sample_of(root, samples.list(reachable("feed", root), 1 + samples.below(4)))
+}
+
+test "streaming gives the same bytes as mapping the whole document" (seed: u64) {
+  set_time_limit(120s)
+  var samples = Samples.new(seed)
+  for _ in 0..10 {
+    sample = any_sample(edit samples)
+    for _ in 0..3 {
+      feed = samples.data(sample.root)
+      whole = attempt(sample.parsed, feed.json(), is_whole: true)
+      expect (sample.source, feed.json(), streamed(sample.parsed, feed))
+        == (sample.source, feed.json(), whole.output)
+    }
+  }
+}
+
+test "a product comes out the same as if it were the only one in the feed" (seed: u64) {
+  var samples = Samples.new(seed)
+  (header, product, trailer) =
+    (samples.members(1), Node.record(samples.members(1)), samples.members(0))
+  scope = reachable("feed", :record(header + trailer)) + reachable("p", product)
+  root = Node.record(header + [Named { name: "products", node: :list(product) }] + trailer)
+  sample = sample_of(root, "[for p in products: {samples.list(scope, 3)}]")
+
+  (before, after) = (samples.member_data(header), samples.member_data(trailer))
+  products = List.filled_by(4, _ => samples.data(product))
+  alone = products.map(only => {
+    output = streamed(sample.parsed, :record(before + [("products", :list([only]))] + after))
+    copy output[1..output.size - 2]
+  })
+
+  together = streamed(sample.parsed, :record(before + [("products", :list(products))] + after))
+  expect (sample.source, together) == (sample.source, "[{alone.join(",")}]\n")
+}
+
+fn has_secret(cell: Cell) -> Bool {
+  match cell {
+    :value(value) => value.json().contains(samples.secret)
+    :rows(rows) => rows.all.any(row => row.any(has_secret))
+  }
+}
+
+// Gives the machine an event for every declared field, and calls `look` after each.
+fn watch(sample: Sample, feed: Data, look: fn([Cell])) {
+  everything = sample_of(sample.root, "feed").parsed
+  program = compiler.compile(sample.parsed)
+  var machine = Machine.new(sample.parsed, program, :compact)
+  var source = Input.new(), selection = Selection.new(everything)
+  with Source = Chunks { bytes: feed.json().bytes, chunk_size: 50 } {
+    json_feed.read(edit source, edit selection, event => {
+      machine.handle(sample.parsed.schema, program, event, _ => {})
+      look(machine.holding.cells)
+    })
+  }
+}
+
+test "a field that isn't mentioned is never held, even if the reader reports it" (seed: u64) {
+  var samples = Samples.new(seed)
+  sample = any_sample(edit samples)
+  watch(sample, samples.data(sample.root), cells => expect not cells.any(has_secret))
+}
+
+fn disordered(edit samples: Samples, data: Data) -> Data {
+  match data {
+    :scalar(_) => data
+    :list(items) => :list(items.map(item => disordered(edit samples, item)))
+    :record(members) => {
+      var mixed = members.map(((name, member)) => (copy name, disordered(edit samples, member)))
+      if mixed.size > 1 and samples.below(3) == 0 {
+        mixed.swap(0, 1 + samples.below(mixed.size - 1))
+      }
+
+      :record(mixed)
+    }
+  }
+}
+
+test "a feed that's out of order is either refused or converted correctly" (seed: u64) {
+  var samples = Samples.new(seed)
+  sample = any_sample(edit samples)
+  feed = samples.data(sample.root)
+  mixed = disordered(edit samples, feed).json()
+  expected = streamed(sample.parsed, feed)
+  expect attempt(sample.parsed, mixed, is_whole: true).output == expected
+
+  outcome = attempt(sample.parsed, mixed)
+  if outcome.is_refused {
+    expect json.find_error(outcome.output, false) is not none
+  } else {
+    expect outcome.output == expected
+  }
+}
+
+test "a feed that's cut short or runs on is refused, and its output isn't JSON" (seed: u64) {
+  var samples = Samples.new(seed)
+  sample = any_sample(edit samples)
+  feed = samples.data(sample.root).json()
+  for damaged in [copy feed.first_bytes(samples.below(feed.size)), feed + "}"] {
+    outcome = attempt(sample.parsed, damaged)
+    expect outcome.is_refused and json.find_error(outcome.output, false) is not none
+  }
+}
