@@ -239,8 +239,7 @@ fn Compiler.replay(edit self, each: Loop, site: Site, sink: Sink) -> Statement {
 fn Compiler.code(edit self, expr: Expr, site: Site, edit block: List<Statement>) -> Code {
   match expr {
     :constant(value) => :constant(value)
-    :field(place) if @ready([place]) == site.point and not site.replays.has(place.variable) =>
-      :current
+    :field(place) if @ready([place]) == site.point => :current
     :field(place) => :held(@slot(place.variable, @hold(place.field), site))
     :call(operation, arguments) =>
       :call(operation, arguments.map(argument => @code(argument, site, edit block)))
@@ -272,12 +271,12 @@ fn Compiler.total(
   places = outside(@mapping.places_in_shape(:each(each)), each.variable)
   if places.first_where(place => @is_known_in(place.variable, places)) is some(innermost) {
     list = @list_of(innermost.variable)
-    area = @new_area(:total(summary), list)
+    area = @new_area(:total(summary, each.variable), list)
     _ = @stream(:each(each), @mapping.schema.opening(list), Lane { sink: :total(area, summary) })
     return @slot(innermost.variable, area, site)
   }
 
-  area = @new_area(:total(summary), @mapping.schema.scope_at(site.point))
+  area = @new_area(:total(summary, each.variable), @mapping.schema.scope_at(site.point))
   block.extend([:drop(area), @replay(each, site, :total(area, summary))])
   :area(area)
 }

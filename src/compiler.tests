@@ -17,7 +17,7 @@ fn show(parsed: Mapping, compiled: Program, area: Area) -> Text {
   match area.purpose {
     :field(field) => parsed.schema.fields[field].name
     :decision => "decision"
-    :total(summary) => summary.word()
+    :total(summary, _) => summary.word()
     :rows(held) => {
       columns = held.columns.map(column => show(parsed, compiled, compiled.areas[column]))
       "{parsed.schema.fields[parsed.variables[held.variable].list].name}({columns.join(" ")})"

@@ -3,14 +3,17 @@ import cli
 import io
 import scan
 import system
+import ./compiler
 import ./convert
 import ./input { FeedError, Source }
+import ./listing
 import ./mapping { Mapping }
 import ./parser
 import ./writer { Layout }
 
 // Compiles a mapping between nested documents into a program that reads the feed once.
 type Command =
+  | compile(mapping: cli.File)              // print the holding areas and the handlers
   | convert(mapping: cli.File, Conversion)  // convert a feed to JSON
 
 data Conversion {
@@ -43,6 +46,12 @@ fn load(file: cli.File) -> Mapping {
       TooDeep(_) => Refusal { message: "{file}: the mapping nests too deeply" }
     }
   }
+}
+
+fn run_compiler(file: cli.File) {
+  mapping = load(file)
+  program = compiler.compile(mapping)
+  io.with_stdout(send => send(listing.text(mapping, program)))
 }
 
 fn run_conversion(file: cli.File, options: Conversion) {
@@ -84,6 +93,7 @@ fn main() -> u8 {
 
 fn run(command: Command) {
   match command {
+    :compile(file) => run_compiler(file)
     :convert(file, options) => run_conversion(file, options)
   }
 }

@@ -65,3 +65,11 @@ test "a feed that's out of order is refused, unless it's loaded whole" with scen
       == `[{"id":null,"price":1,"currency":"BRL"}]` + "\n"
   })
 }
+
+test "compile prints the handlers" with scenarios {
+  with_tool(() => {
+    compiled = run_command("compile shop.map")
+    expect compiled.exit_code == 0
+    expect compiled.stdout.contains("on value products[].sku\n  hold $sku = value\n")
+  })
+}

@@ -12,10 +12,10 @@ pub data Program { areas: List<Area>, handlers: List<List<Statement>> }
 pub data Area { purpose: Purpose, scope: FieldId, until: Point }
 
 pub type Purpose =
-  | field(FieldId)  // a field that came too early
-  | decision        // whether a filter passed, or a branch was taken
-  | total(Summary)  // a running total
-  | rows(HeldList)  // some fields of each item of a list that came too early
+  | field(FieldId)            // a field that came too early
+  | decision                  // whether a filter passed, or a branch was taken
+  | total(Summary, Variable)  // a running total
+  | rows(HeldList)            // some fields of each item of a list that came too early
 
 // Each row is a copy of the areas in `columns`, as they were when an item closed.
 pub data HeldList { variable: Variable, columns: List<AreaId>, reason: Reason }

@@ -1,0 +1,77 @@
+import ./compiler
+import ./parser
+
+fn listed(source: Str) -> Text {
+  parsed = parser.parse(source)
+  text(parsed, compiler.compile(parsed))
+}
+
+test "a listing has the skipped fields, the areas and the handlers" {
+  source = `
+    feed json {
+      contact: { phone: text }
+      items: [{ sku: text, price: number, note: text, tags: [text], brand: text }]
+    }
+    output {
+      offers: [for i in items if i.price > 0 for tag in i.tags: { tag: i.brand + "/" + tag, sku: i.sku }]
+      count: count(items)
+    }
+    `
+  expected = `
+    skipped fields
+      contact
+      items[].note
+
+    holding areas
+      $test   true or false, until value items[].brand
+      $item   items[].tags[], until close items[].tags[]
+      $sku    items[].sku, until value items[].brand
+      $tags   a row ($item) for each items[].tags[], until value items[].brand
+      $count  count over items[], until close items
+
+    on open feed
+      write { "offers": [
+
+    on open items[]
+      add one to $count
+
+    on value items[].sku
+      hold $sku = value
+
+    on value items[].price
+      hold $test = value > 0
+
+    on value items[].tags[]
+      hold $item = value
+
+    on close items[].tags[]
+      keep ($item) in $tags
+      drop $item
+
+    on value items[].brand
+      if $test
+        for tag in $tags
+          write { "tag": (value + "/") + tag.$item
+          write "sku": $sku
+          write }
+      drop $test $sku $tags
+
+    on close items
+      write ] "count": $count ?? 0
+      drop $count
+
+    on close feed
+      write }
+    `
+  expect listed(source) == expected + "\n"
+}
+
+test "areas with the same name are told apart" {
+  listing = listed(
+    `feed json { a: { id: text }, b: { id: text }, c: flag } output [if c then a.id else b.id]`
+  )
+  expect listing.contains("  $id    a.id, until value c\n  $id:2  b.id, until value c\n")
+  expect listing.contains(
+    "on value c\n  if value\n    write $id\n  else\n    write $id:2\n  drop $id $id:2\n"
+  )
+}
