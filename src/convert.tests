@@ -4,6 +4,7 @@ import ./helpers { Chunks }
 import ./holding { Cell }
 import ./input { FeedError, Source }
 import ./parser
+import ./warnings
 import ./samples { Data, Named, Node, Samples, declaration, reachable }
 
 data Outcome { output: Text, is_refused: Bool }
@@ -101,6 +102,17 @@ test "a field that isn't mentioned is never held, even if the reader reports it"
   var samples = Samples.new(seed)
   sample = any_sample(edit samples)
   watch(sample, samples.data(sample.root), cells => expect not cells.any(has_secret))
+}
+
+test "with no warning, no area ever holds rows or a joined text" (seed: u64) {
+  var samples = Samples.new(seed)
+  sample = any_sample(edit samples)
+  if not warnings.of(sample.parsed, compiler.compile(sample.parsed)).is_empty() { return }
+
+  // Only `join` puts a slash in a value.
+  watch(sample, samples.data(sample.root), cells => {
+    expect cells.all(cell => cell is :value(value) and not value.json().contains("/"))
+  })
 }
 
 fn disordered(edit samples: Samples, data: Data) -> Data {

@@ -9,6 +9,7 @@ import ./input { FeedError, Source }
 import ./listing
 import ./mapping { Mapping }
 import ./parser
+import ./warnings
 import ./writer { Layout }
 
 // Compiles a mapping between nested documents into a program that reads the feed once.
@@ -52,6 +53,9 @@ fn run_compiler(file: cli.File) {
   mapping = load(file)
   program = compiler.compile(mapping)
   io.with_stdout(send => send(listing.text(mapping, program)))
+  for warning in warnings.of(mapping, program) {
+    io.print_error("{file}:{warning.line}: warning: {warning.message}")
+  }
 }
 
 fn run_conversion(file: cli.File, options: Conversion) {

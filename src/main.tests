@@ -66,10 +66,13 @@ test "a feed that's out of order is refused, unless it's loaded whole" with scen
   })
 }
 
-test "compile prints the handlers" with scenarios {
+test "compile prints the handlers, and warns on standard error" with scenarios {
   with_tool(() => {
     compiled = run_command("compile shop.map")
     expect compiled.exit_code == 0
     expect compiled.stdout.contains("on value products[].sku\n  hold $sku = value\n")
+    expect compiled.stderr
+      == "shop.map:2: warning: memory grows with each products[] in the whole feed: "
+        + "it holds products[].sku, products[].price, because currency comes later in the feed\n"
   })
 }

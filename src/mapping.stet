@@ -83,7 +83,6 @@ pub fn Mapping.places_in_body(self, each: Loop) -> List<Place> {
   each.filters.flat_map(filter => @places_in(filter)) + @places_in_shape(each.body)
 }
 
-// Returns a path such as `products[]`.
 pub fn Mapping.item_path(self, variable: Variable) -> Str {
-  @schema.fields[@schema.item(@variables[variable].list)].path
+  @schema.item_path(@variables[variable].list)
 }

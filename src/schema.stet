@@ -45,6 +45,9 @@ pub fn Schema.item(self, list: FieldId) -> FieldId {
   item
 }
 
+// Returns a path such as `products[]`.
+pub fn Schema.item_path(self, list: FieldId) -> Str { @fields[@item(list)].path }
+
 pub fn Schema.opening(self, list: FieldId) -> Point { @fields[list].first }
 
 pub fn Schema.closing(self, list: FieldId) -> Point { @fields[list].last - 1 }
@@ -65,9 +68,9 @@ pub fn Schema.member(self, record: FieldId, name: [u8]) -> FieldId? {
 
 pub fn Schema.describe(self, point: Point) -> Text {
   match @timeline[point] {
-    :open(list) => "open {@fields[@item(list)].path}"
+    :open(list) => "open {@item_path(list)}"
     :value(field) => "value {@fields[field].path}"
-    :close(list) => "close {@fields[@item(list)].path}"
+    :close(list) => "close {@item_path(list)}"
     :end(list) => "close {@fields[list].path}"
   }
 }
