@@ -1,0 +1,235 @@
+// XML's syntax, read a tag at a time. Text and attributes that aren't asked for aren't kept or
+// decoded. Namespace prefixes are just part of a name, and a DOCTYPE is passed over.
+import ./input { Input }
+
+type Encoding = utf8 | windows_1252
+
+pub type Xml { pub input: Input, encoding: Encoding = :utf8 }
+
+// After `start`, call `next_attribute` until the tag ends.
+pub type Tag = start(Text) | end(Text) | end_of_feed
+
+// After `name`, call `attribute_value` or `pass_attribute_value`.
+pub type Attribute = name(Text) | end_of_tag(is_empty: Bool)
+
+const blank = ascii_set(" \t\r\n")
+const name_stops = ascii_set(" \t\r\n/<>=?!&\"'")
+const text_stops = ascii_set("<&")
+const value_stops = ascii_set("<&\"'")
+const declaration_stops = ascii_set("<>[]\"'")
+const reference_bytes = ascii_set_where(c => c.is_letter() or c.is_digit() or c == '#')
+
+pub fn Xml.new(take input: Input) -> Xml { Xml { input } }
+
+// Moves to the next tag. If `text` isn't none, the text on the way is added to it.
+pub fn Xml.next_tag(edit self, edit text: Text?) -> Tag {
+  loop {
+    if edit text is some(kept) { @add_text(edit kept) } else { _ = @input.pass_until("<") }
+    if not @input.eat('<') { return :end_of_feed }
+    if @input.eat('?') {
+      @instruction()
+    } else if @input.eat('!') {
+      if @input.eat('[') { @character_data(edit text) } else { @pass_declaration() }
+    } else if @input.eat('/') {
+      name = @name()
+      _ = @input.pass_while(blank)
+      @expect(">")
+      return :end(name)
+    } else {
+      return :start(@name())
+    }
+  }
+}
+
+pub fn Xml.next_attribute(edit self) -> Attribute {
+  _ = @input.pass_while(blank)
+  if @input.eat('>') { return :end_of_tag(false) }
+  if @input.eat('/') {
+    @expect(">")
+    return :end_of_tag(true)
+  }
+
+  :name(@attribute_name())
+}
+
+fn Xml.attribute_name(edit self) -> Text {
+  name = @name()
+  _ = @input.pass_while(blank)
+  @expect("=")
+  _ = @input.pass_while(blank)
+  name
+}
+
+pub fn Xml.attribute_value(edit self) -> Text {
+  quote = @opening_quote()
+  var value = ""
+  loop {
+    value.add(@run(value_stops).replace("\n", " ").replace("\t", " "))
+    match @input.peek() {
+      some('&') => value.push_char(@reference())
+      some(other) if other != '<' and @input.eat(other) => {
+        if other == quote { return value }
+        value.push_char(Char(other))
+      }
+      else => fail @input.expected("a closing quote")
+    }
+  }
+}
+
+pub fn Xml.pass_attribute_value(edit self) {
+  quote = @opening_quote()
+  _ = if quote == '"' { @input.pass_until("\"") } else { @input.pass_until("'") }
+  if not @input.eat(quote) { fail @input.expected("a closing quote") }
+}
+
+fn Xml.opening_quote(edit self) -> u8 {
+  if @input.eat('"') { return '"' }
+  if @input.eat('\'') { return '\'' }
+  fail @input.expected("a value in quotes")
+}
+
+fn Xml.name(edit self) -> Text {
+  name = @run(name_stops)
+  if name.is_empty() { fail @input.expected("a name") }
+  name
+}
+
+fn Xml.add_text(edit self, edit text: Text) {
+  text.add(@run(text_stops))
+  while @input.peek() == '&' {
+    text.push_char(@reference())
+    text.add(@run(text_stops))
+  }
+}
+
+// Returns the characters before the next of `stops`.
+inline fn Xml.run(edit self, stops: AsciiSet) -> Text {
+  @input.keep()
+  _ = @input.pass_until(stops)
+  @input.stop_keeping()
+  @decode(@input.kept)
+}
+
+fn Xml.reference(edit self) -> Char {
+  _ = @input.eat('&')
+  @input.keep()
+  _ = @input.pass_while(reference_bytes)
+  @input.stop_keeping()
+  if not @input.eat(';') { fail @input.error("a lone & has to be written as &amp;") }
+  referenced(@input.kept)
+    else fail @input.error("&{@input.kept.utf8_lossy()}; isn't one of XML's entities")
+}
+
+fn referenced(name: [u8]) -> Char? {
+  match try name.utf8() {
+    "amp" => '&'
+    "lt" => '<'
+    "gt" => '>'
+    "quot" => '"'
+    "apos" => '\''
+    else => {
+      digits = try name.strip_prefix("#")
+      code = if digits.strip_prefix("x") is some(hex) {
+        hex.parse_digits(16)
+      } else {
+        digits.parse_digits(10)
+      }
+
+      Char.of(try u32.of(try code))
+    }
+  }
+}
+
+// Starts after `<![`.
+fn Xml.character_data(edit self, edit text: Text?) {
+  @expect("CDATA[")
+  if text is not none { @input.keep() }
+  @pass_through("]]>")
+  @input.stop_keeping()
+  if edit text is some(kept) {
+    kept.add(@decode(@input.kept[..@input.kept.size - "]]>".size]))
+  }
+}
+
+// Starts after `<?`. Only the XML declaration means anything here.
+fn Xml.instruction(edit self) {
+  if @name() != "xml" { return @pass_through("?>") }
+  loop {
+    _ = @input.pass_while(blank)
+    if @input.eat('?') { return @expect(">") }
+    name = @attribute_name()
+    value = @attribute_value()
+    if name == "encoding" {
+      @encoding = encoding_named(value.lower_ascii())
+        else fail @input.error("the encoding has to be UTF-8, ISO-8859-1 or Windows-1252")
+    }
+  }
+}
+
+// A feed that says it's ISO-8859-1 is often really in Windows-1252, which only adds to it.
+table encoding_named(name: Str) -> Encoding? {
+  "utf-8" or "us-ascii"                      => :utf8
+  "iso-8859-1" or "latin1" or "windows-1252" => :windows_1252
+  else                                       => none
+}
+
+// Starts after `<!`, and passes a comment or a DOCTYPE, which may have others between its [ and ].
+fn Xml.pass_declaration(edit self) {
+  if @input.peek() == '-' { return @pass_comment() }
+  @expect("DOCTYPE")
+  var is_in_subset = false
+  loop {
+    stop = @input.pass_until(declaration_stops) else fail @input.expected("`>`")
+    if stop is '"' | '\'' {
+      @pass_attribute_value()
+      continue
+    }
+
+    _ = @input.eat(stop)
+    match stop {
+      '[' | ']' => is_in_subset = stop == '['
+      '<' => if @input.eat('!') and @input.peek() == '-' { @pass_comment() }
+      else => if not is_in_subset { return }
+    }
+  }
+}
+
+fn Xml.pass_comment(edit self) {
+  @expect("--")
+  @pass_through("-->")
+}
+
+const closing_marks = ascii_set("]-?")
+
+// `closer` is one of `closing_marks`, once or twice, and then `>`.
+fn Xml.pass_through(edit self, closer: Str) {
+  loop {
+    mark = @input.pass_until(closing_marks) else fail @input.expected("`{closer}`")
+    var count = 0
+    while @input.eat(mark) { count += 1 }
+    if mark == closer[0] and count >= closer.size - 1 and @input.eat('>') { return }
+  }
+}
+
+fn Xml.expect(edit self, text: Str) {
+  if not @input.eat_text(text) { fail @input.expected("`{text}`") }
+}
+
+// What Windows-1252 has for the bytes from 0x80 to 0x9F. Its other bytes are their code points.
+const windows_extras: List<Char> =
+  "€\u{81}‚ƒ„…†‡ˆ‰Š‹Œ\u{8D}Ž\u{8F}\u{90}‘’“”•–—˜™š›œ\u{9D}žŸ".char_list()
+
+// Also turns each kind of line break into LF, as XML requires.
+fn Xml.decode(self, bytes: [u8]) -> Text {
+  var text = ""
+  match @encoding {
+    :utf8 => text.add(
+      bytes.utf8() else fail @input.error("this isn't UTF-8, and no other encoding is declared")
+    )
+    :windows_1252 => for byte in bytes {
+      text.push_char(windows_extras.get(Int(byte) - 0x80) else Char(byte))
+    }
+  }
+
+  if text.has('\r') { text.replace("\r\n", "\n").replace("\r", "\n") } else { text }
+}
