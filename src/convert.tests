@@ -58,6 +58,15 @@ test "streaming gives the same bytes as mapping the whole document" (seed: u64) 
   }
 }
 
+test "the same data gives the same output as XML" (seed: u64) {
+  var samples = Samples.new(seed)
+  sample = any_sample(edit samples)
+  for_xml = parser.parse(sample.source.replace("feed json", `feed xml "root"`))
+  feed = samples.data(sample.root)
+  expect attempt(for_xml, feed.xml("root"), is_whole: each(false, true))
+    == Outcome { output: streamed(sample.parsed, feed), is_refused: false }
+}
+
 test "a product comes out the same as if it were the only one in the feed" (seed: u64) {
   var samples = Samples.new(seed)
   (header, product, trailer) =
@@ -89,9 +98,9 @@ fn watch(sample: Sample, feed: Data, look: fn([Cell])) {
   everything = sample_of(sample.root, "feed").parsed
   program = compiler.compile(sample.parsed)
   var machine = Machine.new(sample.parsed, program, :compact)
-  var source = Input.new(), selection = Selection.new(everything)
+  var reader = Reader.new(:json)
   with Source = Chunks { bytes: feed.json().bytes, chunk_size: 50 } {
-    json_feed.read(edit source, edit selection, event => {
+    reader.read(Selection.new(everything), event => {
       machine.handle(sample.parsed.schema, program, event, _ => {})
       look(machine.holding.cells)
     })

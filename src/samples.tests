@@ -75,6 +75,14 @@ pub fn Data.json(self) -> Text {
   }
 }
 
+pub fn Data.xml(self, name: Str) -> Text {
+  match self {
+    :scalar(text) => "<{name}>{text.replace("\"", "")}</{name}>\n"
+    :list(items) => items.map(item => item.xml(name)).join("")
+    :record(members) => "<{name}>{members.map(((key, it)) => it.xml(key)).join("")}</{name}>\n"
+  }
+}
+
 // Returns the scalars and lists that a path to this node leads on to, named by their own paths.
 pub fn reachable(path: Str, node: Node) -> List<Named> {
   match node {

@@ -32,7 +32,9 @@ pub data Field {
 
 pub type Milestone = open(FieldId) | value(FieldId) | close(FieldId) | end(FieldId)
 
-pub data Schema { fields: List<Field>, timeline: List<Milestone> }
+pub type Format = json | xml(root_name: Text)
+
+pub data Schema { format: Format, fields: List<Field>, timeline: List<Milestone> }
 
 // The document counts as a list whose only item is the root. That puts every other field inside
 // some list, so the top level needs no special handling.
@@ -77,12 +79,20 @@ pub fn Schema.describe(self, point: Point) -> Text {
 
 pub fn parse(edit input: Scanner) -> Schema {
   tokens.expect_keyword(edit input, "feed")
-  tokens.expect_keyword(edit input, "json")
-  var schema = Schema { fields: [], timeline: [] }
+  var schema = Schema { format: parse_format(edit input), fields: [], timeline: [] }
   _ = schema.add_field("", "", document)
   schema.parse_items(edit input, document, "feed")
   schema.fields[document].last = schema.timeline.size - 1
   schema
+}
+
+fn parse_format(edit input: Scanner) -> Format {
+  if tokens.eat_keyword(edit input, "json") { return :json }
+  if not tokens.eat_keyword(edit input, "xml") { fail input.error("expected `json` or `xml`") }
+  root_name =
+    tokens.quoted(edit input) else fail input.error("expected the root element's name in quotes")
+  if input.skip_to_token() != '{' { fail input.error("expected `\{`") }
+  :xml(root_name)
 }
 
 // The field's form and its last point are filled in once they've been parsed.
@@ -138,9 +148,32 @@ fn Schema.parse_members(edit self, edit input: Scanner, record: FieldId) {
     }
 
     input.expect_token(":")
-    members.push(@parse_field(edit input, name, prefix + tokens.spell(name), scope))
+    member = @parse_field(edit input, name, prefix + tokens.spell(name), scope)
+    if @format is :xml(_) and @xml_problem(member, members) is some(problem) {
+      fail input.error_at(at, problem)
+    }
+
+    members.push(member)
     _ = input.eat_token(",")
   }
 
   @fields[record].form = :record(members)
+}
+
+// Says why no XML element could have this member after the earlier ones.
+fn Schema.xml_problem(self, member: FieldId, earlier: [FieldId]) -> Str? {
+  field = @fields[member]
+  if field.name.starts_with("@") or field.name == "#text" {
+    if field.form is not :scalar(_) { return "an attribute or #text can't be a record or a list" }
+    if not earlier.all(other => @fields[other].name.starts_with("@")) {
+      return "only attributes can come before an attribute or #text"
+    }
+  }
+
+  if earlier.any(other => @fields[other].name == "#text") { return "#text has to come last" }
+  if field.form is :list(item) and @fields[item].form is :list(_) {
+    return "XML has no list of lists, so name the inner element, as in [\{ name: […] }]"
+  }
+
+  none
 }

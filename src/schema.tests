@@ -55,3 +55,17 @@ test "a mistake is reported where it is" {
   expect declared(`feed json { a: text`) fails scan.ParseError { message: "expected a name", .. }
   expect declared("feed json " + "[".repeat(1000)) fails TooDeep {}
 }
+
+test "an XML declaration has to be one that XML can follow" {
+  expect declared(`feed xml "c" { @id: text, p: [{ @unit: text, #text: number }] }`).format
+    == :xml("c")
+  members = each(
+    "a: text, @b: text",
+    "@a: [text]",
+    "a: text, #text: text",
+    "#text: text, a: text",
+    "a: [[text]]",
+  )
+  expect declared("feed xml \"c\" \{ {members} }") fails scan.ParseError { .. }
+  expect declared(`feed xml "c" [text]`) fails scan.ParseError { message: "expected `\{`", .. }
+}

@@ -13,7 +13,7 @@ pub type Tag = start(Text) | end(Text) | end_of_feed
 pub type Attribute = name(Text) | end_of_tag(is_empty: Bool)
 
 const blank = ascii_set(" \t\r\n")
-const name_stops = ascii_set(" \t\r\n/<>=?!&\"'")
+const name_stops = ascii_set(" \t\r\n/<>=?!@#&\"'")
 const text_stops = ascii_set("<&")
 const value_stops = ascii_set("<&\"'")
 const declaration_stops = ascii_set("<>[]\"'")

@@ -1,0 +1,168 @@
+// Reads an XML feed as events. A field is a child element, `@name` is an attribute, and `#text` is
+// the text of an element that has attributes. A list is an element that repeats.
+import ./event { Event }
+import ./schema { FieldId, Scalar }
+import ./selection { Selection }
+import ./value { Value }
+import ./xml { Tag, Xml }
+
+pub fn read<E>(edit xml: Xml, edit selection: Selection, root_name: Str, emit: fn(Event) fails E) {
+  xml.input.pass_byte_order_mark()
+  if next_outer_tag(edit xml) != :start(root_name) {
+    fail xml.input.error("expected <{root_name}>")
+  }
+
+  emit(:open(schema.document))
+  read_element(edit xml, edit selection, schema.root, root_name, emit)
+  if next_outer_tag(edit xml) != :end_of_feed {
+    fail xml.input.error("expected the end of the feed")
+  }
+
+  emit(:close(schema.document))
+}
+
+fn next_outer_tag(edit xml: Xml) -> Tag {
+  var text: Text? = ""
+  tag = xml.next_tag(edit text)
+  if text is some(stray) and not stray.is_blank() {
+    fail xml.input.error("there's text outside the root element")
+  }
+
+  tag
+}
+
+// Starts after the element's name, as the other functions here do.
+fn read_element<E>(
+  edit xml: Xml,
+  edit selection: Selection,
+  field: FieldId,
+  name: Str,
+  emit: fn(Event) fails E,
+) {
+  if not selection.is_used(field) { return pass_element(edit xml, name) }
+  match selection.schema.fields[field].form {
+    :scalar(_) => {
+      is_empty = pass_attributes(edit xml)
+      emit(:value(field, read_text(edit xml, selection, field, name, is_empty)))
+    }
+    :list(item) => {
+      emit(:open(field))
+      read_element(edit xml, edit selection, item, name, emit)
+      emit(:close(field))
+    }
+    :record(_) => read_record(edit xml, edit selection, field, name, emit)
+  }
+}
+
+fn read_record<E>(
+  edit xml: Xml,
+  edit selection: Selection,
+  record: FieldId,
+  name: Str,
+  emit: fn(Event) fails E,
+) {
+  selection.begin_record(record)
+  is_empty = read_attributes(edit xml, edit selection, record, emit)
+  if selection.member(record, "#text") is some(field) {
+    return emit(:value(field, read_text(edit xml, selection, field, name, is_empty)))
+  }
+
+  if is_empty { return }
+  var no_text: Text? = none
+  while child_name(edit xml, name, edit no_text) is some(child) {
+    member = selection.member(record, child) else {
+      pass_element(edit xml, child)
+      continue
+    }
+
+    if selection.schema.fields[member].form is not :list(_) { selection.arrive(member, xml.input) }
+    read_element(edit xml, edit selection, member, child, emit)
+  }
+}
+
+// XML gives attributes no order, so they're reported in the declared one. Returns whether the tag
+// is an empty element's.
+fn read_attributes<E>(
+  edit xml: Xml,
+  edit selection: Selection,
+  record: FieldId,
+  emit: fn(Event) fails E,
+) -> Bool {
+  var values = List<(FieldId, Value)>()
+  loop {
+    match xml.next_attribute() {
+      :name(name) => {
+        field = selection.member(record, "@{name}") else {
+          xml.pass_attribute_value()
+          continue
+        }
+
+        selection.arrive(field, xml.input)
+        text = xml.attribute_value()
+        values.push((field, selection.read(field, scalar_of(selection, field), text, xml.input)))
+      }
+      :end_of_tag(is_empty) => {
+        values.sort_by(((field, _)) => field)
+        for (field, value) in values { emit(:value(field, value)) }
+        return is_empty
+      }
+    }
+  }
+}
+
+// Starts after the start tag.
+fn read_text(
+  edit xml: Xml,
+  selection: Selection,
+  field: FieldId,
+  name: Str,
+  is_empty: Bool,
+) -> Value {
+  var text: Text? = ""
+  if not is_empty and child_name(edit xml, name, edit text) is some(child) {
+    fail xml.input.error(
+      "{selection.schema.fields[field].path} should be plain text, but has <{child}> in it"
+    )
+  }
+
+  some(kept) = text else panic("next_tag only adds to it")
+  selection.read(field, scalar_of(selection, field), kept.trim(), xml.input)
+}
+
+fn scalar_of(selection: Selection, field: FieldId) -> Scalar {
+  :scalar(scalar) =
+    selection.schema.fields[field].form else panic("an attribute or #text is a scalar")
+  scalar
+}
+
+// Moves to the parent's next child, or else past the parent's end tag.
+fn child_name(edit xml: Xml, parent: Str, edit text: Text?) -> Text? {
+  match xml.next_tag(edit text) {
+    :start(child) => child
+    :end(name) if name == parent => none
+    :end(name) => fail xml.input.error("expected </{parent}>, and not </{name}>")
+    :end_of_feed => fail xml.input.expected("</{parent}>")
+  }
+}
+
+// The feed chooses the depth here, so this doesn't recurse.
+fn pass_element(edit xml: Xml, name: Str) {
+  if pass_attributes(edit xml) { return }
+  var open: List<Text> = [name], no_text: Text? = none
+  while open.last() is some(parent) {
+    match child_name(edit xml, parent, edit no_text) {
+      some(child) => if not pass_attributes(edit xml) { open.push(child) }
+      none => _ = open.pop()
+    }
+  }
+}
+
+// Returns whether the tag is an empty element's.
+fn pass_attributes(edit xml: Xml) -> Bool {
+  loop {
+    match xml.next_attribute() {
+      :name(_) => xml.pass_attribute_value()
+      :end_of_tag(is_empty) => return is_empty
+    }
+  }
+}

@@ -1,0 +1,54 @@
+import ./helpers { Chunks, show_event }
+import ./input { FeedError, Input, Source }
+import ./parser
+
+const sample = `
+  feed xml "c" { p: [{ @a: text, @b: number, name: text, price: { @in: text, #text: number }, unused: flag }] }
+  output [for p in p: [p.@a, p.@b, p.name, p.price]]
+  `
+
+fn events(feed: Str) -> Text {
+  parsed = parser.parse(sample)
+  var source = Xml.new(Input.new()), wanted = Selection.new(parsed), shown = List<Text>()
+  with Source = Chunks { bytes: feed.bytes, chunk_size: 3 } {
+    read(
+      edit source,
+      edit wanted,
+      "c",
+      event => shown.push(show_event(parsed.schema, event)),
+    ) catch FeedError(e) {
+      return "{e.column}: {e.message}"
+    }
+  }
+
+  shown.join(" ").replace("p[].", "")
+}
+
+test "a repeated element is a list, and attributes are reported in the declared order" {
+  expect events(
+    `<?xml version="1.0"?> <c><p b="1" x="&x;" a="z"><name l="pt"> N </name></p><p/></c> <!---->`
+  ) == `( ( @a="z" @b=1 name="N" ) ( ) )`
+  expect events(`<c><p><price in="BRL">1.50</price></p></c>`)
+    == `( ( price.@in="BRL" price.#text=1.5 ) )`
+}
+
+test "an empty element is an empty text, or a missing number" {
+  expect events("<c><p><name/><price></price></p></c>") == `( ( name="" price.#text=null ) )`
+}
+
+test "other elements are passed over, whatever they hold" {
+  expect events("<c>x<q><p a='1'/>&nbsp;</q><p><unused><name>?</name></unused></p></c>")
+    == "( ( ) )"
+  expect events("<c>{"<q>".repeat(5000)}{"</q>".repeat(5000)}</c>") == "( )"
+}
+
+test "a feed that doesn't fit its declaration is refused" {
+  expect events("<d/>") == "3: expected <c>"
+  expect events("<c/><c/>") == "7: expected the end of the feed"
+  expect events("<c/>x") == "6: there's text outside the root element"
+  expect events("<c><q><r></q></c>") == "14: expected </r>, and not </q>"
+  expect events("<c><p>") == "7: expected </p>, but the feed ends"
+  expect events("<c><p><name/><name/>") == "19: p[].name comes twice"
+  expect events("<c><p a='' a=''>") == "14: p[].@a comes twice"
+  expect events("<c><p><name>a<b>") == "16: p[].name should be plain text, but has <b> in it"
+}
