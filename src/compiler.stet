@@ -12,7 +12,7 @@
 // so has a cursor of its own.
 import ./lifetimes
 import ./mapping { Expr, Loop, Mapping, Place, Shape, Variable }
-import ./program { Area, AreaId, Code, HeldList, Program, Purpose, Reason, Slot, Statement }
+import ./program { Area, AreaId, Code, HeldList, Lookup, Program, Purpose, Reason, Slot, Statement }
 import ./schema { FieldId, Point }
 import ./value { Summary }
 import ./writer { Token }
@@ -183,7 +183,7 @@ fn Compiler.at_once(edit self, shape: Shape, site: Site, sink: Sink) -> List<Sta
       code = @code(condition, site, edit block)
       block.push(:when(code, @at_once(yes, site, sink), @at_once(no, site, sink)))
     }
-    :each(each) => block.push(@replay(each, site, sink))
+    :each(each) => block = @replay(each, site, sink)
   }
 
   block
@@ -202,9 +202,9 @@ fn Compiler.filtered(
   block + [:when(code, @filtered(filters[1..], body, site, sink), [])]
 }
 
-// Has each item leave a row, and returns the statement that runs the loop over those rows. A filter
+// Has each item leave a row, and returns statements that run the loop over those rows. A filter
 // that can be tested as the item goes by is, so rejected items and the filter's fields aren't kept.
-fn Compiler.replay(edit self, each: Loop, site: Site, sink: Sink) -> Statement {
+fn Compiler.replay(edit self, each: Loop, site: Site, sink: Sink) -> List<Statement> {
   variable = each.variable
   source = @mapping.source(variable)
   var early = List<Expr>(), late = List<Expr>()
@@ -213,6 +213,8 @@ fn Compiler.replay(edit self, each: Loop, site: Site, sink: Sink) -> Statement {
     if @is_known_in(variable, places) { early.push(filter) } else { late.push(filter) }
   }
 
+  var block = List<Statement>()
+  lookup = @take_lookup(variable, edit late, site, edit block)
   body = @filtered(late, each.body, Site { ..site, replays: site.replays + [variable] }, sink)
 
   // `keep` uses no sink, so any will do.
@@ -231,8 +233,42 @@ fn Compiler.replay(edit self, each: Loop, site: Site, sink: Sink) -> Statement {
     }
 
   rows = @new_area(:rows(HeldList { variable, columns, reason }), @list_of(source.variable))
-  @emit(@mapping.schema.closing(source.field), lane, [:keep(rows, columns)])
-  :replay(variable, @slot(source.variable, rows, site), body)
+  @emit(@mapping.schema.closing(source.field), lane, [:keep(rows, columns, lookup?.key_column)])
+  block + [:replay(variable, @slot(source.variable, rows, site), lookup, body)]
+}
+
+// Removes a filter such as `c.id == p.category`, if there is one, and returns a lookup that does
+// its job. Without that, each product would go through every category.
+fn Compiler.take_lookup(
+  edit self,
+  variable: Variable,
+  edit filters: List<Expr>,
+  site: Site,
+  edit block: List<Statement>,
+) -> Lookup? {
+  for index in 0..filters.size {
+    :call(:equal, [left, right]) = filters[index] else continue
+    (key, other) =
+      @key_of(variable, left, right) else (@key_of(variable, right, left) else continue)
+    _ = filters.remove(index)
+    return Lookup {
+      key_column: @column(variable, @hold(key)),
+      wanted: @code(other, site, edit block),
+    }
+  }
+
+  none
+}
+
+// Returns `own` if it's a field of the variable's item, and `other` is the same for every item.
+fn Compiler.key_of(self, variable: Variable, own: Expr, other: Expr) -> (FieldId, Expr)? {
+  :field(key) = own else return none
+  if key.variable != variable
+      or @mapping.places_in(other).any(place => place.variable == variable) {
+    return none
+  }
+
+  (key.field, other)
 }
 
 // Any statements that have to run just before the code are added to `block`.
@@ -277,16 +313,20 @@ fn Compiler.total(
   }
 
   area = @new_area(:total(summary, each.variable), @mapping.schema.scope_at(site.point))
-  block.extend([:drop(area), @replay(each, site, :total(area, summary))])
+  block.push(:drop(area))
+  block.append(@replay(each, site, :total(area, summary)))
   :area(area)
 }
 
 // Returns where to find an area of the variable's item. In a replay, that adds it to the rows.
 fn Compiler.slot(edit self, variable: Variable, area: AreaId, site: Site) -> Slot {
-  if not site.replays.has(variable) { return :area(area) }
+  if site.replays.has(variable) { :column(variable, @column(variable, area)) } else { :area(area) }
+}
+
+fn Compiler.column(edit self, variable: Variable, area: AreaId) -> Size {
   edit columns = @columns[variable]
   columns.push_unique(area)
-  :column(variable, columns.find(area) else panic("it was just added"))
+  columns.find(area) else panic("it was just added")
 }
 
 // Returns the point by which all these fields have arrived, or are known to be missing.

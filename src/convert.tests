@@ -67,6 +67,18 @@ test "the same data gives the same output as XML" (seed: u64) {
     == Outcome { output: streamed(sample.parsed, feed), is_refused: false }
 }
 
+test "a lookup finds every equal key in order, and a missing key finds nothing" {
+  source = `
+    feed json { cs: [{ id: number, name: text }], ps: [{ c: number }] }
+    output [for p in ps: [for c in cs if c.id == p.c: c.name]]
+    `
+  categories =
+    `[{"id": 1, "name": "a"}, {"name": "b"}, {"id": 2, "name": "c"}, {"id": 1.0, "name": "d"}]`
+  feed = "\{\"cs\": {categories}, \"ps\": {`[{"c": 1}, {}, {"c": 3}, {"c": 2}]`}}"
+  expect attempt(parser.parse(source), feed, is_whole: each(false, true)).output
+    == `[["a","d"],[],[],["c"]]` + "\n"
+}
+
 test "a product comes out the same as if it were the only one in the feed" (seed: u64) {
   var samples = Samples.new(seed)
   (header, product, trailer) =

@@ -6,8 +6,20 @@ import ./value { Summary, Value }
 // can share them without a copy.
 pub type Cell = value(Value) | rows(Frozen<Rows>)
 
-// What's been kept of a list's items, a row for each.
-pub data Rows { all: List<List<Cell>> = [] }
+// What's been kept of a list's items, a row for each. If the rows have a key column, `by_key` has
+// the positions of those with each key.
+pub data Rows { all: List<List<Cell>> = [], by_key: Map<Value, List<Size>> = Map() }
+
+// A missing key equals nothing, so no lookup could find its row.
+fn Rows.add(edit self, row: [Cell], key_column: Size?) {
+  if key_column is some(column) {
+    :value(key) = row[column] else panic("a key is a field")
+    if key is :missing { return }
+    @by_key.get_or_insert(key, []).push(@all.size)
+  }
+
+  @all.push(row)
+}
 
 pub type Holding {
   pub readonly cells: List<Cell>,
@@ -84,10 +96,10 @@ pub fn Holding.add(edit self, area: Size, summary: Summary, take entry: Value) {
   summary.add(edit total, entry)
 }
 
-pub fn Holding.keep(edit self, area: Size, row: [Cell]) {
+pub fn Holding.keep(edit self, area: Size, row: [Cell], key_column: Size? = none) {
   require @is_in_use(area)
   claim differ_only_at(area, old self, self)
 
   if @cells[area] is :value(_) { @cells[area] = :rows(Frozen.of(Rows {})) }
-  if edit @cells[area] is :rows(frozen) { frozen.edit_value(rows => rows.all.push(row)) }
+  if edit @cells[area] is :rows(frozen) { frozen.edit_value(rows => rows.add(row, key_column)) }
 }

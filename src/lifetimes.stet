@@ -26,10 +26,12 @@ fn areas_in(statements: [Statement]) -> List<AreaId> {
     :put(_) => List<AreaId>()
     :write(code) => areas_in_code(code)
     :set(area, code) | :add(area, _, code) => areas_in_code(code) + [area]
-    :keep(area, columns) => columns + [area]
+    :keep(area, columns, _) => columns + [area]
     :drop(area) => [area]
     :when(code, yes, no) => areas_in_code(code) + areas_in(yes) + areas_in(no)
-    :replay(_, rows, body) => areas_in_slot(rows) + areas_in(body)
+    :replay(_, rows, some(lookup), body) =>
+      areas_in_slot(rows) + areas_in_code(lookup.wanted) + areas_in(body)
+    :replay(_, rows, none, body) => areas_in_slot(rows) + areas_in(body)
   })
 }
 

@@ -108,15 +108,21 @@ fn Listing.add_block(edit self, statements: [Statement], depth: Size) {
         "add {@code(code)} to {@names[area]}, separated by {json.quote(separator)}",
       )
       :add(area, _, code) => @add_line(depth, "add {@code(code)} to {@names[area]}")
-      :keep(area, columns) => @add_line(depth, "keep {@row(columns)} in {@names[area]}")
+      :keep(area, columns, _) => @add_line(depth, "keep {@row(columns)} in {@names[area]}")
       :when(code, yes, no) => {
         @add_line(depth, "if {@code(code)}")
         @add_block(yes, depth + 1)
         if not no.is_empty() { @add_line(depth, "else") }
         @add_block(no, depth + 1)
       }
-      :replay(variable, rows, body) => {
-        @add_line(depth, "for {@mapping.variables[variable].name} in {@slot(rows)}")
+      :replay(variable, rows, lookup, body) => {
+        condition = match lookup {
+          some(key) =>
+            ", looking up {@slot(:column(variable, key.key_column))} == {@operand(key.wanted)}"
+          none => ""
+        }
+
+        @add_line(depth, "for {@mapping.variables[variable].name} in {@slot(rows)}{condition}")
         @add_block(body, depth + 1)
       }
     }

@@ -75,3 +75,10 @@ test "areas with the same name are told apart" {
     "on value c\n  if value\n    write $id\n  else\n    write $id:2\n  drop $id $id:2\n"
   )
 }
+
+test "a filter on a key becomes a lookup" {
+  listing = listed(
+    `feed json { cs: [{ id: text }], ps: [text] } output [for p in ps for c in cs if p + "!" == c.id: 1]`
+  )
+  expect listing.contains(`  for c in $cs, looking up c.$id == (value + "!")` + "\n    write 1\n")
+}

@@ -88,15 +88,20 @@ fn Machine.run<E>(edit self, statements: [Statement], current: Value, send: fn([
       :write(code) => @writer.put_value(@evaluate(code, current))
       :set(area, code) => @holding.set(Int(area), @evaluate(code, current))
       :add(area, summary, code) => @holding.add(Int(area), summary, @evaluate(code, current))
-      :keep(area, columns) =>
-        @holding.keep(Int(area), columns.map(column => @holding.cells[Int(column)]))
+      :keep(area, columns, key_column) =>
+        @holding.keep(Int(area), columns.map(column => @holding.cells[Int(column)]), key_column)
       :drop(area) => @holding.set(Int(area), :missing)
       :when(code, yes, no) =>
         @run(if @evaluate(code, current).is_true() { yes } else { no }, current, send)
-      :replay(variable, slot, body) => {
+      :replay(variable, slot, lookup, body) => {
         // The area is still empty if no item was kept.
         :rows(rows) = copy @cell(slot) else continue
-        for at in 0..rows.all.size {
+        positions = match lookup {
+          some(key) => copy (rows.by_key.get(@evaluate(key.wanted, current)) else continue)
+          none => List.filled_by(rows.all.size, at => Size(at))
+        }
+
+        for at in positions {
           @replays[Int(variable)] = Replay { rows: copy rows, at }
           @run(body, current, send)
           @writer.flush(send)
