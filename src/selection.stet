@@ -15,16 +15,15 @@ pub type Selection {
 
 pub fn Selection.new(mapping: Mapping) -> Selection {
   fields = mapping.schema.fields
-  used = mapping.used_fields()
   members = SideTable<FieldId, Map<List<u8>, FieldId>>.filled_by(fields, field => {
     :record(declared) = field.form else return Map()
-    Map.of(declared.filter(id => used[id]), id => (copy mapping.schema.fields[id].name.bytes, id))
+    Map.of(declared, id => (copy mapping.schema.fields[id].name.bytes, id))
   })
 
   Selection {
     schema: mapping.schema,
     longest_name: fields.map(field => field.name.size).max() else panic("a schema has a root"),
-    used,
+    used: mapping.used_fields(),
     members,
     has_arrived: SideTable.filled(fields, false),
   }
@@ -34,7 +33,10 @@ pub fn Selection.is_used(self, field: FieldId) -> Bool { @used[field] }
 
 // Returns none unless the record has a member of that name which the mapping uses.
 pub fn Selection.member(self, record: FieldId, name: [u8]) -> FieldId? {
-  @members[record].get(name)
+  claim if result is some(member) { @is_used(member) }
+
+  member = try @members[record].get(name)
+  if @used[member] { member } else { none }
 }
 
 pub fn Selection.begin_record(edit self, record: FieldId) {
@@ -58,6 +60,9 @@ pub fn Selection.read(
   take text: Text,
   input: Input,
 ) -> Value {
+  // Every value that a reader reports is made here, so an unused field never becomes one.
+  proved require @is_used(field)
+
   if scalar == :text { return :text(text) }
   parse_scalar(scalar, text.trim())
     else fail input.error("{@schema.fields[field].path} should be {scalar.expected}")

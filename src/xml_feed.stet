@@ -118,6 +118,8 @@ fn read_text(
   name: Str,
   is_empty: Bool,
 ) -> Value {
+  proved require selection.is_used(field)
+
   var text: Text? = ""
   if not is_empty and child_name(edit xml, name, edit text) is some(child) {
     fail xml.input.error(
