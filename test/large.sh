@@ -1,0 +1,37 @@
+#!/bin/sh
+# Pipes large feeds through the built program, and compares the output with what awk works out.
+set -eu
+examples=$(dirname "$0")/../examples
+
+# Every third product has no brand, so a brand that leaked would show.
+awk 'BEGIN {
+  printf "{\"loja\":\"L\",\"produtos\":["
+  printf "{\"offers\":[" > "expected"
+  for (i = 1; i <= 500000; i++) {
+    comma = i > 1 ? "," : ""
+    printf "%s{\"nome\":\"N%d\",\"descricao\":\"%0100d\",", comma, i, i
+    printf "\"variantes\":[{\"sku\":\"A%d\",\"preco\":\"%d,05\"},{\"sku\":\"B\"}]", i, i
+    printf "%s}", i % 3 ? ",\"marca\":\"M" i "\"" : ""
+    brand = i % 3 ? "M" i " " : ""
+    printf "%s{\"title\":\"%sN%d\",\"sku\":\"A%d\",\"cents\":%d05}", comma, brand, i, i, i > "expected"
+  }
+  print "]}"
+  print "],\"seller\":\"L\"}" > "expected"
+}' | "$PROGRAM" convert "$examples/shop.map" --compact > out
+cmp expected out
+
+# A lookup that scanned the categories would take minutes here.
+awk 'BEGIN {
+  printf "<catalogo><categorias>"
+  for (i = 0; i < 50000; i++) printf "<categoria id=\"%d\">C%d</categoria>", i, i
+  printf "</categorias>"
+  printf "{\"seller\":null,\"products\":[" > "expected"
+  for (i = 0; i < 200000; i++) {
+    printf "<produto sku=\"S%d\"><categoria>%d</categoria><ativo>1</ativo></produto>\n", i, i % 50000
+    printf "%s{\"sku\":\"S%d\",\"name\":null,\"category\":\"C%d\",", i ? "," : "", i, i % 50000 > "expected"
+    printf "\"price\":{\"amount\":null,\"currency\":\"BRL\"},\"stock\":0}" > "expected"
+  }
+  print "</catalogo>"
+  print "],\"received\":200000}" > "expected"
+}' | "$PROGRAM" convert "$examples/catalog.map" --compact > out
+cmp expected out
