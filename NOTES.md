@@ -6,7 +6,9 @@
   going on would mean either a wrong answer or holding everything.
 - It doesn't say how exact "exactly which fields must be held" is. Here it's decided from the
   declaration alone, before any feed is read. The output's order is never changed, and arithmetic
-  is never rearranged, to save memory.
+  is never rearranged, to save memory. A field that the output may need is held even for an item
+  whose filter or `if` turns out not to need it, and two loops over one held list each have their
+  own rows.
 
 ## Rules that must always hold
 1. What I get from streaming is, byte for byte, what I'd get with the whole catalog in memory.
@@ -16,3 +18,36 @@
 5. If the compiler gave me no warning, memory doesn't grow with the number of items in the feed.
 6. A feed that's damaged or out of order is refused, and never leaves output that looks complete.
 7. Prices are exact: nothing is rounded unless I round or divide.
+
+## Other rules
+**Feeds**
+- A field that's undeclared or unused is passed over. Its syntax is checked, but not its type, its
+  order, its encoding or its entities.
+- A used field that comes twice in one record, or isn't of its declared type, refuses the feed.
+- `--whole` takes fields in any order.
+- When a feed is refused, what was already printed stays printed, without the closing bracket.
+- A position in a feed is where the problem was noticed, and its column counts bytes.
+- JSON's `null` is missing, and so is a number or a flag that's empty or blank. An empty text isn't.
+- Any scalar may be quoted or not. A flag is `true`, `false`, `1` or `0`.
+- A `comma_number` such as "19.90" is refused, since its dot can't be separating thousands. An
+  unquoted JSON number always has a decimal point.
+- A number with more than 5,000 digits on one side of the point is refused.
+- XML may be in UTF-8, ISO-8859-1 or Windows-1252, and the last two are both read as Windows-1252.
+- An XML element's text is trimmed, and one that's declared as a scalar can't contain elements.
+- XML's attributes may come in any order, but are declared before the elements. Namespace prefixes
+  are matched as written. A DOCTYPE is ignored, so its entities are refused in a used field.
+
+**Mappings**
+- Arithmetic, `+` and the functions give a missing value if an argument is missing, apart from
+  `has`. So does dividing by zero.
+- A comparison with a missing value is false, even if both are missing, and so `!=` is true. As a
+  condition, a missing value is false.
+- Summaries pass over missing entries, but `count` counts them and `all` takes them as false.
+- With no entries, `count` and `sum` are 0, `join` is "", `any` is false, `all` is true, and the
+  rest are missing.
+- A quotient is rounded to 12 places. Halves round away from zero, there and in `round`.
+- Numbers are written in their shortest plain form, so 19.90 becomes 19.9.
+- Texts compare by their code points.
+- A loop's variable hides a top-level field of the same name, which `feed.name` still reaches.
+- A mapping that nests more than about 200 deep, or chains that many operators, is refused.
+- Only `compile` prints warnings, on standard error, and they don't change its exit code.
