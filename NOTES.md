@@ -24,6 +24,8 @@
 - A field that's undeclared or unused is passed over. Its syntax is checked, but not its type, its
   order, its encoding or its entities.
 - A used field that comes twice in one record, or isn't of its declared type, refuses the feed.
+- Even with no warning, a used value or an XML name is in memory whole while it's read, and memory
+  grows with how deeply the feed nests.
 - `--whole` takes fields in any order.
 - When a feed is refused, what was already printed stays printed, without the closing bracket.
 - A position in a feed is where the problem was noticed, and its column counts bytes.
@@ -34,6 +36,7 @@
 - A number with more than 5,000 digits on one side of the point is refused.
 - XML may be in UTF-8, ISO-8859-1 or Windows-1252, and the last two are both read as Windows-1252.
 - An XML element's text is trimmed, and one that's declared as a scalar can't contain elements.
+- Text outside XML's root element has to be blank, and can't be written as an entity or as CDATA.
 - XML's attributes may come in any order, but are declared before the elements. Namespace prefixes
   are matched as written. A DOCTYPE is ignored, so its entities are refused in a used field.
 

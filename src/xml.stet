@@ -12,12 +12,16 @@ pub type Tag = start(Text) | end(Text) | end_of_feed
 // After `name`, call `attribute_value` or `pass_attribute_value`.
 pub type Attribute = name(Text) | end_of_tag(is_empty: Bool)
 
+// What follows a `<`. After `character_data`, call the method of that name.
+type Markup = tag(Tag) | character_data | passed
+
 const blank = ascii_set(" \t\r\n")
 const name_stops = ascii_set(" \t\r\n/<>=?!@#&\"'")
 const text_stops = ascii_set("<&")
 const value_stops = ascii_set("<&\"'")
 const declaration_stops = ascii_set("<>[]\"'")
 const reference_bytes = ascii_set_where(c => c.is_letter() or c.is_digit() or c == '#')
+const max_character_size = 4
 
 pub fn Xml.new(take input: Input) -> Xml { Xml { input } }
 
@@ -26,18 +30,66 @@ pub fn Xml.next_tag(edit self, edit text: Text?) -> Tag {
   loop {
     if edit text is some(kept) { @add_text(edit kept) } else { _ = @input.pass_until("<") }
     if not @input.eat('<') { return :end_of_feed }
-    if @input.eat('?') {
-      @instruction()
-    } else if @input.eat('!') {
-      if @input.eat('[') { @character_data(edit text) } else { @pass_declaration() }
-    } else if @input.eat('/') {
-      name = @name()
-      _ = @input.pass_while(blank)
-      @expect(">")
-      return :end(name)
-    } else {
-      return :start(@name())
+    match @markup() {
+      :tag(tag) => return tag
+      :character_data => @character_data(edit text)
+      :passed => {}
     }
+  }
+}
+
+// Moves to the next tag from outside the root element, where any text has to be blank.
+pub fn Xml.next_outer_tag(edit self) -> Tag {
+  while @pass_blank_text() {
+    if not @input.eat('<') { return :end_of_feed }
+    match @markup() {
+      :tag(tag) => return tag
+      :character_data => break
+      :passed => {}
+    }
+  }
+
+  fail @input.error("there's text outside the root element")
+}
+
+// Passes the text before the next `<`, and returns whether it was blank. There may be any amount
+// of it, so this keeps one character at a time.
+fn Xml.pass_blank_text(edit self) -> Bool {
+  loop {
+    _ = @input.pass_while(blank)
+    first = @input.peek() else return true
+    if first == '<' { return true }
+
+    @input.keep(max_character_size)
+    _ = @input.eat(first)
+    while @encoding == :utf8 and @input.peek() is some(byte) and byte is 0x80..=0xBF {
+      _ = @input.eat(byte)
+    }
+
+    @input.stop_keeping()
+    if not @decode(@input.kept).is_blank() { break }
+  }
+
+  _ = @input.pass_until("<")
+  false
+}
+
+// Starts after `<`.
+inline fn Xml.markup(edit self) -> Markup {
+  if @input.eat('?') {
+    @instruction()
+    :passed
+  } else if @input.eat('!') {
+    if @input.eat('[') { return :character_data }
+    @pass_declaration()
+    :passed
+  } else if @input.eat('/') {
+    name = @name()
+    _ = @input.pass_while(blank)
+    @expect(">")
+    :tag(:end(name))
+  } else {
+    :tag(:start(@name()))
   }
 }
 
@@ -157,11 +209,11 @@ fn Xml.instruction(edit self) {
   loop {
     _ = @input.pass_while(blank)
     if @input.eat('?') { return @expect(">") }
-    name = @attribute_name()
-    value = @attribute_value()
-    if name == "encoding" {
-      @encoding = encoding_named(value.lower_ascii())
+    if @attribute_name() == "encoding" {
+      @encoding = encoding_named(@attribute_value().lower_ascii())
         else fail @input.error("the encoding has to be UTF-8, ISO-8859-1 or Windows-1252")
+    } else {
+      @pass_attribute_value()
     }
   }
 }

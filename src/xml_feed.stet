@@ -4,31 +4,17 @@ import ./event { Event }
 import ./schema { FieldId, Scalar }
 import ./selection { Selection }
 import ./value { Value }
-import ./xml { Tag, Xml }
+import ./xml { Xml }
 
 pub fn read<E>(edit xml: Xml, edit selection: Selection, root_name: Str, emit: fn(Event) fails E) {
   xml.input.pass_byte_order_mark()
-  if next_outer_tag(edit xml) != :start(root_name) {
-    fail xml.input.error("expected <{root_name}>")
-  }
+  if xml.next_outer_tag() != :start(root_name) { fail xml.input.error("expected <{root_name}>") }
 
   emit(:open(schema.document))
   read_element(edit xml, edit selection, schema.root, root_name, emit)
-  if next_outer_tag(edit xml) != :end_of_feed {
-    fail xml.input.error("expected the end of the feed")
-  }
+  if xml.next_outer_tag() != :end_of_feed { fail xml.input.error("expected the end of the feed") }
 
   emit(:close(schema.document))
-}
-
-fn next_outer_tag(edit xml: Xml) -> Tag {
-  var text: Text? = ""
-  tag = xml.next_tag(edit text)
-  if text is some(stray) and not stray.is_blank() {
-    fail xml.input.error("there's text outside the root element")
-  }
-
-  tag
 }
 
 // Starts after the element's name, as the other functions here do.

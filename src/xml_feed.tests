@@ -52,3 +52,10 @@ test "a feed that doesn't fit its declaration is refused" {
   expect events("<c><p a='' a=''>") == "14: p[].@a comes twice"
   expect events("<c><p><name>a<b>") == "16: p[].name should be plain text, but has <b> in it"
 }
+
+test "only blank text may be outside the root element" {
+  expect events(" \u{A0}\r\n<!-- a -->\t<c/>\u{FEFF}\u{3000} <?b?>\n") == "( )"
+  stray = each("x", "é", "\u{A0}x", "<!---->x", "&#32;", "<![CDATA[ ]]>")
+  expect events(each("{stray}<c/>", "<c/>{stray}"))
+    .ends_with("there's text outside the root element")
+}

@@ -1,0 +1,104 @@
+#!/bin/sh
+# Measures the built program's peak memory on feeds of 40 MB or more. None may take 4 MB more than
+# a tiny feed does, so keeping a tenth of the input, or of the output, fails.
+set -eu
+examples=$(dirname "$0")/../examples
+margin_kb=4096
+
+if ! env time -f %M -o peak true 2> err; then
+  echo "it needs GNU time" > "$SKIP_FILE"
+  exit 0
+fi
+
+# Converts standard input. Leaves the output in `out`, the exit code in $code and the peak in $kb.
+measure() {
+  code=0
+  env time -f %M -o peak "$PROGRAM" convert "$@" > out 2> err || code=$?
+  kb=$(tail -n 1 peak)
+}
+
+measure "$examples/shop.map" < "$examples/shop.json"
+limit=$((kb + margin_kb))
+
+# Takes a name for the case, the exit code that it should have, and the arguments of `convert`.
+stays_small() {
+  name=$1 wanted=$2
+  shift 2
+  measure "$@"
+  if [ "$code" != "$wanted" ] || [ "$kb" -gt "$limit" ]; then
+    echo "$name: exit code $code and $kb KB, but expected $wanted and at most $limit KB" >&2
+    cat err >&2
+    exit 1
+  fi
+}
+
+# Prints the first argument, 40 MB of the second, and the third.
+padded() {
+  printf %s "$1"
+  yes "$2" | tr -d '\n' | head -c $((40000000 / ${#2} * ${#2}))
+  printf %s "$3"
+}
+
+# A padded feed has to give the same output as an empty one.
+passes_over() {
+  mapping=$examples/$1 empty=$2
+  shift 2
+  echo "$empty" | "$PROGRAM" convert "$mapping" > expected
+  padded "$@" | stays_small "$1$2...$3" 0 "$mapping"
+  cmp expected out
+}
+
+json() { passes_over shop.map '{}' "$@"; }
+xml() { passes_over catalog.map '<catalogo/>' "$@"; }
+refused_xml() { padded "$@" | stays_small "$1$2...$3" 1 "$examples/catalog.map"; }
+
+json '' ' ' '{}'
+json '{}' ' ' ''
+json '{"loja":' ' ' 'null}'
+json '{"produtos":[{"descricao":"' 'text \n' '"}]}'
+json '{"produtos":[{"nome":"N","descricao":"' 'text ' '"}]}'
+json '{"' key '":1}'
+json '{"other":' 1 '}'
+json '{"other":[' '{"a":[1,"b"]},' 'null]}'
+json '{' '"other":true,' '"loja":null}'
+
+xml '' ' ' '<catalogo/>'
+xml '<catalogo/>' ' ' ''
+xml '<catalogo/>' ' <!-- a --> <?b c?>' ''
+xml '<?xml version="1.' 0 '"?><catalogo/>'
+xml '<?other ' text '?><catalogo/>'
+xml '<!DOCTYPE catalogo [' '<!ENTITY a "b">' ']><catalogo/>'
+xml '<!--' text '--><catalogo/>'
+xml '<catalogo' ' ' '/>'
+xml '<catalogo other="' text '"/>'
+xml '<catalogo>' 'text &amp; ' '</catalogo>'
+xml '<catalogo><![CDATA[' text ']]></catalogo>'
+xml '<catalogo><other>' text '</other></catalogo>'
+xml '<catalogo><other>' '<a b="c">some text</a>' '</other></catalogo>'
+refused_xml '<catalogo/>' text ''
+refused_xml '<catalogo/>&' name ';'
+refused_xml '<catalogo/><![CDATA[' ' ' ']]>'
+
+# Many products, with fields that are held for a while, totals, and an output as large as the feed.
+product='{"nome":"Cafeteira Italiana de Aluminio","variantes":[{"sku":"A","preco":"1,50"},{"sku":"B","preco":2}],"marca":"M"},'
+padded '{"produtos":[' "$product" '{}]}' > feed
+stays_small "JSON products" 0 "$examples/shop.map" < feed
+[ "$(grep -c '"cents"' out)" = $((40000000 / ${#product} * 2)) ]
+mv out expected
+stays_small "JSON products, from a file to a file" 0 "$examples/shop.map" feed --out saved
+cmp expected saved
+
+product='<produto sku="S"><nome>Rede</nome><preco moeda="USD">1.5</preco><estoque>2</estoque><ativo>1</ativo></produto>'
+padded '<catalogo>' "$product" '</catalogo>' | stays_small "XML products" 0 "$examples/catalog.map"
+[ "$(grep -c '"stock": 2' out)" = $((40000000 / ${#product})) ]
+
+# Held rows can give far more output than they take up, all of it from one event.
+echo 'feed json { xs: [text] } output [for a in xs for b in xs: a + b]' > pairs.map
+awk 'BEGIN { printf "{\"xs\":["; for (i = 1; i < 1000; i++) printf "\"%020d\",", i; print "\"\"]}" }' |
+  stays_small "pairs of held rows" 0 pairs.map
+[ "$(wc -l < out)" -eq 1000002 ]
+
+# The measure itself has to notice a feed that's kept.
+padded '{"loja":"' text '"}' > feed
+measure "$examples/shop.map" feed
+[ "$kb" -gt "$limit" ]
