@@ -4,6 +4,7 @@ import ./helpers { Chunks }
 import ./holding { Cell }
 import ./input { FeedError, Source }
 import ./parser
+import ./schema { Field, FieldId }
 import ./warnings
 import ./samples { Data, Named, Node, Samples, declaration, reachable }
 
@@ -40,8 +41,40 @@ fn sample_of(root: Node, output: Str) -> Sample {
 }
 
 fn any_sample(edit samples: Samples) -> Sample {
-  root = Node.record(samples.members(2))
-  sample_of(root, samples.list(reachable("feed", root), 1 + samples.below(4)))
+  root = samples.root()
+  sample_of(root, samples.output(root))
+}
+
+fn Sample.for_xml(self) -> Mapping {
+  parser.parse(@source.replace("feed json", `feed xml "root"`))
+}
+
+// A change to the samples could leave every other test here passing, but trying less.
+test "the samples use each kind of field, and copy records and lists" {
+  var samples = Samples.new(1)
+  drawn = List.filled_by(200, _ => any_sample(edit samples))
+  expect drawn.count(sample => sample.root is :list(_)) >= 20
+  for part in ["@f", "#text", "[][]"] {
+    expect drawn.count(sample => used(sample).any(field => field.path.contains(part))) >= 10
+  }
+
+  expect drawn.count(sample => used(sample).any(field => field.form is :scalar(:comma_number)))
+    >= 10
+
+  // Only a copy puts the feed's own keys in the output.
+  outputs = drawn.map(sample => streamed(sample.parsed, samples.data(sample.root)))
+  expect outputs.count(output => output.contains(`:{"f`) or output.contains(`:{"@f`)) >= 5
+  expect outputs.count(output => output.contains(`[{"f`) or output.contains(`[{"@f`)) >= 10
+}
+
+fn used(sample: Sample) -> List<Field> {
+  marks = sample.parsed.used_fields()
+  var fields = List<Field>()
+  for id: FieldId, field in sample.parsed.schema.fields {
+    if marks[id] { fields.push(field) }
+  }
+
+  fields
 }
 
 test "streaming gives the same bytes as mapping the whole document" (seed: u64) {
@@ -59,12 +92,42 @@ test "streaming gives the same bytes as mapping the whole document" (seed: u64) 
 }
 
 test "the same data gives the same output as XML" (seed: u64) {
-  var samples = Samples.new(seed)
+  var samples = Samples.new(seed, fits_xml: true)
   sample = any_sample(edit samples)
-  for_xml = parser.parse(sample.source.replace("feed json", `feed xml "root"`))
   feed = samples.data(sample.root)
-  expect attempt(for_xml, feed.xml("root"), is_whole: each(false, true))
+  expect attempt(sample.for_xml(), feed.xml("root"), is_whole: each(false, true))
     == Outcome { output: streamed(sample.parsed, feed), is_refused: false }
+}
+
+// What a copy of this data should be, worked out without the parser, the readers or the writer.
+fn copied(node: Node, data: Data) -> Data {
+  match (node, data) {
+    (:record(members), _) => :record(members.map(member => {
+      given = if data is :record(present) { copy present } else { [] }
+      found = given.first_where(((name, _)) => name == member.name).map(((_, it)) => it)
+      (copy member.name, copied(member.node, found else :scalar("null")))
+    }))
+    (:list(item), :list(items)) => :list(items.map(it => copied(item, it)))
+    (:list(_), _) => :list([])
+    (:comma_number, :scalar(text)) =>
+      :scalar(text.replace("\"", "").replace(".", "").replace(",00", "").replace(",", "."))
+    else => data
+  }
+}
+
+// The two modes share all of those parts, so comparing them can't find a mistake there.
+test "a copy of the feed has all of its data, and null for what's missing" (seed: u64) {
+  is_xml = each(false, true)
+  var samples = Samples.new(seed, fits_xml: is_xml)
+  sample = sample_of(samples.root(), "feed")
+  feed = samples.data(sample.root)
+  outcome = if is_xml {
+    attempt(sample.for_xml(), feed.xml("root"))
+  } else {
+    attempt(sample.parsed, feed.json())
+  }
+
+  expect outcome == Outcome { output: copied(sample.root, feed).json() + "\n", is_refused: false }
 }
 
 test "a lookup finds every equal key in order, and a missing key finds nothing" {
@@ -83,7 +146,10 @@ test "a product comes out the same as if it were the only one in the feed" (seed
   var samples = Samples.new(seed)
   (header, product, trailer) =
     (samples.members(1), Node.record(samples.members(1)), samples.members(0))
-  scope = reachable("feed", :record(header + trailer)) + reachable("p", product)
+
+  // `feed` itself is left out, since a copy of it would have every product.
+  around = (header + trailer).flat_map(it => reachable("feed.{it.name}", it.node))
+  scope = around + reachable("p", product)
   root = Node.record(header + [Named { name: "products", node: :list(product) }] + trailer)
   sample = sample_of(root, "[for p in products: {samples.list(scope, 3)}]")
 
@@ -173,6 +239,32 @@ test "a feed that's cut short or runs on is refused, and its output isn't JSON" 
   feed = samples.data(sample.root).json()
   for damaged in [copy feed.first_bytes(samples.below(feed.size)), feed + "}"] {
     outcome = attempt(sample.parsed, damaged)
+    expect outcome.is_refused and json.find_error(outcome.output, false) is not none
+  }
+}
+
+test "an XML feed that's out of order is either refused or converted correctly" (seed: u64) {
+  var samples = Samples.new(seed, fits_xml: true)
+  sample = any_sample(edit samples)
+  feed = samples.data(sample.root)
+  mixed = disordered(edit samples, feed).xml("root")
+  expected = streamed(sample.parsed, feed)
+  expect attempt(sample.for_xml(), mixed, is_whole: true).output == expected
+
+  outcome = attempt(sample.for_xml(), mixed)
+  if outcome.is_refused {
+    expect json.find_error(outcome.output, false) is not none
+  } else {
+    expect outcome.output == expected
+  }
+}
+
+test "an XML feed that's cut short or runs on is refused, and its output isn't JSON" (seed: u64) {
+  var samples = Samples.new(seed, fits_xml: true)
+  sample = any_sample(edit samples)
+  feed = copy samples.data(sample.root).xml("root").trim()
+  for damaged in [copy feed.first_bytes(samples.below(feed.size)), feed + "</root>", feed + "x"] {
+    outcome = attempt(sample.for_xml(), damaged)
     expect outcome.is_refused and json.find_error(outcome.output, false) is not none
   }
 }

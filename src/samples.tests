@@ -3,15 +3,19 @@
 import random { Rng }
 
 // No mapping mentions a decoy, and its value is always `secret`.
-pub type Node = text | number | flag | decoy | record(List<Named>) | list(Node)
+pub type Node = text | number | comma_number | flag | decoy | record(List<Named>) | list(Node)
 
 pub data Named { name: Text, node: Node }
 
 pub const secret = "SECRET"
 
-pub type Samples { rng: Rng, names: Size = 0 }
+// Unless `fits_xml` is set, there's also what only JSON has: a list as the root, a list of lists,
+// and null.
+pub type Samples { rng: Rng, fits_xml: Bool, names: Size = 0 }
 
-pub fn Samples.new(seed: u64) -> Samples { Samples { rng: random.new(seed) } }
+pub fn Samples.new(seed: u64, fits_xml: Bool = false) -> Samples {
+  Samples { rng: random.new(seed), fits_xml }
+}
 
 pub fn Samples.below(edit self, count: Int) -> Int { @rng.below(count) }
 
@@ -22,19 +26,54 @@ fn Samples.new_name(edit self, prefix: Str) -> Text {
   "{prefix}{@names}"
 }
 
+pub fn Samples.root(edit self) -> Node {
+  match if @fits_xml { 0 } else { @below(8) } {
+    0..=5 => @record(2)
+    6 => :list(@record(2))
+    else => :list(@node(2))
+  }
+}
+
+// To JSON, the names of attributes and `#text` are just keys.
+fn Samples.record(edit self, depth: Int) -> Node {
+  count = if @below(2) == 0 { 0 } else { 1 + @below(2) }
+  attributes = List.filled_by(count, _ => Named { name: @new_name("@f"), node: @scalar() })
+  if count > 0 and @below(3) == 0 {
+    return :record(attributes + [Named { name: "#text", node: @scalar() }])
+  }
+
+  :record(attributes + @members(depth))
+}
+
 pub fn Samples.members(edit self, depth: Int) -> List<Named> {
   List.filled_by(2 + @below(4), _ => Named { name: @new_name("f"), node: @node(depth) })
 }
 
 fn Samples.node(edit self, depth: Int) -> Node {
-  match @below(if depth > 0 { 13 } else { 8 }) {
+  match @below(if depth > 0 { 14 } else { 8 }) {
+    0..=6 => @scalar()
+    7 => :list(@scalar())
+    8 => @record(depth - 1)
+    9 if not @fits_xml => :list(:list(@node(depth - 1)))
+    else => :list(@record(depth - 1))
+  }
+}
+
+fn Samples.scalar(edit self) -> Node {
+  match @below(7) {
     0 | 1 => :text
-    2 | 3 | 4 => :number
+    2 | 3 => :number
+    4 => :comma_number
     5 => :flag
-    6 => :decoy
-    7 => :list(if @below(2) == 0 { :text } else { :number })
-    8 => :record(@members(depth - 1))
-    else => :list(:record(@members(depth - 1)))
+    else => :decoy
+  }
+}
+
+fn has_decoy(node: Node) -> Bool {
+  match node {
+    :list(item) => has_decoy(item)
+    :record(members) => members.any(it => has_decoy(it.node))
+    else => node is :decoy
   }
 }
 
@@ -42,6 +81,7 @@ pub fn declaration(node: Node) -> Text {
   match node {
     :text | :decoy => "text"
     :number => "number"
+    :comma_number => "comma_number"
     :flag => "flag"
     :list(item) => "[{declaration(item)}]"
     :record(members) => "\{{members.map(it => "{it.name}: {declaration(it.node)}").join(", ")}}"
@@ -56,15 +96,23 @@ pub fn Samples.data(edit self, node: Node) -> Data {
     :text => :scalar(@pick([`"a"`, `"b"`, `"ç"`]))
     :decoy => :scalar("\"{secret}\"")
     :number => :scalar(@pick(["0", "1", "2", "1.5", "-3"]))
+    :comma_number => :scalar(@pick([`"1"`, `"2,00"`, `"1,5"`, `"-1.234,56"`]))
     :flag => :scalar(@pick(["true", "true", "false"]))
-    :list(item) => :list(List.filled_by(@below(4), _ => @data(item)))
+    :list(item) => :list(List.filled_by(@below(4), _ => @data_or_null(item)))
     :record(members) => :record(@member_data(members))
   }
 }
 
-// A quarter of the members are missing.
+fn Samples.data_or_null(edit self, node: Node) -> Data {
+  if not @fits_xml and @below(12) == 0 { :scalar("null") } else { @data(node) }
+}
+
+// A quarter of the members are missing. In XML, an element with no text has an empty one instead.
 pub fn Samples.member_data(edit self, members: [Named]) -> List<(Text, Data)> {
-  members.filter_map(it => if @below(4) == 0 { none } else { (copy it.name, @data(it.node)) })
+  members.filter_map(it => {
+    can_be_missing = not (@fits_xml and it.name == "#text" and it.node is :text | :decoy)
+    if can_be_missing and @below(4) == 0 { none } else { (copy it.name, @data_or_null(it.node)) }
+  })
 }
 
 pub fn Data.json(self) -> Text {
@@ -75,19 +123,34 @@ pub fn Data.json(self) -> Text {
   }
 }
 
+// Attributes come in the opposite of the declared order.
 pub fn Data.xml(self, name: Str) -> Text {
   match self {
     :scalar(text) => "<{name}>{text.replace("\"", "")}</{name}>\n"
     :list(items) => items.map(item => item.xml(name)).join("")
-    :record(members) => "<{name}>{members.map(((key, it)) => it.xml(key)).join("")}</{name}>\n"
+    :record(members) => {
+      var attributes = "", content = ""
+      for (key, member) in members {
+        text = member.json().replace("\"", "")
+        if key.strip_prefix("@") is some(attribute) {
+          attributes = " {attribute}='{text}'{attributes}"
+        } else {
+          content += if key == "#text" { text } else { member.xml(key) }
+        }
+      }
+
+      "<{name}{attributes}{if content.is_empty() { "/>" } else { ">{content}</{name}>" }}\n"
+    }
   }
 }
 
-// Returns the scalars and lists that a path to this node leads on to, named by their own paths.
+// Returns the node and all that a path to it leads on to, named by their own paths.
 pub fn reachable(path: Str, node: Node) -> List<Named> {
   match node {
     :decoy => []
-    :record(members) => members.flat_map(it => reachable("{path}.{it.name}", it.node))
+    :comma_number => [Named { name: path, node: :number }]
+    :record(members) =>
+      [Named { name: path, node }] + members.flat_map(it => reachable("{path}.{it.name}", it.node))
     else => [Named { name: path, node }]
   }
 }
@@ -97,7 +160,14 @@ fn Samples.place(edit self, places: [Named]) -> Named? {
   places.get(places.size - 1 - @below(1 + @below(2 * places.size + 1)) % max(places.size, 1))
 }
 
+pub fn Samples.output(edit self, root: Node) -> Text {
+  (scope, depth) = (reachable("feed", root), 1 + @below(4))
+  if @below(4) > 0 { return @list(scope, depth) }
+  "\{first: {@list(scope, depth)}, second: {@shape(scope, depth)}}"
+}
+
 pub fn Samples.shape(edit self, scope: [Named], depth: Int) -> Text {
+  if @below(4) == 0 and @place(scope.filter(can_be_copied)) is some(it) { return it.name }
   match if depth <= 0 { 0 } else { @below(7) } {
     0 | 1 => @expr(scope, if @below(2) == 0 { :text } else { :number }, depth - 1)
     2 => {
@@ -110,6 +180,10 @@ pub fn Samples.shape(edit self, scope: [Named], depth: Int) -> Text {
     }
     else => @list(scope, depth)
   }
+}
+
+fn can_be_copied(place: Named) -> Bool {
+  place.node is :record(_) | :list(_) and not has_decoy(place.node)
 }
 
 pub fn Samples.list(edit self, scope: [Named], depth: Int) -> Text {
@@ -163,6 +237,7 @@ fn Samples.leaf(edit self, scope: [Named], kind: Node) -> Text {
 }
 
 fn Samples.summary(edit self, scope: [Named], kind: Node, depth: Int) -> Text? {
+  if @below(6) == 0 and @plain_summary(scope, kind) is some(summary) { return summary }
   (header, inner) = try @loop_header(scope, depth)
   name = @pick(match kind {
     :flag => ["any", "all", "first"]
@@ -171,4 +246,14 @@ fn Samples.summary(edit self, scope: [Named], kind: Node, depth: Int) -> Text? {
   })
 
   "{name}({header}: {@expr(inner, kind, depth - 1)}{if name == "join" { `, "/"` } else { "" }})"
+}
+
+// Returns a summary with no `for`. Counting a list doesn't use the decoys in it.
+fn Samples.plain_summary(edit self, scope: [Named], kind: Node) -> Text? {
+  if kind is :number and @below(2) == 0 {
+    return "count({(try @place(scope.filter(it => it.node is :list(_)))).name})"
+  }
+
+  list = try @place(scope.filter(it => it.node is :list(item) and item == kind))
+  "{if kind is :flag { "all" } else { "max" }}({list.name})"
 }
