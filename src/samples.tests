@@ -21,7 +21,7 @@ pub fn Samples.below(edit self, count: Int) -> Int { @rng.below(count) }
 
 fn Samples.pick(edit self, choices: [Text]) -> Text { choices[@below(choices.size)] }
 
-fn Samples.new_name(edit self, prefix: Str) -> Text {
+pub fn Samples.new_name(edit self, prefix: Str) -> Text {
   @names += 1
   "{prefix}{@names}"
 }
@@ -156,7 +156,7 @@ pub fn reachable(path: Str, node: Node) -> List<Named> {
 }
 
 // Favors the end of the list, which has the innermost loop's fields.
-fn Samples.place(edit self, places: [Named]) -> Named? {
+pub fn Samples.place(edit self, places: [Named]) -> Named? {
   places.get(places.size - 1 - @below(1 + @below(2 * places.size + 1)) % max(places.size, 1))
 }
 
