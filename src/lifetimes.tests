@@ -96,7 +96,10 @@ fn showing_shape(edit samples: Samples, scope: [Named], depth: Int) -> Text {
     0 => path_to(edit samples, scope, _ => true)?.name else "null"
     1 => "{text} + {path_to(edit samples, scope, node => node is :text)?.name else `"b"`}"
     2 if list is some(it) => "count({it.name})"
-    6 => "(if {flag} then {showing_shape(edit samples, scope, depth - 1)} else null)"
+    6 => {
+      entries = List.filled_by(2, _ => showing_shape(edit samples, scope, depth - 1))
+      "(if {flag} then [{entries.join(", ")}] else null)"
+    }
     7 | 8 => {
       members = List.filled_by(3, at => "k{at}: {showing_shape(edit samples, scope, depth - 1)}")
       "\{{members.join(", ")}}"
@@ -119,9 +122,7 @@ fn showing_shape(edit samples: Samples, scope: [Named], depth: Int) -> Text {
 //
 // A loop over held rows writes nothing until it can write every entry. So a text in a list's first
 // item only has to be let go once it's been written.
-test "a text is held exactly while some output that can't be written yet needs it" (seed: u64) {
-  set_time_limit(120s)
-  var samples = Samples.new(seed)
+fn check_held_texts(edit samples: Samples) {
   root = with_only_texts_and_flags(samples.root())
   shapes = List.filled_by(2, _ => showing_shape(edit samples, reachable("feed", root), 2))
   source = "feed json {declaration(root)} output [{shapes.join(", ")}]"
@@ -149,6 +150,12 @@ test "a text is held exactly while some output that can't be written yet needs i
 
     expect (source, at, held.keys().sorted()) == (source, at, wanted.sorted())
   }
+}
+
+test "a text is held exactly while some output that can't be written yet needs it" (seed: u64) {
+  set_time_limit(120s)
+  var samples = Samples.new(seed)
+  for _ in 0..10 { check_held_texts(edit samples) }
 }
 
 fn code_reads(code: Code, area: AreaId) -> Bool {
