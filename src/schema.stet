@@ -34,7 +34,30 @@ pub type Milestone = open(FieldId) | value(FieldId) | close(FieldId) | end(Field
 
 pub type Format = json | xml(root_name: Text)
 
-pub data Schema { format: Format, fields: List<Field>, timeline: List<Milestone> }
+pub type Schema {
+  pub readonly format: Format,
+  pub readonly fields: List<Field>,
+  pub readonly timeline: List<Milestone>,
+}
+  // A field's `scope` really is the innermost list around it, and its parts come after it.
+  claim every index, field in @fields {
+    match field.form {
+      :scalar(_) => true
+      :record(members) => every member in members {
+        is_part(@fields, member, index, Int(field.scope))
+      }
+      :list(item) => is_part(@fields, item, index, index)
+    }
+  }
+
+spec fn is_part(fields: [Field], part: FieldId, whole: Int, scope: Int) -> Bool {
+  whole < Int(part) < fields.size and Int(fields[Int(part)].scope) == scope
+}
+
+// Parsing one field adds others, but moves none to another list.
+spec fn keeps_scopes(before: [Field], after: [Field]) -> Bool {
+  before.size <= after.size and every index, field in before { after[index].scope == field.scope }
+}
 
 // The document counts as a list whose only item is the root. That puts every other field inside
 // some list, so the top level needs no special handling.
@@ -110,6 +133,8 @@ fn Schema.parse_field(
   scope: FieldId,
 ) -> FieldId {
   max_depth tokens.max_nesting
+  claim keeps_scopes(old @fields, @fields)
+  claim if succeeds { is_part(@fields, result, old @fields.size - 1, Int(scope)) }
 
   field = @add_field(name, path, scope)
   at = tokens.start(edit input)
@@ -130,6 +155,9 @@ fn Schema.parse_field(
 }
 
 fn Schema.parse_items(edit self, edit input: Scanner, list: FieldId, item_path: Str) {
+  proved require Int(list) < @fields.size
+  claim keeps_scopes(old @fields, @fields)
+
   @timeline.push(:open(list))
   item = @parse_field(edit input, "", item_path, list)
   @fields[list].form = :list(item)
@@ -137,10 +165,15 @@ fn Schema.parse_items(edit self, edit input: Scanner, list: FieldId, item_path: 
 }
 
 fn Schema.parse_members(edit self, edit input: Scanner, record: FieldId) {
+  claim keeps_scopes(old @fields, @fields)
+
   scope = @fields[record].scope
   prefix = if record == root { "" } else { "{@fields[record].path}." }
   var members = List<FieldId>()
   while not input.eat_token("}") {
+    invariant keeps_scopes(old @fields, @fields)
+    invariant every member in members { is_part(@fields, member, Int(record), Int(scope)) }
+
     at = tokens.start(edit input)
     name = tokens.name(edit input)
     if members.any(member => @fields[member].name == name) {
