@@ -6,7 +6,7 @@ import ./input { FeedError, Source }
 import ./parser
 import ./schema { Field, FieldId }
 import ./warnings
-import ./samples { Data, Named, Node, Samples, declaration, reachable }
+import ./samples { Data, Named, Node, Samples, declaration, reachable, secret }
 
 data Outcome { output: Text, is_refused: Bool }
 
@@ -166,7 +166,7 @@ test "a product comes out the same as if it were the only one in the feed" (seed
 
 fn has_secret(cell: Cell) -> Bool {
   match cell {
-    :value(value) => value.json().contains(samples.secret)
+    :value(value) => value.json().contains(secret)
     :rows(rows) => rows.all.any(row => row.any(has_secret))
   }
 }
@@ -189,6 +189,21 @@ test "a field that isn't mentioned is never held, even if the reader reports it"
   var samples = Samples.new(seed)
   sample = any_sample(edit samples)
   watch(sample, samples.data(sample.root), cells => expect not cells.any(has_secret))
+}
+
+// The proofs start from the parsed mapping, so this covers the step from its text.
+test "the reader never reports a field that the mapping's text doesn't mention" (seed: u64) {
+  var samples = Samples.new(seed)
+  for _ in 0..10 {
+    sample = any_sample(edit samples)
+    var reader = Reader.new(:json)
+    with Source = Chunks { bytes: samples.data(sample.root).json().bytes, chunk_size: 50 } {
+      reader.read(Selection.new(sample.parsed), event => {
+        expect (sample.source, event is :value(_, :text(text)) and text == secret)
+          == (sample.source, false)
+      })
+    }
+  }
 }
 
 test "with no warning, no area ever holds rows or a joined text" (seed: u64) {

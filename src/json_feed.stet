@@ -83,7 +83,7 @@ fn read_key(edit input: Input, selection: Selection, record: FieldId) -> FieldId
 
 // Sellers mix up "12" and 12, so either spelling will do for any type.
 fn read_scalar(edit input: Input, selection: Selection, field: FieldId, scalar: Scalar) -> Value {
-  proved require selection.is_used(field)
+  proved require selection.is_used(field) and selection.is_mentioned(field)
 
   first = next_token(edit input)
   if first is some('{' | '[') {

@@ -40,14 +40,81 @@ pub fn Mapping.source(self, variable: Variable) -> Place {
   Place { variable: @variables[variable].parent, field: @variables[variable].list }
 }
 
+// Whether the output reads this scalar or loops over this list, anywhere in it.
+pub spec fn Mapping.mentions(self, field: Int) -> Bool { @shape_mentions(@output, field) }
+
+pub spec fn Mapping.shape_mentions(self, shape: Shape, field: Int) -> Bool {
+  match shape {
+    :value(expr) => @expr_mentions(expr, field)
+    :object(members) => any member in members { @shape_mentions(member.shape, field) }
+    :list(entries) => any entry in entries { @shape_mentions(entry, field) }
+    :choice(condition, yes, no) =>
+      @expr_mentions(condition, field) or @shape_mentions(yes, field) or @shape_mentions(no, field)
+    :each(each) => @loop_mentions(each, field)
+  }
+}
+
+pub spec fn Mapping.expr_mentions(self, expr: Expr, field: Int) -> Bool {
+  match expr {
+    :constant(_) => false
+    :field(place) => Int(place.field) == field
+    :call(_, arguments) => any argument in arguments { @expr_mentions(argument, field) }
+    :summary(_, each) => @loop_mentions(each, field)
+  }
+}
+
+pub spec fn Mapping.loop_mentions(self, each: Loop, field: Int) -> Bool {
+  (@variables.get(Int(each.variable)) is some(binding) and Int(binding.list) == field)
+    or @body_mentions(each, field)
+}
+
+pub spec fn Mapping.body_mentions(self, each: Loop, field: Int) -> Bool {
+  (any filter in each.filters { @expr_mentions(filter, field) })
+    or @shape_mentions(each.body, field)
+}
+
+pub spec fn has_field(places: [Place], field: Int) -> Bool {
+  any place in places { Int(place.field) == field }
+}
+
+// Whether a field has the mark that it should, given the marks of its members.
+pub spec fn Mapping.is_marked_right(self, used: [Bool], index: Int) -> Bool {
+  require 0 <= index < used.size == @schema.fields.size
+
+  used[index] == match @schema.fields[index].form {
+    :record(members) => any member in members { used.get(Int(member)) == true }
+    :list(_) => index == Int(schema.document) or @mentions(index)
+    :scalar(_) => @mentions(index)
+  }
+}
+
 // Says which fields the output mentions, along with the records and lists that lead to them.
 pub fn Mapping.used_fields(self) -> SideTable<FieldId, Bool> {
+  // A scalar or a list is marked exactly if it's mentioned, and a record if one of its members is
+  // marked.
+  claim result.items.size == @schema.fields.size
+  claim every index in 0..@schema.fields.size { @is_marked_right(result.items, index) }
+
   var used = SideTable<FieldId, Bool>.filled(@schema.fields, false)
-  for place in @places_in_shape(@output) { used[place.field] = true }
+  places = @places_in_shape(@output)
+  for done, place in places {
+    invariant used.items.size == @schema.fields.size
+    invariant every index, is_used in used.items { is_used == has_field(places[..done], index) }
+
+    used[place.field] = true
+  }
+
   used[schema.document] = true
 
   // A field's members come after it, so going backward visits them first.
   for index in reverse 0..@schema.fields.size {
+    invariant used.items.size == @schema.fields.size
+    invariant every other in 0..@schema.fields.size {
+      if other >= index or @schema.fields[other].form is not :record(_) {
+        @is_marked_right(used.items, other)
+      }
+    }
+
     field = FieldId(index)
     match @schema.fields[field].form {
       :record(members) => used[field] = members.any(member => used[member])
@@ -60,6 +127,8 @@ pub fn Mapping.used_fields(self) -> SideTable<FieldId, Bool> {
 
 // Returns each scalar that's read and each list that's looped over.
 pub fn Mapping.places_in_shape(self, shape: Shape) -> List<Place> {
+  claim every field: Int { has_field(result, field) == @shape_mentions(shape, field) }
+
   match shape {
     :value(expr) => @places_in(expr)
     :object(members) => members.flat_map(member => @places_in_shape(member.shape))
@@ -71,6 +140,8 @@ pub fn Mapping.places_in_shape(self, shape: Shape) -> List<Place> {
 }
 
 pub fn Mapping.places_in(self, expr: Expr) -> List<Place> {
+  claim every field: Int { has_field(result, field) == @expr_mentions(expr, field) }
+
   match expr {
     :constant(_) => []
     :field(place) => [place]
@@ -80,7 +151,14 @@ pub fn Mapping.places_in(self, expr: Expr) -> List<Place> {
 }
 
 pub fn Mapping.places_in_body(self, each: Loop) -> List<Place> {
-  each.filters.flat_map(filter => @places_in(filter)) + @places_in_shape(each.body)
+  claim every field: Int { has_field(result, field) == @body_mentions(each, field) }
+
+  in_filters = each.filters.flat_map(filter => @places_in(filter))
+  prove every field: Int {
+    has_field(in_filters, field) == any filter in each.filters { @expr_mentions(filter, field) }
+  }
+
+  in_filters + @places_in_shape(each.body)
 }
 
 pub fn Mapping.item_path(self, variable: Variable) -> Str {

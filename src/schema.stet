@@ -50,6 +50,9 @@ pub type Schema {
     }
   }
 
+  // The first field is the document.
+  claim @fields.first()?.form is not some(:scalar(_))
+
 spec fn is_part(fields: [Field], part: FieldId, whole: Int, scope: Int) -> Bool {
   whole < Int(part) < fields.size and Int(fields[Int(part)].scope) == scope
 }
@@ -133,6 +136,7 @@ fn Schema.parse_field(
   scope: FieldId,
 ) -> FieldId {
   max_depth tokens.max_nesting
+  proved require @fields.size > 0
   claim keeps_scopes(old @fields, @fields)
   claim if succeeds { is_part(@fields, result, old @fields.size - 1, Int(scope)) }
 
@@ -165,6 +169,7 @@ fn Schema.parse_items(edit self, edit input: Scanner, list: FieldId, item_path: 
 }
 
 fn Schema.parse_members(edit self, edit input: Scanner, record: FieldId) {
+  proved require Int(record) < @fields.size
   claim keeps_scopes(old @fields, @fields)
 
   scope = @fields[record].scope

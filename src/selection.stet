@@ -11,9 +11,14 @@ pub type Selection {
   used: SideTable<FieldId, Bool>,
   members: SideTable<FieldId, Map<List<u8>, FieldId>>,
   has_arrived: SideTable<FieldId, Bool>,  // in the record that's being read
+  pub readonly mapping: ProofOnly<Mapping>,
 }
+  claim identical(@schema, @mapping.schema) and @used.items.size == @schema.fields.size
+  claim every index in 0..@schema.fields.size { @mapping.is_marked_right(@used.items, index) }
 
 pub fn Selection.new(mapping: Mapping) -> Selection {
+  claim identical(result.mapping, mapping)
+
   fields = mapping.schema.fields
   members = SideTable<FieldId, Map<List<u8>, FieldId>>.filled_by(fields, field => {
     :record(declared) = field.form else return Map()
@@ -26,10 +31,16 @@ pub fn Selection.new(mapping: Mapping) -> Selection {
     used: mapping.used_fields(),
     members,
     has_arrived: SideTable.filled(fields, false),
+    mapping: proof_only(mapping),
   }
 }
 
 pub fn Selection.is_used(self, field: FieldId) -> Bool { @used[field] }
+
+// Whether this is a scalar that the mapping's output reads.
+pub spec fn Selection.is_mentioned(self, field: FieldId) -> Bool {
+  @schema.fields.get(Int(field))?.form is some(:scalar(_)) and @mapping.mentions(Int(field))
+}
 
 // Returns none unless the record has a member of that name which the mapping uses.
 pub fn Selection.member(self, record: FieldId, name: [u8]) -> FieldId? {
@@ -60,8 +71,9 @@ pub fn Selection.read(
   take text: Text,
   input: Input,
 ) -> Value {
-  // Every value that a reader reports is made here, so an unused field never becomes one.
-  proved require @is_used(field)
+  // Every value that a reader reports is made here, so a field that the mapping doesn't mention
+  // never becomes one.
+  proved require @is_used(field) and @is_mentioned(field)
 
   if scalar == :text { return :text(text) }
   parse_scalar(scalar, text.trim())

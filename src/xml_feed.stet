@@ -118,6 +118,8 @@ fn read_text(
 }
 
 fn scalar_of(selection: Selection, field: FieldId) -> Scalar {
+  claim if selection.is_used(field) { selection.is_mentioned(field) }
+
   :scalar(scalar) =
     selection.schema.fields[field].form else panic("an attribute or #text is a scalar")
   scalar
