@@ -33,8 +33,15 @@ type Compiler {
   field_areas: Map<FieldId, AreaId> = Map(),
   columns: SideTable<Variable, List<AreaId>>,  // what each replay has read so far
 }
+  claim every area in @program.areas { area.is_scoped_right(@mapping) }
+  claim every field, area in @field_areas {
+    @program.areas.get(Int(area))?.purpose == :field(field)
+  }
+  claim every method { identical(@mapping, old @mapping) }
 
 pub fn compile(mapping: Mapping) -> Program {
+  claim every area in result.areas { area.is_scoped_right(mapping) }
+
   var compiler = Compiler {
     mapping,
     program: Program { areas: [], handlers: List.filled(mapping.schema.timeline.size, []) },
@@ -288,6 +295,9 @@ fn Compiler.code(edit self, expr: Expr, site: Site, edit block: List<Statement>)
 }
 
 fn Compiler.hold(edit self, field: FieldId) -> AreaId {
+  // No two fields share an area.
+  claim @program.areas.get(Int(result))?.purpose == :field(field)
+
   if @field_areas.get(field) is some(area) { return area }
   area = @new_area(:field(field), @mapping.schema.fields[field].scope)
   @field_areas[field] = area
@@ -355,6 +365,8 @@ fn Compiler.list_of(self, variable: Variable) -> FieldId { @mapping.variables[va
 
 // `lifetimes.add_drops` fills in `until`.
 fn Compiler.new_area(edit self, purpose: Purpose, scope: FieldId) -> AreaId {
+  proved require Area { purpose, scope, until: 0 }.is_scoped_right(@mapping)
+
   @program.areas.push(Area { purpose, scope, until: 0 })
   AreaId(@program.areas.size - 1)
 }

@@ -4,6 +4,12 @@ import ./schema { FieldId, Point, Schema }
 
 // Has each area emptied by the last handler that mentions it.
 pub fn add_drops(edit program: Program, declared: Schema) {
+  claim program.areas.size == old program.areas.size
+  claim every index, area in program.areas {
+    area.scope == (old program.areas)[index].scope
+      and area.purpose == (old program.areas)[index].purpose
+  }
+
   for point in 0..program.handlers.size {
     for id in areas_in(program.handlers[point]) {
       edit area = program.areas[id]

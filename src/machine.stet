@@ -20,8 +20,17 @@ pub type Machine {
   next: Point = 0,         // the earliest point that the feed may still reach
   latest: FieldId = schema.document,
 }
+  claim every method { @holding.lists == old @holding.lists }
 
 pub fn Machine.new(mapping: Mapping, program: Program, layout: Layout) -> Machine {
+  proved require every area in program.areas { area.is_scoped_right(mapping) }
+
+  // An area that holds a field is emptied along with the list that the field is in.
+  claim result.holding.lists.size == program.areas.size
+  claim every index, area in program.areas {
+    result.holding.lists[index] == Int(area.scope) and area.is_scoped_right(mapping)
+  }
+
   Machine {
     holding: Holding.new(
       program.areas.map(area => Size(Int(area.scope))),
@@ -39,6 +48,22 @@ pub fn Machine.handle<E>(
   event: Event,
   send: fn([u8]) fails E,
 ) {
+  // Whatever the handlers do, nothing of an item is left in its list's areas once it has closed.
+  claim if succeeds and event is :close(list) {
+    every area, cell in @holding.cells {
+      if @holding.lists[area] == Int(list) { cell is :value(:missing) }
+    }
+  }
+
+  // Only its own events open and close an item.
+  claim if succeeds {
+    @holding.is_open == match event {
+      :open(list) => (old @holding.is_open).with_item_at(Int(list), true)
+      :value(_, _) => old @holding.is_open
+      :close(list) => (old @holding.is_open).with_item_at(Int(list), false)
+    }
+  }
+
   (field, point) = match event {
     :open(list) => (list, declared.opening(list))
     :value(scalar, _) => (scalar, declared.fields[scalar].first)
@@ -74,6 +99,8 @@ fn Machine.catch_up<E>(
   point: Point,
   send: fn([u8]) fails E,
 ) {
+  claim @holding.is_open == old @holding.is_open
+
   while @next < point {
     if declared.timeline[@next] is :open(list) { @next = declared.fields[list].last }
     @run(program.handlers[@next], :missing, send)
@@ -82,6 +109,8 @@ fn Machine.catch_up<E>(
 }
 
 fn Machine.run<E>(edit self, statements: [Statement], current: Value, send: fn([u8]) fails E) {
+  claim @holding.is_open == old @holding.is_open
+
   for statement in statements {
     match statement {
       :put(token) => @writer.put(token)

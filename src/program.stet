@@ -1,5 +1,5 @@
 // What a mapping compiles to: a handler for each point of the feed's timeline, and holding areas.
-import ./mapping { Variable }
+import ./mapping { Mapping, Variable }
 import ./schema { FieldId, Point }
 import ./value { Operation, Summary, Value }
 import ./writer { Token }
@@ -10,6 +10,16 @@ pub data Program { areas: List<Area>, handlers: List<List<Statement>> }
 
 // An area is emptied at `until`, and belongs to the current item of the list `scope`.
 pub data Area { purpose: Purpose, scope: FieldId, until: Point }
+
+// A field's area belongs to the list that the field is in, and so do the rows of a list.
+pub spec fn Area.is_scoped_right(self, mapping: Mapping) -> Bool {
+  match @purpose {
+    :field(field) => mapping.schema.fields.get(Int(field))?.scope == @scope
+    :rows(held) => mapping.variables.get(Int(held.variable)) is some(binding)
+      and mapping.variables.get(Int(binding.parent))?.list == @scope
+    :decision | :total(_, _) => true
+  }
+}
 
 pub type Purpose =
   | field(FieldId)            // a field that came too early
