@@ -33,7 +33,9 @@ type Compiler {
   field_areas: Map<FieldId, AreaId> = Map(),
   columns: SideTable<Variable, List<AreaId>>,  // what each replay has read so far
 }
-  claim every area in @program.areas { area.is_scoped_right(@mapping) }
+  claim every area in @program.areas {
+    area.is_scoped_right(@mapping) and area.holds_only_mentioned(@mapping)
+  }
   claim every field, area in @field_areas {
     @program.areas.get(Int(area))?.purpose == :field(field)
   }
@@ -41,6 +43,7 @@ type Compiler {
 
 pub fn compile(mapping: Mapping) -> Program {
   claim every area in result.areas { area.is_scoped_right(mapping) }
+  claim every area in result.areas { area.holds_only_mentioned(mapping) }
 
   var compiler = Compiler {
     mapping,
@@ -62,6 +65,8 @@ pub fn compile(mapping: Mapping) -> Program {
 
 // Spreads a shape over the handlers from `cursor` on, and returns the point at which it's finished.
 fn Compiler.stream(edit self, shape: Shape, cursor: Point, lane: Lane) -> Point {
+  proved require is_in_output(@mapping, shape)
+
   point = max(cursor, @ready(@mapping.places_in_shape(shape)))
   match shape {
     :object(_) | :list(_) if point > cursor => {
@@ -79,6 +84,8 @@ fn Compiler.stream(edit self, shape: Shape, cursor: Point, lane: Lane) -> Point 
 
 // Streams an object or a list, and returns where it got to and the bracket that has to follow.
 fn Compiler.stream_unclosed(edit self, shape: Shape, start: Point, lane: Lane) -> (Point, Token) {
+  proved require is_in_output(@mapping, shape)
+
   var cursor = start
   match shape {
     :object(members) => {
@@ -107,6 +114,8 @@ fn Compiler.stream_choice(
   cursor: Point,
   lane: Lane,
 ) {
+  proved require is_in_output(@mapping, :choice(condition, yes, no))
+
   point = max(cursor, @ready(@mapping.places_in(condition)))
   is_yes = @decide(condition, point, lane)
   is_no = @new_area(:decision, @mapping.schema.scope_at(point))
@@ -133,6 +142,8 @@ fn Compiler.obstacle(self, each: Loop) -> Reason? {
 
 // Each filter is tested as soon as it can be, and guards all that follows.
 fn Compiler.stream_loop(edit self, each: Loop, outer: Lane) {
+  proved require is_in_output(@mapping, :each(each))
+
   var cursor = @mapping.schema.opening(@list_of(each.variable)), lane = outer
   end = max(cursor, @ready(@mapping.places_in_body(each)))
   filters = each.filters.sorted_by(filter => @ready(@mapping.places_in(filter)))
@@ -154,6 +165,8 @@ fn Compiler.stream_loop(edit self, each: Loop, outer: Lane) {
 
 // Returns an area that holds the condition's value. It stays empty if the lane isn't running.
 fn Compiler.decide(edit self, condition: Expr, point: Point, lane: Lane) -> AreaId {
+  proved require can_read(@mapping, condition, point)
+
   var block = List<Statement>()
   code = @code(condition, Site { point }, edit block)
   area = @new_area(:decision, @mapping.schema.scope_at(point))
@@ -163,6 +176,8 @@ fn Compiler.decide(edit self, condition: Expr, point: Point, lane: Lane) -> Area
 
 // Returns statements that produce a whole shape in one handler, from what's been held.
 fn Compiler.at_once(edit self, shape: Shape, site: Site, sink: Sink) -> List<Statement> {
+  proved require can_write(@mapping, shape, site.point)
+
   var block = List<Statement>()
   match shape {
     :value(expr) => {
@@ -203,6 +218,9 @@ fn Compiler.filtered(
   site: Site,
   sink: Sink,
 ) -> List<Statement> {
+  proved require every filter in filters { can_read(@mapping, filter, site.point) }
+  proved require can_write(@mapping, body, site.point)
+
   filter = filters.first() else return @at_once(body, site, sink)
   var block = List<Statement>()
   code = @code(filter, site, edit block)
@@ -212,10 +230,14 @@ fn Compiler.filtered(
 // Has each item leave a row, and returns statements that run the loop over those rows. A filter
 // that can be tested as the item goes by is, so rejected items and the filter's fields aren't kept.
 fn Compiler.replay(edit self, each: Loop, site: Site, sink: Sink) -> List<Statement> {
+  proved require can_write(@mapping, :each(each), site.point)
+
   variable = each.variable
   source = @mapping.source(variable)
   var early = List<Expr>(), late = List<Expr>()
   for filter in each.filters {
+    invariant every sorted in early + late { can_read(@mapping, sorted, site.point) }
+
     places = outside(@mapping.places_in(filter), Variable(Int(variable) + 1))
     if @is_known_in(variable, places) { early.push(filter) } else { late.push(filter) }
   }
@@ -227,6 +249,9 @@ fn Compiler.replay(edit self, each: Loop, site: Site, sink: Sink) -> List<Statem
   // `keep` uses no sink, so any will do.
   var lane = Lane { sink }
   for filter in early.sorted_by(filter => @ready(@mapping.places_in(filter))) {
+    invariant identical(@mapping, old @mapping)
+
+    prove can_read(@mapping, filter, site.point)
     point = max(@mapping.schema.opening(source.field), @ready(@mapping.places_in(filter)))
     lane.guard = @decide(filter, point, lane)
   }
@@ -253,6 +278,9 @@ fn Compiler.take_lookup(
   site: Site,
   edit block: List<Statement>,
 ) -> Lookup? {
+  proved require every filter in filters { can_read(@mapping, filter, site.point) }
+  claim every filter in filters { can_read(@mapping, filter, site.point) }
+
   for index in 0..filters.size {
     :call(:equal, [left, right]) = filters[index] else continue
     (key, other) =
@@ -280,6 +308,19 @@ fn Compiler.key_of(self, variable: Variable, own: Expr, other: Expr) -> (FieldId
 
 // Any statements that have to run just before the code are added to `block`.
 fn Compiler.code(edit self, expr: Expr, site: Site, edit block: List<Statement>) -> Code {
+  // No field is read in a handler that runs before the field has arrived.
+  proved require can_read(@mapping, expr, site.point)
+
+  // A field is the handler's own value, or else comes from its own area or a column copied from it.
+  claim if expr is :field(place) {
+    match result {
+      :current => @mapping.schema.fields[place.field].last == site.point
+      :held(slot) => @area_behind(slot) is some(area)
+        and @program.areas.get(Int(area))?.purpose == :field(place.field)
+      :constant(_) | :call(_, _) => false
+    }
+  }
+
   match expr {
     :constant(value) => :constant(value)
     :field(place) if @ready([place]) == site.point => :current
@@ -295,6 +336,8 @@ fn Compiler.code(edit self, expr: Expr, site: Site, edit block: List<Statement>)
 }
 
 fn Compiler.hold(edit self, field: FieldId) -> AreaId {
+  proved require @mapping.mentions(Int(field))
+
   // No two fields share an area.
   claim @program.areas.get(Int(result))?.purpose == :field(field)
 
@@ -314,6 +357,8 @@ fn Compiler.total(
   site: Site,
   edit block: List<Statement>,
 ) -> Slot {
+  proved require can_write(@mapping, :each(each), site.point)
+
   places = outside(@mapping.places_in_shape(:each(each)), each.variable)
   if places.first_where(place => @is_known_in(place.variable, places)) is some(innermost) {
     list = @list_of(innermost.variable)
@@ -333,6 +378,13 @@ fn Compiler.slot(edit self, variable: Variable, area: AreaId, site: Site) -> Slo
   if site.replays.has(variable) { :column(variable, @column(variable, area)) } else { :area(area) }
 }
 
+spec fn Compiler.area_behind(self, slot: Slot) -> AreaId? {
+  match slot {
+    :area(area) => area
+    :column(variable, column) => (try @columns.items.get(Int(variable))).get(column)
+  }
+}
+
 fn Compiler.column(edit self, variable: Variable, area: AreaId) -> Size {
   edit columns = @columns[variable]
   columns.push_unique(area)
@@ -341,6 +393,10 @@ fn Compiler.column(edit self, variable: Variable, area: AreaId) -> Size {
 
 // Returns the point by which all these fields have arrived, or are known to be missing.
 fn Compiler.ready(self, places: [Place]) -> Point {
+  claim every field: Int {
+    if mapping.has_field(places, field) { has_arrived(@mapping, field, result) }
+  }
+
   places.map(place => @mapping.schema.fields[place.field].last).max() else 0
 }
 
@@ -366,6 +422,7 @@ fn Compiler.list_of(self, variable: Variable) -> FieldId { @mapping.variables[va
 // `lifetimes.add_drops` fills in `until`.
 fn Compiler.new_area(edit self, purpose: Purpose, scope: FieldId) -> AreaId {
   proved require Area { purpose, scope, until: 0 }.is_scoped_right(@mapping)
+  proved require if purpose is :field(field) { @mapping.mentions(Int(field)) }
 
   @program.areas.push(Area { purpose, scope, until: 0 })
   AreaId(@program.areas.size - 1)
@@ -380,4 +437,32 @@ fn Compiler.emit(edit self, point: Point, lane: Lane, statements: [Statement]) {
   }
 
   handler.push(:when(test, statements, []))
+}
+
+// Whether the feed has gone as far as the end of this field, when it's at `point`.
+spec fn has_arrived(mapping: Mapping, field: Int, point: Int) -> Bool {
+  mapping.schema.fields.get(field) is some(declared) and declared.last <= point
+}
+
+spec fn is_in_output(mapping: Mapping, shape: Shape) -> Bool {
+  every field: Int {
+    if mapping.shape_mentions(shape, field) { mapping.mentions(field) }
+  }
+}
+
+// Whether the output mentions each of the shape's fields, and they've all arrived by `point`.
+spec fn can_write(mapping: Mapping, shape: Shape, point: Int) -> Bool {
+  every field: Int {
+    if mapping.shape_mentions(shape, field) {
+      mapping.mentions(field) and has_arrived(mapping, field, point)
+    }
+  }
+}
+
+spec fn can_read(mapping: Mapping, expr: Expr, point: Int) -> Bool {
+  every field: Int {
+    if mapping.expr_mentions(expr, field) {
+      mapping.mentions(field) and has_arrived(mapping, field, point)
+    }
+  }
 }

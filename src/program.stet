@@ -21,6 +21,10 @@ pub spec fn Area.is_scoped_right(self, mapping: Mapping) -> Bool {
   }
 }
 
+pub spec fn Area.holds_only_mentioned(self, mapping: Mapping) -> Bool {
+  if @purpose is :field(field) { mapping.mentions(Int(field)) } else { true }
+}
+
 pub type Purpose =
   | field(FieldId)            // a field that came too early
   | decision                  // whether a filter passed, or a branch was taken
