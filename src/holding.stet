@@ -8,11 +8,46 @@ pub type Cell = value(Value) | rows(Frozen<Rows>)
 
 // What's been kept of a list's items, a row for each. If the rows have a key column, `by_key` has
 // the positions of those with each key.
-pub data Rows { all: List<List<Cell>> = [], by_key: Map<Value, List<Size>> = Map() }
+pub type Rows {
+  pub readonly all: List<List<Cell>> = [],
+  pub readonly key_column: Size?,
+  by_key: Map<Value, List<Size>> = Map(),
+}
+  claim every key: Value { (@by_key.get(key) else []) == scan(@all, @key_column, key) }
+
+// Whether this row's key equals `wanted`, as `Operation.equal` is proved to mean it.
+pub spec fn has_key(row: [Cell], key_column: Size?, wanted: Value) -> Bool {
+  key_column is some(column)
+    and row.get(column) is some(:value(key))
+    and key is not :missing
+    and key == wanted
+}
+
+// Finds rows without an index.
+pub spec fn scan(rows: [List<Cell>], key_column: Size?, wanted: Value) -> [Int] {
+  last = rows.last() else return []
+  scan(rows[..rows.size - 1], key_column, wanted)
+    + if has_key(last, key_column, wanted) { [rows.size - 1] } else { [] }
+}
+
+// Returns the positions of the rows whose key equals `wanted`.
+pub fn Rows.look_up(self, wanted: Value) -> List<Size> {
+  // The index finds the same rows as testing each one would, in the same order.
+  claim result == scan(@all, @key_column, wanted)
+
+  copy (@by_key.get(wanted) else return [])
+}
 
 // A missing key equals nothing, so no lookup could find its row.
-fn Rows.add(edit self, row: [Cell], key_column: Size?) {
-  if key_column is some(column) {
+fn Rows.add(edit self, row: [Cell]) {
+  claim @key_column == old @key_column
+  claim if @key_column is some(column) and row.get(column) is some(:value(:missing)) {
+    identical(@all, old @all)
+  } else {
+    identical(@all, old @all + [row])
+  }
+
+  if @key_column is some(column) {
     :value(key) = row[column] else panic("a key is a field")
     if key is :missing { return }
     @by_key.get_or_insert(key, []).push(@all.size)
@@ -100,6 +135,6 @@ pub fn Holding.keep(edit self, area: Size, row: [Cell], key_column: Size? = none
   require @is_in_use(area)
   claim differ_only_at(area, old self, self)
 
-  if @cells[area] is :value(_) { @cells[area] = :rows(Frozen.of(Rows {})) }
-  if edit @cells[area] is :rows(frozen) { frozen.edit_value(rows => rows.add(row, key_column)) }
+  if @cells[area] is :value(_) { @cells[area] = :rows(Frozen.of(Rows { key_column })) }
+  if edit @cells[area] is :rows(frozen) { frozen.edit_value(rows => rows.add(row)) }
 }

@@ -126,7 +126,7 @@ fn Machine.run<E>(edit self, statements: [Statement], current: Value, send: fn([
         // The area is still empty if no item was kept.
         :rows(rows) = copy @cell(slot) else continue
         positions = match lookup {
-          some(key) => copy (rows.by_key.get(@evaluate(key.wanted, current)) else continue)
+          some(key) => rows.look_up(@evaluate(key.wanted, current))
           none => List.filled_by(rows.all.size, at => Size(at))
         }
 

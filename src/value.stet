@@ -79,6 +79,9 @@ fn are_equal(a: Value, b: Value) -> Bool { a is not :missing and a == b }
 
 // Never fails. The arguments have kinds that `result_kind` accepts, though any may be missing.
 pub fn Operation.apply(self, arguments: [Value]) -> Value {
+  // A lookup's index relies on this.
+  claim if self == :equal and arguments is [a, b] { result == :flag(a is not :missing and a == b) }
+
   match (self, arguments) {
     (:either, [a, b]) => :flag(a.is_true() or b.is_true())
     (:both, [a, b]) => :flag(a.is_true() and b.is_true())
