@@ -14,6 +14,8 @@ pub type Number { units: Integer, places: Size }
 fn power_of_ten(exponent: Size) -> Integer { Integer.from_int(10).pow(exponent) }
 
 fn normalized(take units: Integer, places: Size) -> Number {
+  claim if places == 0 { result.is_whole(units.value()) }
+
   var number = Number { units, places }
   while number.places > 0 and not number.units.magnitude.is_odd() {
     tenth = number.units.div_rem_truncated(Integer.from_int(10)) else panic("ten isn't zero")
@@ -24,7 +26,20 @@ fn normalized(take units: Integer, places: Size) -> Number {
   number
 }
 
-pub fn Number.from_int(n: Int) -> Number { Number { units: Integer.from_int(n), places: 0 } }
+pub spec fn Number.is_whole(self, n: Int) -> Bool { @places == 0 and @units.value() == n }
+
+pub proof fn Number.whole_is_unique(self, other: Number, n: Int) {
+  require @is_whole(n), other.is_whole(n)
+  claim self == other
+
+  @units.equals_by_value(other.units)
+}
+
+pub fn Number.from_int(n: Int) -> Number {
+  claim result.is_whole(n)
+
+  Number { units: Integer.from_int(n), places: 0 }
+}
 
 // Reads text such as "-19.90" or "1e3". Returns none for anything else, or if it has more than
 // `max_digits` digits on one side of the point.
@@ -78,6 +93,12 @@ fn Number.units_at(self, places: Size) -> Integer {
 }
 
 pub fn Number.plus(self, other: Number) -> Number {
+  claim if @is_whole(0) { result == other }
+  claim every n: Int {
+    if @is_whole(n) and other.is_whole(1) { result.is_whole(n + 1) }
+  }
+
+  if @units.is_zero() { return other }
   places = max(@places, other.places)
   normalized(@units_at(places).add(other.units_at(places)), places)
 }

@@ -6,6 +6,7 @@ import ./event { Event }
 import ./mapping { Expr, Loop, Mapping, Shape }
 import ./number { Number }
 import ./schema { FieldId }
+import ./totals
 import ./value { Operation, Summary, Value }
 import ./writer { Writer }
 
@@ -83,12 +84,35 @@ fn as_value(tree: Tree) -> Value {
 }
 
 fn summarize(summary: Summary, entries: [Value]) -> Value {
+  // Taking the entries one at a time, as the handlers do, gives the same answer.
+  claim if totals.running(summary, entries) is some(total) {
+    result == totals.finished(summary, total)
+  }
+
   present = entries.filter(entry => entry is not :missing)
+  proof totals.describe(summary, entries)
   match summary {
-    :count => :number(Number.from_int(entries.size))
+    :count => {
+      count = Number.from_int(entries.size)
+      proof {
+        if totals.running(summary, entries) is some(total)
+            and totals.finished(summary, total) is :number(other) {
+          count.whole_is_unique(other, entries.size)
+        }
+      }
+
+      :number(count)
+    }
     :sum => {
       var sum = Value.number(Number.from_int(0))
-      for entry in present { sum = Operation.plus.apply([sum, entry]) }
+      for done, entry in present {
+        invariant if totals.running(:sum, present[..done]) is some(total) {
+          sum == totals.finished(:sum, total)
+        }
+
+        sum = Operation.plus.apply([sum, entry])
+      }
+
       sum
     }
     :min => extreme(present, :less)
@@ -105,8 +129,21 @@ fn summarize(summary: Summary, entries: [Value]) -> Value {
 }
 
 fn extreme(values: [Value], beats: Operation) -> Value {
+  proved require beats is :less | :greater and every value in values { value is not :missing }
+  spec summary = if beats == :less { Summary.min } else { Summary.max }
+  claim if totals.running(summary, values) is some(total) { result == total }
+
   var best = values.first() else return :missing
-  for value in values {
+  for done, value in values {
+    invariant best is not :missing
+    invariant if done == 0 {
+      best == values[0]
+    } else if totals.running(summary, values[..done]) is some(total) {
+      best == total
+    } else {
+      true
+    }
+
     if beats.apply([value, copy best]).is_true() { best = value }
   }
 
