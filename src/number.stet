@@ -14,16 +14,31 @@ pub type Number { units: Integer, places: Size }
 fn power_of_ten(exponent: Size) -> Integer { Integer.from_int(10).pow(exponent) }
 
 fn normalized(take units: Integer, places: Size) -> Number {
-  claim if places == 0 { result.is_whole(units.value()) }
+  claim result.is_exactly(units.value(), places)
 
+  spec exact = units.value()
   var number = Number { units, places }
   while number.places > 0 and not number.units.magnitude.is_odd() {
+    invariant number.is_exactly(exact, places)
+
     tenth = number.units.div_rem_truncated(Integer.from_int(10)) else panic("ten isn't zero")
     if not tenth.remainder.is_zero() { break }
     number = Number { units: tenth.quotient, places: number.places - 1 }
   }
 
   number
+}
+
+// The number times 10^places.
+pub spec fn Number.scaled(self, places: Int) -> Int {
+  require places >= @places
+
+  @units.value() * big.power(10, places - @places)
+}
+
+// Whether the number is `units / 10^places`.
+pub spec fn Number.is_exactly(self, units: Int, places: Int) -> Bool {
+  @places <= places and @scaled(places) == units
 }
 
 pub spec fn Number.is_whole(self, n: Int) -> Bool { @places == 0 and @units.value() == n }
@@ -88,11 +103,14 @@ pub fn Number.to_size(self) -> Size? {
 
 fn Number.units_at(self, places: Size) -> Integer {
   require places >= @places
+  claim result.value() == @scaled(places)
 
   if places == @places { @units } else { @units.mul(power_of_ten(places - @places)) }
 }
 
 pub fn Number.plus(self, other: Number) -> Number {
+  spec common = max(@places, other.places)
+  claim result.is_exactly(@scaled(common) + other.scaled(common), common)
   claim if @is_whole(0) { result == other }
   claim every n: Int {
     if @is_whole(n) and other.is_whole(1) { result.is_whole(n + 1) }
@@ -103,9 +121,15 @@ pub fn Number.plus(self, other: Number) -> Number {
   normalized(@units_at(places).add(other.units_at(places)), places)
 }
 
-pub fn Number.negated(self) -> Number { Number { units: @units.neg(), places: @places } }
+pub fn Number.negated(self) -> Number {
+  claim result.is_exactly(-@units.value(), @places)
+
+  Number { units: @units.neg(), places: @places }
+}
 
 pub fn Number.times(self, other: Number) -> Number {
+  claim result.is_exactly(@units.value() * other.units.value(), @places + other.places)
+
   normalized(@units.mul(other.units), @places + other.places)
 }
 
@@ -126,6 +150,9 @@ pub fn Number.rounded(self, places: Size) -> Number {
 
 // Returns a number that's below, at or above zero, as this one is below, at or above `other`.
 pub fn Number.compare(self, other: Number) -> Int {
+  spec common = max(@places, other.places)
+  claim result.sign() == (@scaled(common) - other.scaled(common)).sign()
+
   places = max(@places, other.places)
   @units_at(places).compare(other.units_at(places))
 }

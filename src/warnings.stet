@@ -8,6 +8,9 @@ import ./schema { FieldId }
 pub data Warning { line: Int, message: Text }
 
 pub fn of(mapping: Mapping, program: Program) -> List<Warning> {
+  // Each area for rows or for a joined text gets its warning.
+  claim result.size == program.areas.count(area => area.purpose is :rows(_) | :total(:join(_), _))
+
   var warnings = List<Warning>()
   for id: AreaId, area in program.areas {
     (variable, why) = match area.purpose {
