@@ -1,4 +1,5 @@
 // The rules in NOTES.md, tried on random declarations, mappings and feeds.
+import io
 import json
 import ./helpers { Chunks }
 import ./holding { Cell }
@@ -282,4 +283,17 @@ test "an XML feed that's cut short or runs on is refused, and its output isn't J
     outcome = attempt(sample.for_xml(), damaged)
     expect outcome.is_refused and json.find_error(outcome.output, false) is not none
   }
+}
+
+// All of the document has come, but only the end of the input says that nothing follows it.
+test "a read that fails isn't taken for the end of the feed"
+    with Source = Chunks { bytes: [], chunk_size: 1 } {
+  (format, feed) = each(("json", `{"a": "x"}`), (`xml "c"`, "<c><a>x</a></c>"))
+  parsed = parser.parse("feed {format} \{ a: text } output [a]")
+  Source.next_chunk.answer_next(:chunk(feed.bytes))
+  Source.next_chunk.answer_next(each(:failed(io.error("feed", :closed)), :timed_out, :canceled))
+
+  var output = ""
+  expect streaming(parsed, :compact, bytes => output.add(bytes.utf8_lossy())) fails
+  expect output == `["x"`
 }

@@ -62,6 +62,10 @@ test "nothing is kept of a field that's passed over" {
 test "a feed that doesn't fit its declaration is refused" {
   expect events("\{\n  \"n\": \"abc\"}") == "2:13: n should be a number such as 1234.56"
   expect events(`{"br": "19.90"}`) == "1:15: br should be a number such as 1.234,56"
+  expect events(`{"ok": "sim"}`) == "1:13: ok should be true or false"
+  expect events(concat([[0xEF, 0xBB], "\{}"]))
+    == "1:3: the feed starts with a damaged byte order mark"
+  expect events(`{"a": "\u00`) == "1:12: expected an escape, but the feed ends"
   expect events(`{"a": []}`) == "1:7: expected text for a"
   expect events(`{"xs": {}}`) == "1:8: expected a list for xs"
   expect events(`{"xs": [], "xs": []}`) == "1:17: xs comes twice"

@@ -35,6 +35,7 @@ fn tags(feed: [u8]) -> Text {
 test "tags, attributes and text" {
   expect tags(`<g:a x = "1'" y='&quot;"'>é &amp; &#231;&#xE3;<b/></g:a >`)
     == `(g:a x=1' y="":é & çã(b::g:a)`
+  expect tags("<a>&lt;&gt;&apos;</a>") == "(a:<>':a)"
   expect tags("<a x='1\r\n2&#10;'>3\r\n4\r5</a>") == "(a x=1 2\n:3\n4\n5:a)"
 }
 
@@ -46,6 +47,7 @@ test "CDATA is text, and other markup is passed over" {
 test "the declared encoding is followed" {
   latin: List<u8> = concat(["<pre", [0xE7], "o>", [0x80, 0x93, 0x9F, 0xA0]])
   expect tags(concat([`<?xml version="1.0" encoding="ISO-8859-1"?>`, latin])) == "(preço:€“Ÿ\u{A0}"
+  expect tags(`<?xml version="1.0" encoding="UTF-8" standalone='yes'?><a>ç`) == "(a:ç"
   expect tags(latin) == "this isn't UTF-8, and no other encoding is declared"
   expect tags(`<?xml encoding="Shift_JIS"?>`)
     == "the encoding has to be UTF-8, ISO-8859-1 or Windows-1252"
@@ -58,5 +60,6 @@ test "bad syntax is refused" {
   expect tags("<a x=1>") == "expected a value in quotes"
   expect tags("<a x='<'>") == "expected a closing quote"
   expect tags("< a>") == "expected a name"
+  expect tags("<!DOCTYPE a [") == "expected `>`, but the feed ends"
   expect tags("<a><!-- x") == "expected `-->`, but the feed ends"
 }
