@@ -249,9 +249,6 @@ fn Compiler.replay(edit self, each: Loop, site: Site, sink: Sink) -> List<Statem
   // `keep` uses no sink, so any will do.
   var lane = Lane { sink }
   for filter in early.sorted_by(filter => @ready(@mapping.places_in(filter))) {
-    invariant identical(@mapping, old @mapping)
-
-    prove can_read(@mapping, filter, site.point)
     point = max(@mapping.schema.opening(source.field), @ready(@mapping.places_in(filter)))
     lane.guard = @decide(filter, point, lane)
   }

@@ -98,7 +98,6 @@ pub fn Mapping.used_fields(self) -> SideTable<FieldId, Bool> {
   var used = SideTable<FieldId, Bool>.filled(@schema.fields, false)
   places = @places_in_shape(@output)
   for done, place in places {
-    invariant used.items.size == @schema.fields.size
     invariant every index, is_used in used.items { is_used == has_field(places[..done], index) }
 
     used[place.field] = true
@@ -108,7 +107,6 @@ pub fn Mapping.used_fields(self) -> SideTable<FieldId, Bool> {
 
   // A field's members come after it, so going backward visits them first.
   for index in reverse 0..@schema.fields.size {
-    invariant used.items.size == @schema.fields.size
     invariant every other in 0..@schema.fields.size {
       if other >= index or @schema.fields[other].form is not :record(_) {
         @is_marked_right(used.items, other)

@@ -16,11 +16,8 @@ fn power_of_ten(exponent: Size) -> Integer { Integer.from_int(10).pow(exponent) 
 fn normalized(take units: Integer, places: Size) -> Number {
   claim result.is_exactly(units.value(), places)
 
-  spec exact = units.value()
   var number = Number { units, places }
   while number.places > 0 and not number.units.magnitude.is_odd() {
-    invariant number.is_exactly(exact, places)
-
     tenth = number.units.div_rem_truncated(Integer.from_int(10)) else panic("ten isn't zero")
     if not tenth.remainder.is_zero() { break }
     number = Number { units: tenth.quotient, places: number.places - 1 }

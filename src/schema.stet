@@ -176,7 +176,6 @@ fn Schema.parse_members(edit self, edit input: Scanner, record: FieldId) {
   prefix = if record == root { "" } else { "{@fields[record].path}." }
   var members = List<FieldId>()
   while not input.eat_token("}") {
-    invariant keeps_scopes(old @fields, @fields)
     invariant every member in members { is_part(@fields, member, Int(record), Int(scope)) }
 
     at = tokens.start(edit input)

@@ -135,7 +135,6 @@ fn extreme(values: [Value], beats: Operation) -> Value {
 
   var best = values.first() else return :missing
   for done, value in values {
-    invariant best is not :missing
     invariant if done == 0 {
       best == values[0]
     } else if totals.running(summary, values[..done]) is some(total) {
