@@ -1,5 +1,6 @@
 // The holding areas of a running program. Each belongs to one of the feed's lists, and this module
 // is what keeps an item's data from outliving the item, whatever the handlers do.
+import ./totals
 import ./value { Summary, Value }
 
 // An empty area holds a missing value. Rows are frozen so that a replay, or a row of an outer list,
@@ -38,10 +39,14 @@ pub fn Rows.look_up(self, wanted: Value) -> List<Size> {
   copy (@by_key.get(wanted) else return [])
 }
 
+spec fn has_no_key(row: [Cell], key_column: Size?) -> Bool {
+  key_column is some(column) and row.get(column) is some(:value(:missing))
+}
+
 // A missing key equals nothing, so no lookup could find its row.
 fn Rows.add(edit self, row: [Cell]) {
   claim @key_column == old @key_column
-  claim if @key_column is some(column) and row.get(column) is some(:value(:missing)) {
+  claim if has_no_key(row, @key_column) {
     identical(@all, old @all)
   } else {
     identical(@all, old @all + [row])
@@ -125,14 +130,28 @@ pub fn Holding.set(edit self, area: Size, take value: Value) {
 
 pub fn Holding.add(edit self, area: Size, summary: Summary, take entry: Value) {
   require @is_in_use(area)
+  claim if (old @cells)[area] is :value(before)
+      and totals.added(summary, before, entry) is some(after) {
+    @cells[area] is :value(held) and held == after
+  }
+
   claim differ_only_at(area, old self, self)
 
   :value(total) = edit @cells[area] else panic("an area for a total never holds rows")
   summary.add(edit total, entry)
 }
 
+spec fn rows_in(cell: Cell) -> [List<Cell>] {
+  if cell is :rows(rows) { rows.all } else { [] }
+}
+
 pub fn Holding.keep(edit self, area: Size, row: [Cell], key_column: Size? = none) {
   require @is_in_use(area)
+
+  // The row goes after those that the area has, unless its key is missing.
+  claim @cells[area] is :rows(rows)
+    and (has_no_key(row, rows.key_column)
+      or identical(rows.all, rows_in((old @cells)[area]) + [row]))
   claim differ_only_at(area, old self, self)
 
   if @cells[area] is :value(_) { @cells[area] = :rows(Frozen.of(Rows { key_column })) }

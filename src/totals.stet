@@ -3,7 +3,7 @@
 import ./value { Summary, Value }
 
 // To a proof, this is none if `add` doesn't return.
-fn added(summary: Summary, total: Value, entry: Value) -> Value? {
+pub fn added(summary: Summary, total: Value, entry: Value) -> Value? {
   var next = total
   summary.add(edit next, entry)
   some(next)
