@@ -8,7 +8,7 @@
   declaration alone, before any feed is read. The output's order is never changed, and arithmetic
   is never rearranged, to save memory. A field that the output may need is held even for an item
   whose filter or `if` turns out not to need it, and two loops over one held list each have their
-  own rows.
+  own rows. A loop over held rows writes no entry until it can write them all.
 
 ## Rules that must always hold
 1. What I get from streaming is, byte for byte, what I'd get with the whole catalog in memory.

@@ -89,23 +89,59 @@ A missing value is written as `null`, and a missing list is empty. NOTES.md has 
 
 ## What's proved, and what's tested
 
-**Proved**
-- When an item such as a product opens, the holding areas that belong to its list are empty. Closing
-  it leaves other lists' areas alone, and storing in one area changes no other. That the compiler
-  gives each area to the right list is only tested.
-- The function that turns a feed's text into a value is never called for a field that's marked as
-  unused. The marking is only tested.
+The proofs start from the parsed mapping. That the parser reads your text rightly is only tested.
 
-**Checked at run time:** nothing is stored in an area unless its list has an item open.
+**Streaming gives the same bytes as `--whole`.** As a whole this is only tested. These parts of it
+are proved:
+- Adding a list's entries to a running total, one at a time, gives the same `count`, `sum`, `min`,
+  `max`, `first`, `last`, `any`, `all` or `join` as `--whole` works out from all of them. Both sides
+  add and compare values with the same functions. That the handlers add the right entries, and read
+  the total at the right time, is only tested.
+- A lookup's index finds exactly the held rows whose key is `==` to the wanted value, in their order.
+  Which rows are kept, and which key is looked up, is only tested.
+- The compiler reads a field as the value of its own handler, or else from that field's own area or
+  a column copied from it, and never plans a read for before the field's place in the feed. That the
+  code goes in the handler it was planned for, that a column is the right loop's, and that the area
+  is filled by then and not yet dropped, is only tested.
 
-**Tested** on random declarations, mappings and feeds:
+**Nothing leaks from one product into the next.** It's proved that:
+- A field's area belongs to the innermost list that the field is declared in, and the rows of a held
+  list belong to the list of the loop that it's reached through, or else to the whole feed.
+- Whatever the handlers do, an item's closing event leaves all of its list's areas empty, and they're
+  still empty when the next item opens. Only its own events open or close an item.
+- Closing an item leaves other lists' areas alone, and storing in one area changes no other.
+
+That the readers send those events at the right places, and that totals and the results of filters
+and `if`s belong to the right list, is only tested. It's checked at run time that nothing is stored
+in an area unless its list has an item open, and that an item never opens before the last has closed.
+
+**Unused fields are never held.** It's proved that:
+- A scalar or a list is marked as used exactly if the output mentions it, and a record exactly if
+  one of its members is marked.
+- The function that turns a feed's text into a value is never called for a field that the output
+  doesn't mention, and the compiler makes no area for one.
+
+That the readers keep none of the bytes that they pass over is only measured, as below.
+
+**Also proved:** adding, negating, multiplying and ordering numbers is exact, and there are as many
+warnings as there are areas for rows or joined texts. Reading, writing, dividing and rounding
+numbers, `==` on them, and what a warning says, are only tested.
+
+**Tested** on random declarations, mappings and feeds, which include copies of records and lists,
+XML's attributes and `#text`, comma numbers, nulls, and a list as the root:
 - Streaming gives the same bytes as `--whole`, and XML the same as JSON. The two modes share the
-  mapping's parser, the readers, the operators and the writer, which have tests of their own.
+  parser, the readers, the operators and the writer. Those have tests of their own, and a copy of a
+  whole feed is compared with the data that it was made from.
 - A product comes out the same as if it were the only one in the feed.
-- A field that the mapping doesn't mention is never in a holding area.
+- A field that the mapping's text doesn't mention is never reported by the JSON reader, or held.
 - With no warning, no area ever holds rows or a joined text.
-- A feed that's out of order is refused or converted correctly, and one that's cut short is refused.
-  The output of a refused feed isn't valid JSON.
-- Arithmetic is exact.
+- Each area is dropped by the last handler that can read it.
+- After each event, the texts that are held are exactly those that the output needs and can't write
+  yet, except that a list's first item may wait with the rest. That's tried on feeds with no field
+  missing, and on mappings of copies, loops, `+`, `count`, and conditions that are just a flag.
+- A JSON or XML feed that's out of order is refused or converted correctly, and one that's cut short
+  is refused. The output of a refused feed isn't valid JSON.
 
-That no more is held than has to be is tested on examples, and on every order of four fields.
+**Measured** by test/memory.sh, which needs GNU time: the built program's peak memory stays within
+4 MB of a tiny feed's, with 40 MB of blanks, comments or unused fields, and with 40 MB of products
+or of output.
