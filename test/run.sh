@@ -21,3 +21,15 @@ code=0
 head -c 300 "$examples/shop.json" | "$PROGRAM" convert "$examples/shop.map" > out 2> err || code=$?
 [ "$code" = 1 ]
 grep -qF 'the feed ends' err
+
+# A simulated standard input is never a file, so this can't be tried in src/main.tests.
+cp "$examples/shop.json" feed.json
+code=0
+"$PROGRAM" convert "$examples/shop.map" --out feed.json < feed.json 2> err || code=$?
+cmp "$examples/shop.json" feed.json
+[ "$code" = 2 ]
+grep -qF 'is one of the inputs' err
+
+# Another file may still be replaced.
+"$PROGRAM" convert "$examples/catalog.map" --compact --out feed.json < "$examples/catalog.xml"
+cmp streamed feed.json
