@@ -58,14 +58,18 @@ fn run_compiler(file: cli.File) {
   }
 }
 
+// With no path, the feed is standard input, which may be redirected from a file.
+fn is_the_feed(file: Path, feed: Path?) -> Bool {
+  if feed is some(path) { return io.is_same_file(file, path) }
+  Stdin.stat_file() is :ok(input) and io.stat(file) is some(other) and input.is_same_file(other)
+}
+
 fn run_conversion(file: cli.File, options: Conversion) {
   mapping = load(file)
   path = options.feed?.path()
-  if options.out is some(out) {
-    if io.is_same_file(out.path(), file.path())
-        or (path is some(feed) and io.is_same_file(out.path(), feed)) {
-      fail cli.invalid("feedmap", "--out is one of the inputs")
-    }
+  if options.out is some(out)
+      and (io.is_same_file(out.path(), file.path()) or is_the_feed(out.path(), path)) {
+    fail cli.invalid("feedmap", "--out is one of the inputs")
   }
 
   layout: Layout = if options.compact { :compact } else { :indented }
