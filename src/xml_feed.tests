@@ -59,3 +59,15 @@ test "only blank text may be outside the root element" {
   expect events(each("{stray}<c/>", "<c/>{stray}"))
     .ends_with("there's text outside the root element")
 }
+
+const latin_1 = `<?xml version="1.0" encoding="ISO-8859-1"?>`
+
+test "a declaration inside a product can't change how the next one is read" {
+  expect events("<c><p><unused>{latin_1}</unused></p><p><name>ç</name></p></c>")
+    == "20: an XML declaration can't be inside an element"
+}
+
+// An editor that saves a feed as UTF-8 adds the mark, and leaves the declaration as it was.
+test "a byte order mark outranks the declared encoding" {
+  expect events("\u{FEFF}{latin_1}<c><p><name>ç</name></p></c>") == `( ( name="ç" ) )`
+}
