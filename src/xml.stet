@@ -5,6 +5,8 @@ import ./input { Input }
 type Encoding = utf8 | windows_1252
 
 pub type Xml { pub input: Input, encoding: Encoding = :utf8 }
+  // Nothing inside the root element, such as one product, changes how the rest is decoded.
+  claim every method except [next_outer_tag] { @encoding == old @encoding }
 
 // After `start`, call `next_attribute` until the tag ends.
 pub type Tag = start(Text) | end(Text) | end_of_feed
