@@ -35,6 +35,7 @@
   unquoted JSON number always has a decimal point.
 - A number with more than 5,000 digits on one side of the point is refused.
 - XML may be in UTF-8, ISO-8859-1 or Windows-1252, and the last two are both read as Windows-1252.
+  A UTF-8 byte order mark outranks the declared encoding.
 - An XML element's text is trimmed, and one that's declared as a scalar can't contain elements.
 - Text outside XML's root element has to be blank, and can't be written as an entity or as CDATA.
 - XML's attributes may come in any order, but are declared before the elements. Namespace prefixes

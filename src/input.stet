@@ -94,10 +94,14 @@ pub fn Input.stop_keeping(edit self) { @room = 0 }
 
 const byte_order_mark: [u8; 3] = [0xEF, 0xBB, 0xBF]
 
-pub fn Input.pass_byte_order_mark(edit self) {
-  if @peek() == byte_order_mark[0] and not @eat_text(byte_order_mark) {
+// Returns whether there was one.
+pub fn Input.pass_byte_order_mark(edit self) -> Bool {
+  if @peek() != byte_order_mark[0] { return false }
+  if not @eat_text(byte_order_mark) {
     fail @error("the feed starts with a damaged byte order mark")
   }
+
+  true
 }
 
 fn Input.position(self) -> (Int, Int) {

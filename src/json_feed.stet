@@ -11,7 +11,7 @@ const digits = ascii_set("0123456789")
 const string_stops = ascii_set_where(c => c < ' ' or c is '"' | '\\')
 
 pub fn read<E>(edit input: Input, edit selection: Selection, emit: fn(Event) fails E) {
-  input.pass_byte_order_mark()
+  _ = input.pass_byte_order_mark()
   if next_token(edit input) is not some('{' | '[') { fail input.expected("an object or a list") }
   emit(:open(schema.document))
   read_field(edit input, edit selection, schema.root, emit)

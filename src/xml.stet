@@ -14,14 +14,14 @@ pub type Tag = start(Text) | end(Text) | end_of_feed
 // After `name`, call `attribute_value` or `pass_attribute_value`.
 pub type Attribute = name(Text) | end_of_tag(is_empty: Bool)
 
-// What follows a `<`. After `character_data`, call the method of that name.
-type Markup = tag(Tag) | character_data | passed
+// What follows a `<`. After `character_data` or `declaration`, call the method of that name.
+type Markup = tag(Tag) | character_data | declaration | passed
 
 const blank = ascii_set(" \t\r\n")
 const name_stops = ascii_set(" \t\r\n/<>=?!@#&\"'")
 const text_stops = ascii_set("<&")
 const value_stops = ascii_set("<&\"'")
-const declaration_stops = ascii_set("<>[]\"'")
+const doctype_stops = ascii_set("<>[]\"'")
 const reference_bytes = ascii_set_where(c => c.is_letter() or c.is_digit() or c == '#')
 const max_character_size = 4
 
@@ -35,18 +35,23 @@ pub fn Xml.next_tag(edit self, edit text: Text?) -> Tag {
     match @markup() {
       :tag(tag) => return tag
       :character_data => @character_data(edit text)
+      :declaration => fail @input.error("an XML declaration can't be inside an element")
       :passed => {}
     }
   }
 }
 
-// Moves to the next tag from outside the root element, where any text has to be blank.
-pub fn Xml.next_outer_tag(edit self) -> Tag {
+// Moves to the next tag from outside the root element, where any text has to be blank. A
+// declaration on the way sets the encoding, unless that's already known.
+pub fn Xml.next_outer_tag(edit self, is_encoding_known: Bool) -> Tag {
   while @pass_blank_text() {
     if not @input.eat('<') { return :end_of_feed }
     match @markup() {
       :tag(tag) => return tag
       :character_data => break
+      :declaration => if @declaration() is some(declared) and not is_encoding_known {
+        @encoding = declared
+      }
       :passed => {}
     }
   }
@@ -79,11 +84,12 @@ fn Xml.pass_blank_text(edit self) -> Bool {
 // Starts after `<`.
 inline fn Xml.markup(edit self) -> Markup {
   if @input.eat('?') {
-    @instruction()
+    if @name() == "xml" { return :declaration }
+    @pass_through("?>")
     :passed
   } else if @input.eat('!') {
     if @input.eat('[') { return :character_data }
-    @pass_declaration()
+    @pass_comment_or_doctype()
     :passed
   } else if @input.eat('/') {
     name = @name()
@@ -205,19 +211,24 @@ fn Xml.character_data(edit self, edit text: Text?) {
   }
 }
 
-// Starts after `<?`. Only the XML declaration means anything here.
-fn Xml.instruction(edit self) {
-  if @name() != "xml" { return @pass_through("?>") }
+// Starts after `<?xml`, and returns the encoding that's declared, if there is one.
+fn Xml.declaration(edit self) -> Encoding? {
+  var declared: Encoding? = none
   loop {
     _ = @input.pass_while(blank)
-    if @input.eat('?') { return @expect(">") }
+    if @input.eat('?') { break }
     if @attribute_name() == "encoding" {
-      @encoding = encoding_named(@attribute_value().lower_ascii())
-        else fail @input.error("the encoding has to be UTF-8, ISO-8859-1 or Windows-1252")
+      declared = encoding_named(@attribute_value().lower_ascii())
+      if declared is none {
+        fail @input.error("the encoding has to be UTF-8, ISO-8859-1 or Windows-1252")
+      }
     } else {
       @pass_attribute_value()
     }
   }
+
+  @expect(">")
+  declared
 }
 
 // A feed that says it's ISO-8859-1 is often really in Windows-1252, which only adds to it.
@@ -228,12 +239,12 @@ table encoding_named(name: Str) -> Encoding? {
 }
 
 // Starts after `<!`, and passes a comment or a DOCTYPE, which may have others between its [ and ].
-fn Xml.pass_declaration(edit self) {
+fn Xml.pass_comment_or_doctype(edit self) {
   if @input.peek() == '-' { return @pass_comment() }
   @expect("DOCTYPE")
   var is_in_subset = false
   loop {
-    stop = @input.pass_until(declaration_stops) else fail @input.expected("`>`")
+    stop = @input.pass_until(doctype_stops) else fail @input.expected("`>`")
     if stop is '"' | '\'' {
       @pass_attribute_value()
       continue

@@ -2,11 +2,8 @@ import ./helpers { Chunks }
 import ./input { FeedError, Source }
 
 fn rewrite(edit xml: Xml) -> Text {
-  var shown = ""
+  var shown = "", tag = xml.next_outer_tag(is_encoding_known: false)
   loop {
-    var text: Text? = ""
-    tag = xml.next_tag(edit text)
-    shown.add(text else "")
     match tag {
       :start(name) => {
         shown.add("({name}")
@@ -16,6 +13,10 @@ fn rewrite(edit xml: Xml) -> Text {
       :end(name) => shown.add(":{name})")
       :end_of_feed => return shown
     }
+
+    var text: Text? = ""
+    tag = xml.next_tag(edit text)
+    shown.add(text else "")
   }
 }
 

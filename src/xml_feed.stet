@@ -7,12 +7,16 @@ import ./value { Value }
 import ./xml { Xml }
 
 pub fn read<E>(edit xml: Xml, edit selection: Selection, root_name: Str, emit: fn(Event) fails E) {
-  xml.input.pass_byte_order_mark()
-  if xml.next_outer_tag() != :start(root_name) { fail xml.input.error("expected <{root_name}>") }
+  is_utf8 = xml.input.pass_byte_order_mark()
+  if xml.next_outer_tag(is_encoding_known: is_utf8) != :start(root_name) {
+    fail xml.input.error("expected <{root_name}>")
+  }
 
   emit(:open(schema.document))
   read_element(edit xml, edit selection, schema.root, root_name, emit)
-  if xml.next_outer_tag() != :end_of_feed { fail xml.input.error("expected the end of the feed") }
+  if xml.next_outer_tag(is_encoding_known: true) != :end_of_feed {
+    fail xml.input.error("expected the end of the feed")
+  }
 
   emit(:close(schema.document))
 }
