@@ -71,3 +71,15 @@ test "a declaration inside a product can't change how the next one is read" {
 test "a byte order mark outranks the declared encoding" {
   expect events("\u{FEFF}{latin_1}<c><p><name>ç</name></p></c>") == `( ( name="ç" ) )`
 }
+
+test "damage that would join two products, or hide one, is refused" {
+  // A crash has left zeros from the middle of one product to the middle of another.
+  expect events("<c><p a='1'><unused>x\u{0}\u{0}\u{0}y</unused><price>9</price></p></c>")
+    == "22: the feed has a control character"
+
+  // A quote, the end of a comment, and the start of some CDATA have been lost.
+  expect events("<c><p a='1' x='></p><p x=y'><name>2</name></p></c>")
+    == "17: expected a closing quote"
+  expect events("<c><!-- <p a='1'/> <!-- --><p a='2'/></c>") == "24: a comment can't have -- in it"
+  expect events("<c><p><name>me]]></name></p></c>") == "17: this ]]> doesn't end any CDATA"
+}
