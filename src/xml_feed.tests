@@ -1,6 +1,7 @@
 import ./helpers { Chunks, show_event }
 import ./input { FeedError, Input, Source }
 import ./parser
+import ./xml_grammar
 
 const sample = `
   feed xml "c" { p: [{ @a: text, @b: number, name: text, price: { @in: text, #text: number }, unused: flag }] }
@@ -82,4 +83,45 @@ test "damage that would join two products, or hide one, is refused" {
     == "17: expected a closing quote"
   expect events("<c><!-- <p a='1'/> <!-- --><p a='2'/></c>") == "24: a comment can't have -- in it"
   expect events("<c><p><name>me]]></name></p></c>") == "17: this ]]> doesn't end any CDATA"
+}
+
+// Each kind of markup comes twice, so that one which has lost its end can run on to the other's.
+const every_markup = `<p a="1" x='>'><!--a-b--><name>n]<![CDATA[<]]></name><?i j?></p>`
+  + `<p a="2" x='"' ><!----><name><![CDATA[]]]></name ><?i?><g:e-1.f/></p>`
+
+fn is_accepted(output: Str, content: Str) -> Bool {
+  parsed = parser.parse("feed xml \"c\" \{ p: [\{ @a: text, name: text }] } output {output}")
+  var source = Xml.new(Input.new()), wanted = Selection.new(parsed)
+  with Source = Chunks { bytes: "<c>{content}</c>".bytes, chunk_size: 7 } {
+    read(edit source, edit wanted, "c", _ => {}) catch FeedError(_) { return false }
+  }
+
+  true
+}
+
+// Where the fields are used, a feed can also be refused for not fitting its declaration.
+fn check_syntax(content: Str) {
+  is_xml = xml_grammar.is_element("<c>{content}</c>")
+  expect (content, is_accepted("[]", content)) == (content, is_xml)
+  if not is_xml {
+    expect (content, is_accepted("[p]", content)) == (content, false)
+  }
+}
+
+test "a feed that has lost any stretch is accepted only if it's still XML" {
+  set_time_limit(120s)
+  expect is_accepted("[p]", every_markup)
+  for from in 0..every_markup.size {
+    for to in from..=every_markup.size { check_syntax(every_markup[..from] + every_markup[to..]) }
+  }
+}
+
+test "a feed with something stray anywhere in it is accepted only if it's still XML" {
+  set_time_limit(120s)
+  characters = "\u{0}\u{B}\u{1F}\t <>/=\"'!?-[];1a".char_list().map(c => "{c}")
+  for stray in characters + ["]]>", "<?xml ?>", "<?XML ?>", "<!DOCTYPE c>"] {
+    for at in 0..=every_markup.size {
+      check_syntax(every_markup[..at] + stray + every_markup[at..])
+    }
+  }
 }
