@@ -37,6 +37,10 @@
 - XML may be in UTF-8, ISO-8859-1 or Windows-1252, and the last two are both read as Windows-1252.
   A UTF-8 byte order mark outranks the declared encoding.
 - An XML element's text is trimmed, and one that's declared as a scalar can't contain elements.
+- XML has to be well formed, even in unused fields, so a raw control character, `--` in a comment,
+  `]]>` in text or `<` in an attribute refuses the feed. What's let through is an unused attribute
+  that comes twice, any non-ASCII character in a name, a reference such as `&#11;` to a control
+  character, and a declaration or a DOCTYPE that's loosely written or anywhere outside the root.
 - Text outside XML's root element has to be blank, and can't be written as an entity or as CDATA.
 - XML's attributes may come in any order, but are declared before the elements. Namespace prefixes
   are matched as written. A DOCTYPE is ignored, so its entities are refused in a used field.

@@ -142,6 +142,9 @@ XML's attributes and `#text`, comma numbers, nulls, and a list as the root:
 - A JSON or XML feed that's out of order is refused or converted correctly, and one that's cut short
   is refused. The output of a refused feed isn't valid JSON.
 
+The XML reader is also compared with XML's grammar, on a sample with each stretch cut out and with
+stray characters at each place. Damage that leaves a feed well formed can't be noticed.
+
 **Measured** by test/memory.sh, which needs GNU time: the built program's peak memory stays within
 4 MB of a tiny feed's, with 40 MB of blanks, comments or unused fields, and with 40 MB of products
 or of output.

@@ -13,7 +13,8 @@ pub type Input {
   chunk: List<u8> = [],
   at: Size = 0,
   has_ended: Bool = false,
-  line: Int = 1,  // where the chunk starts
+  is_before_control: Bool = false,  // whether the chunk was cut short at a control character
+  line: Int = 1,                    // where the chunk starts
   column: Int = 1,
   pub readonly kept: List<u8> = [],
   room: Size = 0,
@@ -27,13 +28,22 @@ pub inline fn Input.peek(edit self) -> u8? {
   @chunk.get(@at)
 }
 
+// Neither JSON nor XML may have these anywhere, and a run of zeros is what a crash leaves in a
+// file. Refusing them here covers all that a reader passes over.
+const controls = ascii_set_where(c => c < ' ' and c is not ('\t' | '\r' | '\n'))
+
 fn Input.refill(edit self) {
   while @at == @chunk.size and not @has_ended {
+    if @is_before_control { fail @error("the feed has a control character") }
     match Source.next_chunk() {
       :chunk(next) => {
         (@line, @column) = @position()
         @chunk = next
         @at = 0
+        if @chunk.find_in(controls) is some(end) {
+          @chunk.truncate(end)
+          @is_before_control = true
+        }
       }
       :end => @has_ended = true
       :failed(e) => fail e

@@ -14,12 +14,16 @@ pub type Tag = start(Text) | end(Text) | end_of_feed
 // After `name`, call `attribute_value` or `pass_attribute_value`.
 pub type Attribute = name(Text) | end_of_tag(is_empty: Bool)
 
-// What follows a `<`. After `character_data` or `declaration`, call the method of that name.
-type Markup = tag(Tag) | character_data | declaration | passed
+// What follows a `<`. The rest of CDATA, a declaration or a DOCTYPE has still to be read.
+type Markup = tag(Tag) | character_data | declaration | doctype | passed
 
 const blank = ascii_set(" \t\r\n")
-const name_stops = ascii_set(" \t\r\n/<>=?!@#&\"'")
-const text_stops = ascii_set("<&")
+
+const name_stops =
+  ascii_set_where(c => not (c.is_letter() or c.is_digit() or c is '_' | ':' | '-' | '.'))
+
+const text_stops = ascii_set("<&]")
+const passed_text_stops = ascii_set("<]")
 const value_stops = ascii_set("<&\"'")
 const doctype_stops = ascii_set("<>[]\"'")
 const reference_bytes = ascii_set_where(c => c.is_letter() or c.is_digit() or c == '#')
@@ -30,12 +34,13 @@ pub fn Xml.new(take input: Input) -> Xml { Xml { input } }
 // Moves to the next tag. If `text` isn't none, the text on the way is added to it.
 pub fn Xml.next_tag(edit self, edit text: Text?) -> Tag {
   loop {
-    if edit text is some(kept) { @add_text(edit kept) } else { _ = @input.pass_until("<") }
+    if edit text is some(kept) { @add_text(edit kept) } else { @pass_text(passed_text_stops) }
     if not @input.eat('<') { return :end_of_feed }
     match @markup() {
       :tag(tag) => return tag
       :character_data => @character_data(edit text)
       :declaration => fail @input.error("an XML declaration can't be inside an element")
+      :doctype => fail @input.error("a DOCTYPE can't be inside an element")
       :passed => {}
     }
   }
@@ -52,6 +57,7 @@ pub fn Xml.next_outer_tag(edit self, is_encoding_known: Bool) -> Tag {
       :declaration => if @declaration() is some(declared) and not is_encoding_known {
         @encoding = declared
       }
+      :doctype => @pass_doctype()
       :passed => {}
     }
   }
@@ -84,12 +90,13 @@ fn Xml.pass_blank_text(edit self) -> Bool {
 // Starts after `<`.
 inline fn Xml.markup(edit self) -> Markup {
   if @input.eat('?') {
-    if @name() == "xml" { return :declaration }
-    @pass_through("?>")
+    if @name().equals_no_case_ascii("xml") { return :declaration }
+    if @input.pass_while(blank) { @pass_through("?>") } else { @expect("?>") }
     :passed
   } else if @input.eat('!') {
     if @input.eat('[') { return :character_data }
-    @pass_comment_or_doctype()
+    if @input.peek() != '-' { return :doctype }
+    @pass_comment()
     :passed
   } else if @input.eat('/') {
     name = @name()
@@ -102,13 +109,14 @@ inline fn Xml.markup(edit self) -> Markup {
 }
 
 pub fn Xml.next_attribute(edit self) -> Attribute {
-  _ = @input.pass_while(blank)
+  is_spaced = @input.pass_while(blank)
   if @input.eat('>') { return :end_of_tag(false) }
   if @input.eat('/') {
     @expect(">")
     return :end_of_tag(true)
   }
 
+  if not is_spaced { fail @input.expected("a space or `>`") }
   :name(@attribute_name())
 }
 
@@ -138,8 +146,12 @@ pub fn Xml.attribute_value(edit self) -> Text {
 
 pub fn Xml.pass_attribute_value(edit self) {
   quote = @opening_quote()
-  _ = if quote == '"' { @input.pass_until("\"") } else { @input.pass_until("'") }
-  if not @input.eat(quote) { fail @input.expected("a closing quote") }
+  while @input.pass_until(value_stops) is some(stop) and stop != '<' {
+    _ = @input.eat(stop)
+    if stop == quote { return }
+  }
+
+  fail @input.expected("a closing quote")
 }
 
 fn Xml.opening_quote(edit self) -> u8 {
@@ -149,16 +161,29 @@ fn Xml.opening_quote(edit self) -> u8 {
 }
 
 fn Xml.name(edit self) -> Text {
+  if @input.peek() is some('0'..='9' | '-' | '.') { fail @input.expected("a name") }
   name = @run(name_stops)
   if name.is_empty() { fail @input.expected("a name") }
   name
 }
 
 fn Xml.add_text(edit self, edit text: Text) {
-  text.add(@run(text_stops))
-  while @input.peek() == '&' {
+  loop {
+    @input.keep()
+    @pass_text(text_stops)
+    @input.stop_keeping()
+    text.add(@decode(@input.kept))
+    if @input.peek() != '&' { return }
     text.push_char(@reference())
-    text.add(@run(text_stops))
+  }
+}
+
+// Stops before the next of `stops`, other than the `]` that's among them.
+inline fn Xml.pass_text(edit self, stops: AsciiSet) {
+  while @input.pass_until(stops) == ']' {
+    if @pass_repeats(']') >= 2 and @input.peek() == '>' {
+      fail @input.error("this ]]> doesn't end any CDATA")
+    }
   }
 }
 
@@ -238,21 +263,20 @@ table encoding_named(name: Str) -> Encoding? {
   else                                       => none
 }
 
-// Starts after `<!`, and passes a comment or a DOCTYPE, which may have others between its [ and ].
-fn Xml.pass_comment_or_doctype(edit self) {
-  if @input.peek() == '-' { return @pass_comment() }
+// Starts after `<!`, and passes a DOCTYPE, which may have other markup between its [ and ].
+fn Xml.pass_doctype(edit self) {
   @expect("DOCTYPE")
   var is_in_subset = false
   loop {
     stop = @input.pass_until(doctype_stops) else fail @input.expected("`>`")
-    if stop is '"' | '\'' {
-      @pass_attribute_value()
-      continue
-    }
-
     _ = @input.eat(stop)
     match stop {
+      '"' | '\'' => {
+        _ = if stop == '"' { @input.pass_until("\"") } else { @input.pass_until("'") }
+        if not @input.eat(stop) { fail @input.expected("a closing quote") }
+      }
       '[' | ']' => is_in_subset = stop == '['
+      '<' if @input.eat('?') => @pass_through("?>")
       '<' => if @input.eat('!') and @input.peek() == '-' { @pass_comment() }
       else => if not is_in_subset { return }
     }
@@ -261,19 +285,32 @@ fn Xml.pass_comment_or_doctype(edit self) {
 
 fn Xml.pass_comment(edit self) {
   @expect("--")
-  @pass_through("-->")
+  loop {
+    if @input.pass_until("-") is none { fail @input.expected("`-->`") }
+    count = @pass_repeats('-')
+    if count == 2 and @input.eat('>') { return }
+    if count >= 2 and @input.peek() is not none {
+      fail @input.error("a comment can't have -- in it")
+    }
+  }
 }
 
-const closing_marks = ascii_set("]-?")
+const closing_marks = ascii_set("]?")
 
 // `closer` is one of `closing_marks`, once or twice, and then `>`.
 fn Xml.pass_through(edit self, closer: Str) {
   loop {
     mark = @input.pass_until(closing_marks) else fail @input.expected("`{closer}`")
-    var count = 0
-    while @input.eat(mark) { count += 1 }
+    count = @pass_repeats(mark)
     if mark == closer[0] and count >= closer.size - 1 and @input.eat('>') { return }
   }
+}
+
+// Returns how many of this byte came next.
+fn Xml.pass_repeats(edit self, byte: u8) -> Int {
+  var count = 0
+  while @input.eat(byte) { count += 1 }
+  count
 }
 
 fn Xml.expect(edit self, text: Str) {

@@ -41,8 +41,9 @@ test "tags, attributes and text" {
 }
 
 test "CDATA is text, and other markup is passed over" {
-  expect tags("<a><![CDATA[<b>&x]>]]]>1<!-- <c> -> --->2<?pi > ?>3</a>") == "(a:<b>&x]>]123:a)"
+  expect tags("<a><![CDATA[<b>&x]>]]]>1<!-- <c> -> -->2<?pi > ?>3</a>") == "(a:<b>&x]>]123:a)"
   expect tags(`<!DOCTYPE a SYSTEM "a>" [<!ENTITY b "]>"><!-- it's ]> -->]><a>`) == "(a:"
+  expect tags(`<!DOCTYPE a [<!ENTITY b '<i>"'><?pi it's ]> ?>]><a>`) == "(a:"
 }
 
 test "the declared encoding is followed" {
@@ -62,5 +63,6 @@ test "bad syntax is refused" {
   expect tags("<a x='<'>") == "expected a closing quote"
   expect tags("< a>") == "expected a name"
   expect tags("<!DOCTYPE a [") == "expected `>`, but the feed ends"
+  expect tags("<a><!-- x --->") == "a comment can't have -- in it"
   expect tags("<a><!-- x") == "expected `-->`, but the feed ends"
 }
