@@ -35,3 +35,22 @@ awk 'BEGIN {
   print "],\"received\":200000}" > "expected"
 }' | "$PROGRAM" convert "$examples/catalog.map" --compact > out
 cmp expected out
+
+# So would one that found the rows for a state, and then scanned those for the sku.
+cat > stock.map <<'END'
+feed json { stock: [{ uf: text, sku: number, count: number }], ps: [{ uf: text, sku: number }] }
+output [for p in ps: first(for s in stock if s.uf == p.uf and s.sku == p.sku: s.count)]
+END
+awk 'BEGIN {
+  printf "{\"stock\":["
+  for (i = 0; i < 200000; i++) printf "{\"uf\":\"%s\",\"sku\":%d,\"count\":%d},", i % 2 ? "SP" : "RJ", i / 2, i
+  printf "{}],\"ps\":["
+  printf "[" > "expected"
+  for (i = 0; i < 100000; i++) {
+    printf "{\"uf\":\"SP\",\"sku\":%d},", i
+    printf "%d,", 2 * i + 1 > "expected"
+  }
+  print "{}]}"
+  print "null]" > "expected"
+}' | timeout 60 "$PROGRAM" convert stock.map --compact > out
+cmp expected out
