@@ -143,6 +143,16 @@ test "a lookup finds every equal key in order, and a missing key finds nothing" 
     == `[["a","d"],[],[],["c"]]` + "\n"
 }
 
+test "a lookup by several keys gives the same as testing every row" (seed: u64) {
+  var samples = Samples.new(seed)
+  item = Node.record([Named { name: "a", node: :text }, Named { name: "b", node: :flag }])
+  root = Node.record([Named { name: "xs", node: :list(item) }])
+  filters = each("y.a == x.a and x.b == y.b", "y.b == x.b if y.b == has(x.a) if y.a != x.a")
+  parsed = sample_of(root, "[for x in xs: [for y in xs if {filters}: y]]").parsed
+  feed = Data.record([("xs", :list(List.filled_by(12, _ => samples.data(item))))])
+  expect streamed(parsed, feed) == attempt(parsed, feed.json(), is_whole: true).output
+}
+
 test "a product comes out the same as if it were the only one in the feed" (seed: u64) {
   var samples = Samples.new(seed)
   (header, product, trailer) =
