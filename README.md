@@ -81,9 +81,9 @@ is an attribute, and `#text` is the text of an element that has attributes.
 | `count`, `sum`, `min`, `max`, `first`, `last`, `any`, `all` | Summaries of a list or a loop, as in `count(produtos)` or `sum(for v in p.variantes: v.preco)` |
 | `join(p.tags, ", ")` | A summary that joins texts |
 
-To look something up, write `first(for c in categorias if c.id == p.categoria: c.nome)`. A filter
-with one of the item's own fields on one side of `==` uses an index, and any other goes through
-every held item.
+To look something up, write `first(for c in categorias if c.id == p.categoria: c.nome)`. Filters
+with one of the item's own fields on one side of `==` use an index, as many as are joined by `and`
+or `if`. Any other goes through every item that those leave.
 
 A missing value is written as `null`, and a missing list is empty. NOTES.md has the finer rules.
 
@@ -97,8 +97,8 @@ are proved:
   `max`, `first`, `last`, `any`, `all` or `join` as `--whole` works out from all of them. Both sides
   add and compare values with the same functions. That the handlers add the right entries, and read
   the total at the right time, is only tested.
-- A lookup's index finds exactly the held rows whose key is `==` to the wanted value, in their order.
-  Which rows are kept, and which key is looked up, is only tested.
+- A lookup's index finds exactly the held rows whose keys are `==` to the wanted values, in their
+  order. Which rows are kept, and which keys are looked up, is only tested.
 - The compiler reads a field as the value of its own handler, or else from that field's own area or
   a column copied from it, and never plans a read for before the field's place in the feed. That the
   code goes in the handler it was planned for, that a column is the right loop's, and that the area

@@ -12,7 +12,7 @@
 // so has a cursor of its own.
 import ./lifetimes
 import ./mapping { Expr, Loop, Mapping, Place, Shape, Variable }
-import ./program { Area, AreaId, Code, HeldList, Lookup, Program, Purpose, Reason, Slot, Statement }
+import ./program { Area, AreaId, Code, HeldList, Key, Program, Purpose, Reason, Slot, Statement }
 import ./schema { FieldId, Point }
 import ./value { Summary }
 import ./writer { Token }
@@ -243,7 +243,7 @@ fn Compiler.replay(edit self, each: Loop, site: Site, sink: Sink) -> List<Statem
   }
 
   var block = List<Statement>()
-  lookup = @take_lookup(variable, edit late, site, edit block)
+  keys = @take_keys(variable, edit late, site, edit block)
   body = @filtered(late, each.body, Site { ..site, replays: site.replays + [variable] }, sink)
 
   // `keep` uses no sink, so any will do.
@@ -262,34 +262,39 @@ fn Compiler.replay(edit self, each: Loop, site: Site, sink: Sink) -> List<Statem
     }
 
   rows = @new_area(:rows(HeldList { variable, columns, reason }), @list_of(source.variable))
-  @emit(@mapping.schema.closing(source.field), lane, [:keep(rows, columns, lookup?.key_column)])
-  block + [:replay(variable, @slot(source.variable, rows, site), lookup, body)]
+  key_columns = keys.map(key => key.column)
+  @emit(@mapping.schema.closing(source.field), lane, [:keep(rows, columns, key_columns)])
+  block + [:replay(variable, @slot(source.variable, rows, site), keys, body)]
 }
 
-// Removes a filter such as `c.id == p.category`, if there is one, and returns a lookup that does
-// its job. Without that, each product would go through every category.
-fn Compiler.take_lookup(
+// Removes each filter such as `c.id == p.category`, and returns keys that do their job. Without
+// those, each product would go through every category.
+fn Compiler.take_keys(
   edit self,
   variable: Variable,
   edit filters: List<Expr>,
   site: Site,
   edit block: List<Statement>,
-) -> Lookup? {
+) -> List<Key> {
   proved require every filter in filters { can_read(@mapping, filter, site.point) }
   claim every filter in filters { can_read(@mapping, filter, site.point) }
 
-  for index in 0..filters.size {
-    :call(:equal, [left, right]) = filters[index] else continue
-    (key, other) =
-      @key_of(variable, left, right) else (@key_of(variable, right, left) else continue)
-    _ = filters.remove(index)
-    return Lookup {
-      key_column: @column(variable, @hold(key)),
-      wanted: @code(other, site, edit block),
+  var keys = List<Key>(), others = List<Expr>()
+  for filter in filters {
+    if filter is :call(:equal, [left, right])
+        and (@key_of(variable, left, right) else @key_of(variable, right, left))
+          is some((field, other)) {
+      keys.push(Key {
+        column: @column(variable, @hold(field)),
+        wanted: @code(other, site, edit block),
+      })
+    } else {
+      others.push(filter)
     }
   }
 
-  none
+  filters = others
+  keys
 }
 
 // Returns `own` if it's a field of the variable's item, and `other` is the same for every item.

@@ -7,58 +7,74 @@ import ./value { Summary, Value }
 // can share them without a copy.
 pub type Cell = value(Value) | rows(Frozen<Rows>)
 
-// What's been kept of a list's items, a row for each. If the rows have a key column, `by_key` has
-// the positions of those with each key.
+// What's been kept of a list's items, a row for each. If the rows have key columns, `by_keys` has
+// the positions of those with each combination of keys.
 pub type Rows {
   pub readonly all: List<List<Cell>> = [],
-  pub readonly key_column: Size?,
-  by_key: Map<Value, List<Size>> = Map(),
+  pub readonly key_columns: List<Size>,
+  by_keys: Map<List<Value>, List<Size>> = Map(),
 }
-  claim every key: Value { (@by_key.get(key) else []) == scan(@all, @key_column, key) }
+  claim every keys: List<Value> {
+    (@by_keys.get(keys) else []) == scan(@all, @key_columns, keys)
+  }
 
 // Whether this row's key equals `wanted`, as `Operation.equal` is proved to mean it.
-pub spec fn has_key(row: [Cell], key_column: Size?, wanted: Value) -> Bool {
-  key_column is some(column)
-    and row.get(column) is some(:value(key))
-    and key is not :missing
-    and key == wanted
+pub spec fn has_key(row: [Cell], column: Size, wanted: Value) -> Bool {
+  row.get(column) is some(:value(key)) and key is not :missing and key == wanted
+}
+
+pub spec fn has_keys(row: [Cell], key_columns: [Size], wanted: [Value]) -> Bool {
+  0 < key_columns.size == wanted.size
+    and every index, column in key_columns { has_key(row, column, wanted[index]) }
 }
 
 // Finds rows without an index.
-pub spec fn scan(rows: [List<Cell>], key_column: Size?, wanted: Value) -> [Int] {
+pub spec fn scan(rows: [List<Cell>], key_columns: [Size], wanted: [Value]) -> [Int] {
   last = rows.last() else return []
-  scan(rows[..rows.size - 1], key_column, wanted)
-    + if has_key(last, key_column, wanted) { [rows.size - 1] } else { [] }
+  scan(rows[..rows.size - 1], key_columns, wanted)
+    + if has_keys(last, key_columns, wanted) { [rows.size - 1] } else { [] }
 }
 
-// Returns the positions of the rows whose key equals `wanted`.
-pub fn Rows.look_up(self, wanted: Value) -> List<Size> {
+// Returns the positions of the rows whose keys equal `wanted`.
+pub fn Rows.look_up(self, wanted: List<Value>) -> List<Size> {
   // The index finds the same rows as testing each one would, in the same order.
-  claim result == scan(@all, @key_column, wanted)
+  claim result == scan(@all, @key_columns, wanted)
 
-  copy (@by_key.get(wanted) else return [])
+  copy (@by_keys.get(wanted) else return [])
 }
 
-spec fn has_no_key(row: [Cell], key_column: Size?) -> Bool {
-  key_column is some(column) and row.get(column) is some(:value(:missing))
+spec fn lacks_a_key(row: [Cell], key_columns: [Size]) -> Bool {
+  any column in key_columns { row.get(column) is some(:value(:missing)) }
 }
 
 // A missing key equals nothing, so no lookup could find its row.
 fn Rows.add(edit self, row: [Cell]) {
-  claim @key_column == old @key_column
-  claim if has_no_key(row, @key_column) {
+  claim @key_columns == old @key_columns
+  claim if lacks_a_key(row, @key_columns) {
     identical(@all, old @all)
   } else {
     identical(@all, old @all + [row])
   }
 
-  if @key_column is some(column) {
-    :value(key) = row[column] else panic("a key is a field")
-    if key is :missing { return }
-    @by_key.get_or_insert(key, []).push(@all.size)
+  if not @key_columns.is_empty() {
+    keys = keys_in(row, @key_columns) else return
+    @by_keys.get_or_insert(keys, []).push(@all.size)
   }
 
   @all.push(row)
+}
+
+// Returns none if any is missing.
+fn keys_in(row: [Cell], key_columns: [Size]) -> List<Value>? {
+  var keys = List<Value>()
+  keys.reserve(key_columns.size)
+  for column in key_columns {
+    :value(key) = row[column] else panic("a key is a field")
+    if key is :missing { return none }
+    keys.push(key)
+  }
+
+  keys
 }
 
 pub type Holding {
@@ -145,15 +161,15 @@ spec fn rows_in(cell: Cell) -> [List<Cell>] {
   if cell is :rows(rows) { rows.all } else { [] }
 }
 
-pub fn Holding.keep(edit self, area: Size, row: [Cell], key_column: Size? = none) {
+pub fn Holding.keep(edit self, area: Size, row: [Cell], key_columns: [Size] = []) {
   require @is_in_use(area)
 
-  // The row goes after those that the area has, unless its key is missing.
+  // The row goes after those that the area has, unless one of its keys is missing.
   claim @cells[area] is :rows(rows)
-    and (has_no_key(row, rows.key_column)
+    and (lacks_a_key(row, rows.key_columns)
       or identical(rows.all, rows_in((old @cells)[area]) + [row]))
   claim differ_only_at(area, old self, self)
 
-  if @cells[area] is :value(_) { @cells[area] = :rows(Frozen.of(Rows { key_column })) }
+  if @cells[area] is :value(_) { @cells[area] = :rows(Frozen.of(Rows { key_columns })) }
   if edit @cells[area] is :rows(frozen) { frozen.edit_value(rows => rows.add(row)) }
 }

@@ -35,9 +35,8 @@ fn areas_in(statements: [Statement]) -> List<AreaId> {
     :keep(area, columns, _) => columns + [area]
     :drop(area) => [area]
     :when(code, yes, no) => areas_in_code(code) + areas_in(yes) + areas_in(no)
-    :replay(_, rows, some(lookup), body) =>
-      areas_in_slot(rows) + areas_in_code(lookup.wanted) + areas_in(body)
-    :replay(_, rows, none, body) => areas_in_slot(rows) + areas_in(body)
+    :replay(_, rows, keys, body) =>
+      areas_in_slot(rows) + keys.flat_map(key => areas_in_code(key.wanted)) + areas_in(body)
   })
 }
 

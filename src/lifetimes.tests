@@ -173,9 +173,8 @@ fn reads(statements: [Statement], area: AreaId) -> Bool {
     :write(code) | :set(_, code) | :add(_, _, code) => code_reads(code, area)
     :keep(_, columns, _) => columns.has(area)
     :when(code, yes, no) => code_reads(code, area) or reads(yes, area) or reads(no, area)
-    :replay(_, rows, lookup, body) => rows == :area(area)
-      or reads(body, area)
-      or (lookup is some(key) and code_reads(key.wanted, area))
+    :replay(_, rows, keys, body) =>
+      rows == :area(area) or reads(body, area) or keys.any(key => code_reads(key.wanted, area))
   })
 }
 

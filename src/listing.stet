@@ -115,13 +115,9 @@ fn Listing.add_block(edit self, statements: [Statement], depth: Size) {
         if not no.is_empty() { @add_line(depth, "else") }
         @add_block(no, depth + 1)
       }
-      :replay(variable, rows, lookup, body) => {
-        condition = match lookup {
-          some(key) =>
-            ", looking up {@slot(:column(variable, key.key_column))} == {@operand(key.wanted)}"
-          none => ""
-        }
-
+      :replay(variable, rows, keys, body) => {
+        tests = keys.map(key => "{@slot(:column(variable, key.column))} == {@operand(key.wanted)}")
+        condition = if keys.is_empty() { "" } else { ", looking up {tests.join(" and ")}" }
         @add_line(depth, "for {@mapping.variables[variable].name} in {@slot(rows)}{condition}")
         @add_block(body, depth + 1)
       }

@@ -81,4 +81,7 @@ test "a filter on a key becomes a lookup" {
     `feed json { cs: [{ id: text }], ps: [text] } output [for p in ps for c in cs if p + "!" == c.id: 1]`
   )
   expect listing.contains(`  for c in $cs, looking up c.$id == (value + "!")` + "\n    write 1\n")
+  expect listed(
+    `feed json { cs: [{ a: text, b: flag }] } output [for x in cs for c in cs if c.a == x.a if c.b == x.b: 1]`
+  ).contains("looking up c.$a == x.$a and c.$b == x.$b\n")
 }

@@ -117,17 +117,18 @@ fn Machine.run<E>(edit self, statements: [Statement], current: Value, send: fn([
       :write(code) => @writer.put_value(@evaluate(code, current))
       :set(area, code) => @holding.set(Int(area), @evaluate(code, current))
       :add(area, summary, code) => @holding.add(Int(area), summary, @evaluate(code, current))
-      :keep(area, columns, key_column) =>
-        @holding.keep(Int(area), columns.map(column => @holding.cells[Int(column)]), key_column)
+      :keep(area, columns, key_columns) =>
+        @holding.keep(Int(area), columns.map(column => @holding.cells[Int(column)]), key_columns)
       :drop(area) => @holding.set(Int(area), :missing)
       :when(code, yes, no) =>
         @run(if @evaluate(code, current).is_true() { yes } else { no }, current, send)
-      :replay(variable, slot, lookup, body) => {
+      :replay(variable, slot, keys, body) => {
         // The area is still empty if no item was kept.
         :rows(rows) = copy @cell(slot) else continue
-        positions = match lookup {
-          some(key) => rows.look_up(@evaluate(key.wanted, current))
-          none => List.filled_by(rows.all.size, at => Size(at))
+        positions = if keys.is_empty() {
+          List.filled_by(rows.all.size, at => Size(at))
+        } else {
+          rows.look_up(keys.map(key => @evaluate(key.wanted, current)))
         }
 
         for at in positions {

@@ -47,15 +47,16 @@ pub type Slot = area(AreaId) | column(Variable, Size)
 // `current` is the value that the handler was called with.
 pub type Code = constant(Value) | current | held(Slot) | call(Operation, List<Code>)
 
-// Limits a replay to the rows whose key column equals `wanted`, which an index finds.
-pub data Lookup { key_column: Size, wanted: Code }
+// Limits a replay to the rows whose column equals `wanted`. One index serves all of a replay's
+// keys.
+pub data Key { column: Size, wanted: Code }
 
 pub type Statement =
   | put(Token)
   | write(Code)
   | set(AreaId, Code)
   | add(AreaId, Summary, Code)
-  | keep(AreaId, columns: List<AreaId>, key_column: Size?)
+  | keep(AreaId, columns: List<AreaId>, key_columns: List<Size>)
   | drop(AreaId)
   | when(Code, yes: List<Statement>, no: List<Statement>)
-  | replay(Variable, rows: Slot, Lookup?, List<Statement>)
+  | replay(Variable, rows: Slot, List<Key>, List<Statement>)
