@@ -66,6 +66,11 @@ test "a listing has the skipped fields, the areas and the handlers" {
   expect listed(source) == expected + "\n"
 }
 
+test "the values in a list that's only counted are skipped" {
+  expect listed(`feed json { tags: [text] } output [count(tags)]`)
+    .starts_with("skipped fields\n  tags[]\n")
+}
+
 test "areas with the same name are told apart" {
   listing = listed(
     `feed json { a: { id: text }, b: { id: text }, c: flag } output [if c then a.id else b.id]`
