@@ -1,5 +1,6 @@
 import ./compiler
 import ./parser
+import ./samples { Samples, declaration }
 
 fn listed(source: Str) -> Text {
   parsed = parser.parse(source)
@@ -89,4 +90,23 @@ test "a filter on a key becomes a lookup" {
   expect listed(
     `feed json { cs: [{ a: text, b: flag }] } output [for x in cs for c in cs if c.a == x.a if c.b == x.b: 1]`
   ).contains("looking up c.$a == x.$a and c.$b == x.$b\n")
+}
+
+test "a scalar is listed as skipped, or is in what's listed, exactly if it's unused" (seed: u64) {
+  var samples = Samples.new(seed)
+  for _ in 0..10 {
+    root = samples.root()
+    source = "feed json {declaration(root)} output {samples.output(root)}"
+    parsed = parser.parse(source)
+    used = parsed.used_fields()
+    lines = listed(source).cut_text("\n\n").0.lines().map(line => copy line.trim())
+    for id: FieldId, field in parsed.schema.fields {
+      if field.form is not :scalar(_) { continue }
+      is_listed = lines.any(line => {
+        field.path == line or [".", "["].any(next => field.path.starts_with("{line}{next}"))
+      })
+
+      expect (source, field.path, is_listed) == (source, field.path, not used[id])
+    }
+  }
 }
