@@ -63,7 +63,7 @@ fn unused_inside(
   used: SideTable<FieldId, Bool>,
 ) -> List<FieldId> {
   match declared.fields[field].form {
-    :scalar(_) => []
+    :scalar(_) => if used[field] { [] } else { [field] }
     :list(item) => unused_inside(item, declared, used)
     :record(members) => members.flat_map(member => {
       if used[member] { unused_inside(member, declared, used) } else { [member] }
