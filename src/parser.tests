@@ -64,3 +64,30 @@ test "so is one that gets as deep by its filters, or by chains inside chains" {
   expect output_of("[for i in items{" if i.price > 0".repeat(3000)}: 1]") fails TooDeep {}
   expect output_of("[{"(".repeat(20)}1{"{" + 1".repeat(150)})".repeat(20)}]") fails TooDeep {}
 }
+
+// Puts about 100 levels around a number, which stands in for the `_`.
+fn deepener() -> Text {
+  (chain, filters) = (" + 1".repeat(100), " if true".repeat(100))
+  each(
+    "(_{chain})",
+    "round(_, 2){chain}",
+    "(if _ > 0 then 1 else 2){chain}",
+    "(if true then 1 else _){chain}",
+    "sum(for i in items{filters}: _)",
+    "count(for i in items{filters} if _ > 0: 1)",
+    "sum(for i in items{filters} for t in i.tags: _)",
+  )
+}
+
+test "depth adds up over every kind of nesting, wherever it is in the output" {
+  set_time_limit(120s)
+  layer = deepener()
+  around = each("[_]", "\{ a: [for i in items: _] }", "[if true then [] else [_]]")
+  var output = copy around
+  for count in 1..=21 {
+    output = output.replace("_", layer)
+    if count == 15 { expect output_of(output.replace("_", "1")) succeeds }
+  }
+
+  expect output_of(output.replace("_", "1")) fails TooDeep {}
+}
