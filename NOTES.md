@@ -57,5 +57,6 @@
 - Numbers are written in their shortest plain form, so 19.90 becomes 19.9.
 - Texts compare by their code points.
 - A loop's variable hides a top-level field of the same name, which `feed.name` still reaches.
-- A mapping that nests more than about 200 deep, or chains that many operators, is refused.
+- A mapping that nests more than about 200 deep, or chains that many operators, is refused. So is one
+  whose nesting, chains and filters add up to more than 2,000 levels.
 - Only `compile` prints warnings, on standard error, and they don't change its exit code.

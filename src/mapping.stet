@@ -35,6 +35,30 @@ pub data Loop { variable: Variable, filters: List<Expr>, body: Shape }
 // The output is an object or a list.
 pub data Mapping { schema: Schema, variables: List<Binding>, output: Shape }
 
+// How many levels the compiler and the handlers may have to recurse through.
+pub fn Shape.depth(self) -> Int {
+  1 + match self {
+    :value(expr) => expr.depth()
+    :object(members) => members.map(member => member.shape.depth()).max() else 0
+    :list(entries) => entries.map(entry => entry.depth()).max() else 0
+    :choice(condition, yes, no) => max(condition.depth(), max(yes.depth(), no.depth()))
+    :each(each) => each.depth()
+  }
+}
+
+pub fn Expr.depth(self) -> Int {
+  1 + match self {
+    :constant(_) | :field(_) => 0
+    :call(_, arguments) => arguments.map(argument => argument.depth()).max() else 0
+    :summary(_, each) => each.depth()
+  }
+}
+
+// Each filter goes around all that follows it.
+fn Loop.depth(self) -> Int {
+  @filters.size + max(@filters.map(filter => filter.depth()).max() else 0, @body.depth())
+}
+
 // Returns the list that a variable ranges over.
 pub fn Mapping.source(self, variable: Variable) -> Place {
   Place { variable: @variables[variable].parent, field: @variables[variable].list }

@@ -20,6 +20,10 @@ type Parser {
   visible: List<Variable>,
 }
 
+// Brackets, chains of operators and filters all add to the output's depth, which `max_nesting`
+// alone doesn't bound.
+const max_total_depth = 10 * tokens.max_nesting
+
 pub fn parse(source: Str) -> Mapping {
   var input = tokens.scanner(source)
   declared = schema.parse(edit input)
@@ -38,6 +42,7 @@ pub fn parse(source: Str) -> Mapping {
     fail parser.input.error_at(parsed.at, "the output has to be an object or a list")
   }
 
+  if output.depth() > max_total_depth { fail TooDeep {} }
   parser.input.expect_end()
   Mapping { ..parser.mapping, output }
 }
@@ -318,7 +323,10 @@ fn Parser.call(self, operation: Operation, arguments: [Located], at: Size) -> Te
     fail @input.error_at(at, "`{operation.symbol}` doesn't take ({given})")
   }
 
-  :scalar(:call(operation, exprs), result)
+  // Chains inside chains could get too deep even to measure, if that waited until the end.
+  expr = Expr.call(operation, exprs)
+  if expr.depth() > max_total_depth { fail TooDeep {} }
+  :scalar(expr, result)
 }
 
 fn Parser.as_scalar(self, term: Term) -> (Expr, Kind)? {
