@@ -36,6 +36,16 @@ test "used fields become events, and null is missing" {
   expect events("\u{FEFF} \{\"xs\": null} ") == "( )"
 }
 
+test "the longest name is found even if all of it is escaped" {
+  parsed = parser.parse(`feed json { ab: text } output [ab]`)
+  var source = Input.new(), wanted = Selection.new(parsed), values = 0
+  with input.Source = Chunks { bytes: `{"\u0061\u0062": 1}`.bytes, chunk_size: 3 } {
+    read(edit source, edit wanted, event => if event is :value(_, _) { values += 1 })
+  }
+
+  expect values == 1
+}
+
 test "a value may be quoted or not" {
   expect events(`{"a": 1.50, "n": " 7 ", "br": "1.234,5", "ok": "0"}`)
     == `( a="1.50" n=7 br=1234.5 ok=false )`

@@ -66,6 +66,14 @@ test "a feed that's out of order is refused, unless it's loaded whole" with scen
   })
 }
 
+test "compile prints every warning" with scenarios {
+  with_tool(() => {
+    write_file("two.map", "feed json \{ a: [text], b: [text], c: text }\noutput [c, a,\nb]")
+    expect run_command("compile two.map").stderr.lines().map(line => copy line.cut(' ').0)
+      == ["two.map:2:", "two.map:3:"]
+  })
+}
+
 test "compile prints the handlers, and warns on standard error" with scenarios {
   with_tool(() => {
     compiled = run_command("compile shop.map")

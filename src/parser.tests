@@ -25,6 +25,12 @@ test "operators bind as usual" {
   expect output_of("[1 + 2 ?? 3 >= -4]") == output_of("[((1 + 2) ?? 3) >= (0 - 4)]")
 }
 
+test "a text has JSON's escapes" {
+  expect output_of(`["\"\u00e9\\", "\n"]`)
+    == :list([:value(:constant(:text("\"é\\"))), :value(:constant(:text("\n")))])
+  expect problem(`["\x"]`) == "2: this text has a bad escape"
+}
+
 test "a record or a list is copied with all that's declared in it" {
   expect output_of("[for i in items: i.size]") == output_of("[for i in items: \{ w: i.size.w }]")
   expect output_of("[for i in items: i.tags]")

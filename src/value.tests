@@ -95,3 +95,7 @@ test "summaries pass over missing entries, apart from count and all" {
   expect summarize(:all, [:missing, :flag(true)]) == :flag(false)
   expect summarize(:all, []) == :flag(true)
 }
+
+test "trim removes no-break spaces too" {
+  expect Operation.trim.apply([:text("\u{A0}a b\u{A0} ")]) == :text("a b")
+}
