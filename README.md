@@ -109,6 +109,7 @@ are proved:
   list belong to the list of the loop that it's reached through, or else to the whole feed.
 - Whatever the handlers do, an item's closing event leaves all of its list's areas empty, and they're
   still empty when the next item opens. Only its own events open or close an item.
+- A loop over held rows lets go of them before the next event, so they don't outlive their area.
 - Closing an item leaves other lists' areas alone, and storing in one area changes no other.
 
 That the readers send those events at the right places, and that totals and the results of filters

@@ -22,8 +22,20 @@ pub type Machine {
 }
   claim every method { @holding.lists == old @holding.lists }
 
+// A replay shares an area's rows, so emptying the area only lets them go if no replay is left.
+pub spec fn Machine.has_no_replay(self) -> Bool {
+  every replay in @replays { replay is none }
+}
+
+spec fn has_no_new_replay(before: [Replay?], after: [Replay?]) -> Bool {
+  after.size == before.size
+    and every index, replay in after { replay is none or before[index] is not none }
+}
+
 pub fn Machine.new(mapping: Mapping, program: Program, layout: Layout) -> Machine {
   proved require every area in program.areas { area.is_scoped_right(mapping) }
+
+  claim result.has_no_replay()
 
   // An area that holds a field is emptied along with the list that the field is in.
   claim result.holding.lists.size == program.areas.size
@@ -54,6 +66,8 @@ pub fn Machine.handle<E>(
       if @holding.lists[area] == Int(list) { cell is :value(:missing) }
     }
   }
+
+  claim if succeeds and (old self).has_no_replay() { @has_no_replay() }
 
   // Only its own events open and close an item.
   claim if succeeds {
@@ -100,6 +114,7 @@ fn Machine.catch_up<E>(
   send: fn([u8]) fails E,
 ) {
   claim @holding.is_open == old @holding.is_open
+  claim if succeeds { has_no_new_replay(old @replays, @replays) }
 
   while @next < point {
     if declared.timeline[@next] is :open(list) { @next = declared.fields[list].last }
@@ -110,6 +125,7 @@ fn Machine.catch_up<E>(
 
 fn Machine.run<E>(edit self, statements: [Statement], current: Value, send: fn([u8]) fails E) {
   claim @holding.is_open == old @holding.is_open
+  claim if succeeds { has_no_new_replay(old @replays, @replays) }
 
   for statement in statements {
     match statement {
