@@ -9,6 +9,18 @@
   is never rearranged, to save memory. A field that the output may need is held even for an item
   whose filter or `if` turns out not to need it, and two loops over one held list each have their
   own rows. A loop over held rows writes no entry until it can write them all.
+- Should a feed be refused for nesting absurdly deep, or for an absurdly long XML name? The spec
+  gives no limit, so none is, and such a feed takes memory with no warning, even where the field is
+  unused: 42 MB of nested `<a>` takes 240 MB, and a 40 MB name takes 80 MB. If sellers can't be
+  trusted, limits such as 10,000 levels and 64 KB would stop that.
+- Should XML that's malformed in a harmless way be converted? It's refused, since a stray control
+  character or `--` in a comment can't be told from damage that hides products. A seller whose
+  descriptions have such characters has to clean them first.
+- Should half a surrogate pair in JSON, as in "\ud83d", refuse the feed? It's read as U+FFFD, which
+  suits a text that was cut inside an emoji, but makes two such keys equal.
+- Should XML text in an element that's declared as a record refuse the feed, as it does in JSON? It's
+  passed over as an undeclared `#text`, so `<preco>12</preco>` for `preco: { valor: number }` gives
+  a missing price.
 
 ## Rules that must always hold
 1. What I get from streaming is, byte for byte, what I'd get with the whole catalog in memory.
@@ -22,12 +34,13 @@
 ## Other rules
 **Feeds**
 - A field that's undeclared or unused is passed over. Its syntax is checked, but not its type, its
-  order, its encoding or its entities.
+  order, its encoding or its entities. An XML name's encoding is always checked.
 - A used field that comes twice in one record, or isn't of its declared type, refuses the feed.
 - Even with no warning, a used value or an XML name is in memory whole while it's read, and memory
   grows with how deeply the feed nests.
 - `--whole` takes fields in any order.
 - When a feed is refused, what was already printed stays printed, without the closing bracket.
+- A run with `--out` that's killed leaves the old file, and a hidden partial one beside it.
 - A position in a feed is where the problem was noticed, and its column counts bytes.
 - JSON's `null` is missing, and so is a number or a flag that's empty or blank. An empty text isn't.
 - Any scalar may be quoted or not. A flag is `true`, `false`, `1` or `0`.

@@ -126,7 +126,8 @@ That the readers keep none of the bytes that they pass over is only measured, as
 
 **Also proved:** adding, negating, multiplying and ordering numbers is exact, and there are as many
 warnings as there are areas for rows or joined texts. Reading, writing, dividing and rounding
-numbers, `==` on them, and what a warning says, are only tested.
+numbers, `==` on them, that each of a mapping's operators does the right one of these, and that each
+warning is printed and what it says, are only tested.
 
 **Tested** on random declarations, mappings and feeds, which include copies of records and lists,
 XML's attributes and `#text`, comma numbers, nulls, and a list as the root:
