@@ -1,21 +1,10 @@
 # Notes
 
 ## Open questions about the spec
-- It names no formats. Feeds are JSON or XML here, and the output is JSON.
-- It doesn't say what happens when a feed breaks its declared order. The feed is refused, since
-  going on would mean either a wrong answer or holding everything.
-- It doesn't say how exact "exactly which fields must be held" is. Here it's decided from the
-  declaration alone, before any feed is read. The output's order is never changed, and arithmetic
-  is never rearranged, to save memory. A field that the output may need is held even for an item
-  whose filter or `if` turns out not to need it, and two loops over one held list each have their
-  own rows. A loop over held rows writes no entry until it can write them all.
 - Should a feed be refused for nesting absurdly deep, or for an absurdly long XML name? The spec
   gives no limit, so none is, and such a feed takes memory with no warning, even where the field is
   unused: 42 MB of nested `<a>` takes 240 MB, and a 40 MB name takes 80 MB. If sellers can't be
   trusted, limits such as 10,000 levels and 64 KB would stop that.
-- Should XML that's malformed in a harmless way be converted? It's refused, since a stray control
-  character or `--` in a comment can't be told from damage that hides products. A seller whose
-  descriptions have such characters has to clean them first.
 - Should half a surrogate pair in JSON, as in "\ud83d", refuse the feed? It's read as U+FFFD, which
   suits a text that was cut inside an emoji, but makes two such keys equal.
 - Should XML text in an element that's declared as a record refuse the feed, as it does in JSON? It's
@@ -30,15 +19,21 @@
 5. If the compiler gave me no warning, memory doesn't grow with the number of items in the feed.
 6. A feed that's damaged or out of order is refused, and never leaves output that looks complete.
 7. Prices are exact: nothing is rounded unless I round or divide.
+8. A used value that isn't of the shape that I declared, or isn't valid text, refuses the feed. It
+   never quietly becomes missing or something else, apart from what's listed below.
+9. Whatever a seller puts in the parts of a feed that I don't use, memory stays within a few
+   megabytes of what it is without them.
 
 ## Other rules
 **Feeds**
+- Feeds are JSON or XML, and the output is JSON.
+- A feed that breaks its declared order is refused, since going on would mean either a wrong answer
+  or holding everything. `--whole` takes fields in any order.
 - A field that's undeclared or unused is passed over. Its syntax is checked, but not its type, its
   order, its encoding or its entities. An XML name's encoding is always checked.
 - A used field that comes twice in one record, or isn't of its declared type, refuses the feed.
 - Even with no warning, a used value or an XML name is in memory whole while it's read, and memory
   grows with how deeply the feed nests.
-- `--whole` takes fields in any order.
 - When a feed is refused, what was already printed stays printed, without the closing bracket.
 - A run with `--out` that's killed leaves the old file, and a hidden partial one beside it.
 - A position in a feed is where the problem was noticed, and its column counts bytes.
@@ -51,14 +46,20 @@
   A UTF-8 byte order mark outranks the declared encoding.
 - An XML element's text is trimmed, and one that's declared as a scalar can't contain elements.
 - XML has to be well formed, even in unused fields, so a raw control character, `--` in a comment,
-  `]]>` in text or `<` in an attribute refuses the feed. What's let through is an unused attribute
-  that comes twice, any non-ASCII character in a name, a reference such as `&#11;` to a control
+  `]]>` in text or `<` in an attribute refuses the feed. That's so even where it's harmless, since
+  it can't be told from damage that hides products. What's let through is an unused attribute that
+  comes twice, any non-ASCII character in a name, a reference such as `&#11;` to a control
   character, and a declaration or a DOCTYPE that's loosely written or anywhere outside the root.
 - Text outside XML's root element has to be blank, and can't be written as an entity or as CDATA.
 - XML's attributes may come in any order, but are declared before the elements. Namespace prefixes
   are matched as written. A DOCTYPE is ignored, so its entities are refused in a used field.
 
 **Mappings**
+- What's held is decided from the declaration alone, before any feed is read. The output's order is
+  never changed, and arithmetic is never rearranged, to save memory. A field that the output may
+  need is held even for an item whose filter or `if` turns out not to need it, and two loops over
+  one held list each have their own rows. A loop over held rows writes no entry until it can write
+  them all.
 - Arithmetic, `+` and the functions give a missing value if an argument is missing, apart from
   `has`. So does dividing by zero.
 - A comparison with a missing value is false, even if both are missing, and so `!=` is true. As a
