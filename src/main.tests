@@ -1,4 +1,5 @@
 // These tests run the real main on a simulated machine.
+import json
 import server/scenarios { CommandResult, run_command, read_file, write_file }
 
 const shop = `
@@ -82,5 +83,61 @@ test "compile prints the handlers, and warns on standard error" with scenarios {
     expect compiled.stderr
       == "shop.map:2: warning: memory grows with each products[] in the whole feed: "
         + "it holds products[].sku, products[].price, because currency comes later in the feed\n"
+  })
+}
+
+const catalog = `
+  feed xml "catalogo" {
+    produto: [{ sku: text, preco: { valor: number }, foto: { @url: text, legenda: text } }]
+  }
+  output [for p in produto: { sku: p.sku, price: p.preco.valor, image: p.foto.@url }]
+  `
+
+fn convert_both_ways(source: Str, input: Str, options: Str = "") -> CommandResult {
+  write_file("m.map", source)
+  streamed = run_command("convert m.map --compact {options}", input: input)
+  whole = run_command("convert m.map --compact --whole {options}", input: input)
+  expect (whole.exit_code, whole.stderr) == (streamed.exit_code, streamed.stderr)
+  if streamed.exit_code == 0 { expect whole.stdout == streamed.stdout }
+  streamed
+}
+
+// Returns the position and the message.
+fn refusal(source: Str, input: Str) -> Text {
+  expect json.find_error(convert_both_ways(source, input).stdout, false) is not none
+  refused = convert_both_ways(source, input, "--out out.json")
+  expect (refused.exit_code, refused.stdout) == (1, "") and read_file("out.json") is none
+  refused.stderr.trim_prefix("feedmap: standard input:").trim()
+}
+
+test "XML text where a record is declared is refused" with scenarios {
+  with_tool(() => {
+    expect refusal(
+      catalog,
+      "<catalogo><produto><sku>A</sku><preco><valor>5</valor></preco></produto>"
+        + "<produto><sku>B</sku><preco>12</preco></produto></catalogo>\n",
+    ) == "1:111: produto[].preco should have elements, but <preco> has only text"
+
+    text = each("Service unavailable", "<![CDATA[Service unavailable]]>")
+    expect refusal(catalog, "<catalogo>{text}\n</catalogo>\n")
+      == "2:12: feed should have elements, but <catalogo> has only text"
+  })
+}
+
+test "a record's text is passed over if it's blank, or beside what's used" with scenarios {
+  with_tool(() => {
+    input = """
+      <catalogo>
+      <produto><sku>A</sku><preco>R$&nbsp;<valor>3.50</valor></preco><foto url="a.jpg">Rede</foto></produto>
+      <produto><sku>B</sku><preco> <!-- sem preco -->\t<![CDATA[ ]]>
+      </preco></produto>
+      <produto><sku>C</sku><preco>a combinar<obs/></preco></produto>
+      </catalogo>
+      """
+    expect convert_both_ways(catalog, input) == CommandResult {
+      stdout: `[{"sku":"A","price":3.5,"image":"a.jpg"},{"sku":"B","price":null,"image":null},`
+        + `{"sku":"C","price":null,"image":null}]`
+        + "\n",
+    }
   })
 }
