@@ -1,5 +1,6 @@
 import ./helpers { Chunks, show_event }
 import ./input { FeedError, Input, Source }
+import ./mapping { Mapping }
 import ./parser
 import ./xml_grammar
 
@@ -122,6 +123,68 @@ test "a feed with something stray anywhere in it is accepted only if it's still 
   for stray in characters + ["]]>", "<?xml ?>", "<?XML ?>", "<!DOCTYPE c>"] {
     for at in 0..=every_markup.size {
       check_syntax(every_markup[..at] + stray + every_markup[at..])
+    }
+  }
+}
+
+table Content    | text: Str             | is_text: Bool | is_child: Bool {
+  spaces         | " \t\r\n"             | false         | false
+  comment        | "<!--x-->"            | false         | false
+  instruction    | "<?x y?>"             | false         | false
+  empty_cdata    | "<![CDATA[]]>"        | false         | false
+  blank_cdata    | "<![CDATA[ \t\r\n]]>" | false         | false
+  letter         | "x"                   | true          | false
+  bracket        | "]"                   | true          | false
+  no_break_space | "\u{A0}"              | true          | false
+  entity         | "&nbsp;"              | true          | false
+  space_by_code  | "&#32;"               | true          | false
+  cdata          | "<![CDATA[    x ]]>"  | true          | false
+  cdata_bracket  | "<![CDATA[]]]>"       | true          | false
+  declared_child | "<e/>"                | false         | true
+  other_child    | "<other>x</other>"    | false         | true
+}
+
+// Returns the message, if the feed is refused.
+fn refusal(parsed: Mapping, feed: [u8]) -> Text? {
+  var source = Xml.new(Input.new()), wanted = Selection.new(parsed)
+  with Source = Chunks { bytes: feed, chunk_size: 5 } {
+    read(edit source, edit wanted, "c", _ => {}) catch FeedError(e) { return e.message }
+  }
+
+  none
+}
+
+test "a record is refused exactly if its elements are used, and it has only text" {
+  set_time_limit(120s)
+  (declared, output, uses_elements) = each(
+    ("e: text", "[r.e]", true),
+    ("e: [text]", "[count(r.e)]", true),
+    ("@a: text, e: \{ @b: text }", "[r.@a, r.e.@b]", true),
+    ("@a: text, e: text", "[r.@a]", false),
+    ("@a: text, #text: text", "[r.@a]", false),
+    ("e: text", "[]", false),
+  )
+
+  (fields, entries, path, name) = each(
+    (declared, output.replace("r.", "feed."), "feed", "c"),
+    ("r: \{ {declared} }", copy output, "r", "r"),
+    ("r: [\{ {declared} }]", "[for r in r: {output}]", "r[]", "r"),
+  )
+
+  parsed = parser.parse("feed xml \"c\" \{ {fields} } output {entries}")
+  for first in Content.all {
+    for second in Content.all {
+      parts: List<Content> = if first == second { [first] } else { [first, second] }
+      content = parts.map(part => part.text).join("")
+      feed = if name == "c" { "<c>{content}</c>" } else { "<c>x<r>{content}</r>x</c>" }
+      is_only_text = parts.any(part => part.is_text) and not parts.any(part => part.is_child)
+      expected: Text? = if uses_elements and is_only_text {
+        "{path} should have elements, but <{name}> has only text"
+      } else {
+        none
+      }
+
+      expect (feed, refusal(parsed, feed)) == (feed, expected)
     }
   }
 }
