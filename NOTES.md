@@ -7,9 +7,6 @@
   trusted, limits such as 10,000 levels and 64 KB would stop that.
 - Should half a surrogate pair in JSON, as in "\ud83d", refuse the feed? It's read as U+FFFD, which
   suits a text that was cut inside an emoji, but makes two such keys equal.
-- Should XML text in an element that's declared as a record refuse the feed, as it does in JSON? It's
-  passed over as an undeclared `#text`, so `<preco>12</preco>` for `preco: { valor: number }` gives
-  a missing price.
 
 ## Rules that must always hold
 1. What I get from streaming is, byte for byte, what I'd get with the whole catalog in memory.
@@ -45,6 +42,11 @@
 - XML may be in UTF-8, ISO-8859-1 or Windows-1252, and the last two are both read as Windows-1252.
   A UTF-8 byte order mark outranks the declared encoding.
 - An XML element's text is trimmed, and one that's declared as a scalar can't contain elements.
+- An XML element that's declared as a record without `#text`, the root included, refuses the feed if
+  it has text and no child element, and the mapping uses an element that's declared inside it. Here
+  only spaces, tabs and line breaks are blank, in CDATA or out of it, and an entity or a character
+  reference is text. Text beside a child element, declared or not, is passed over unchecked, and so
+  is the text of a record of which only attributes are used.
 - XML has to be well formed, even in unused fields, so a raw control character, `--` in a comment,
   `]]>` in text or `<` in an attribute refuses the feed. That's so even where it's harmless, since
   it can't be told from damage that hides products. What's let through is an unused attribute that

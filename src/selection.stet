@@ -50,6 +50,13 @@ pub fn Selection.member(self, record: FieldId, name: [u8]) -> FieldId? {
   if @used[member] { member } else { none }
 }
 
+// Whether the mapping uses a member of this XML record other than its attributes and its text.
+pub fn Selection.uses_element_of(self, record: FieldId) -> Bool {
+  @members[record].any((name, member) => {
+    @used[member] and not name.starts_with("@") and name != "#text".bytes
+  })
+}
+
 pub fn Selection.begin_record(edit self, record: FieldId) {
   for _, member in @members[record] { @has_arrived[member] = false }
 }

@@ -4,7 +4,11 @@ import ./input { Input }
 
 type Encoding = utf8 | windows_1252
 
-pub type Xml { pub input: Input, encoding: Encoding = :utf8 }
+pub type Xml {
+  pub input: Input,
+  encoding: Encoding = :utf8,
+  pub readonly has_passed_text: Bool = false,  // whether `next_tag` last passed more than blanks
+}
   // Nothing inside the root element, such as one product, changes how the rest is decoded.
   claim every method except [next_outer_tag] { @encoding == old @encoding }
 
@@ -33,8 +37,9 @@ pub fn Xml.new(take input: Input) -> Xml { Xml { input } }
 
 // Moves to the next tag. If `text` isn't none, the text on the way is added to it.
 pub fn Xml.next_tag(edit self, edit text: Text?) -> Tag {
+  @has_passed_text = false
   loop {
-    if edit text is some(kept) { @add_text(edit kept) } else { @pass_text(passed_text_stops) }
+    if edit text is some(kept) { @add_text(edit kept) } else { @pass_over_text() }
     if not @input.eat('<') { return :end_of_feed }
     match @markup() {
       :tag(tag) => return tag
@@ -178,6 +183,13 @@ fn Xml.add_text(edit self, edit text: Text) {
   }
 }
 
+inline fn Xml.pass_over_text(edit self) {
+  _ = @input.pass_while(blank)
+  if @input.peek() is none | some('<') { return }
+  @has_passed_text = true
+  @pass_text(passed_text_stops)
+}
+
 // Stops before the next of `stops`, other than the `]` that's among them.
 inline fn Xml.pass_text(edit self, stops: AsciiSet) {
   while @input.pass_until(stops) == ']' {
@@ -228,12 +240,19 @@ fn referenced(name: [u8]) -> Char? {
 // Starts after `<![`.
 fn Xml.character_data(edit self, edit text: Text?) {
   @expect("CDATA[")
-  if text is not none { @input.keep() }
-  @pass_through("]]>")
-  @input.stop_keeping()
   if edit text is some(kept) {
+    @input.keep()
+    @pass_through("]]>")
     kept.add(@decode(@input.kept[..@input.kept.size - "]]>".size]))
+  } else {
+    // It's blank if its end is what follows the first blanks.
+    _ = @input.pass_while(blank)
+    @input.keep("]]>".size)
+    @pass_through("]]>")
+    if not @input.kept.starts_with("]]>") { @has_passed_text = true }
   }
+
+  @input.stop_keeping()
 }
 
 // Starts after `<?xml`, and returns the encoding that's declared, if there is one.

@@ -58,8 +58,9 @@ fn read_record<E>(
   }
 
   if is_empty { return }
-  var no_text: Text? = none
+  var no_text: Text? = none, has_child = false
   while child_name(edit xml, name, edit no_text) is some(child) {
+    has_child = true
     member = selection.member(record, child) else {
       pass_element(edit xml, child)
       continue
@@ -67,6 +68,12 @@ fn read_record<E>(
 
     if selection.schema.fields[member].form is not :list(_) { selection.arrive(member, xml.input) }
     read_element(edit xml, edit selection, member, child, emit)
+  }
+
+  if not has_child and xml.has_passed_text and selection.uses_element_of(record) {
+    fail xml.input.error(
+      "{selection.schema.fields[record].path} should have elements, but <{name}> has only text"
+    )
   }
 }
 

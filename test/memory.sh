@@ -71,10 +71,14 @@ xml '<!DOCTYPE catalogo [' '<!ENTITY a "b">' ']><catalogo/>'
 xml '<!--' text '--><catalogo/>'
 xml '<catalogo' ' ' '/>'
 xml '<catalogo other="' text '"/>'
-xml '<catalogo>' 'text &amp; ' '</catalogo>'
-xml '<catalogo><![CDATA[' text ']]></catalogo>'
+xml '<catalogo>' 'text &amp; ' '<other/></catalogo>'
+xml '<catalogo><![CDATA[' text ']]><other/></catalogo>'
+xml '<catalogo>' ' ' '</catalogo>'
+xml '<catalogo><![CDATA[' ' ' ']]></catalogo>'
 xml '<catalogo><other>' text '</other></catalogo>'
 xml '<catalogo><other>' '<a b="c">some text</a>' '</other></catalogo>'
+refused_xml '<catalogo>' 'text &amp; ' '</catalogo>'
+refused_xml '<catalogo><![CDATA[' text ']]></catalogo>'
 refused_xml '<catalogo/>' text ''
 refused_xml '<catalogo/>&' name ';'
 refused_xml '<catalogo/><![CDATA[' ' ' ']]>'
