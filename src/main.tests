@@ -141,3 +141,33 @@ test "a record's text is passed over if it's blank, or beside what's used" with 
     }
   })
 }
+
+const lookup = `
+  feed json {
+    categorias: [{ id: text, nome: text }]
+    produtos: [{ sku: text, nota: text, categoria: text }]
+  }
+  output [for p in produtos: {
+    sku: p.sku
+    category: first(for c in categorias if c.id == p.categoria: c.nome)
+  }]
+  `
+
+test "half a surrogate pair in a used value is refused" with scenarios {
+  with_tool(() => {
+    input = `{"categorias":[{"id":"x\ud83d","nome":"Toys"},{"id":"x\ud83c","nome":"Food"}],`
+      + `"produtos":[{"sku":"A","categoria":"x\ud83c"}]}`
+    expect refusal(lookup, input) == "1:31: categorias[].id has half a surrogate pair"
+  })
+}
+
+test "whole pairs and U+FFFD are read, and keys and unused fields aren't checked" with scenarios {
+  with_tool(() => {
+    input = `{"categorias":[{"id":"\ufffd","nome":"Other"},{"id":"\ud83d\ude00","nome":"Toys"}],`
+      + `"produtos":[{"sku":"A\\ud83d","nota":"cut \ud83d","\udc00":1,"categoria":"😀"},`
+      + `{"sku":"B","categoria":"\ufffd"}]}`
+    expect convert_both_ways(lookup, input) == CommandResult {
+      stdout: `[{"sku":"A\\ud83d","category":"Toys"},{"sku":"B","category":"Other"}]` + "\n",
+    }
+  })
+}
