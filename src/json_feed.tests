@@ -117,3 +117,39 @@ test "it accepts the same short texts as the standard library's parser" {
     expect (feed, is_accepted) == (feed, json.find_error(feed, false) is none)
   }
 }
+
+// `units` is what a spelling means in UTF-16.
+table Spelling  | text: Str  | units: [u16] {
+  below_high    | `\ud7ff`   | [0xD7FF]
+  first_high    | `\ud800`   | [0xD800]
+  last_high     | `\uDBFF`   | [0xDBFF]
+  first_low     | `\uDC00`   | [0xDC00]
+  last_low      | `\udfff`   | [0xDFFF]
+  above_low     | `\ue000`   | [0xE000]
+  replacement   | `\ufffd`   | [0xFFFD]
+  raw           | "\u{FFFD}" | [0xFFFD]
+  escaped_slash | `\\`       | [0x5C]
+  not_an_escape | `udc00`    | [0x75, 0x64, 0x63, 0x30, 0x30]
+}
+
+fn is_utf16(units: [u16]) -> Bool {
+  match units {
+    [] => true
+    [0xD800..=0xDBFF, 0xDC00..=0xDFFF, ..] => is_utf16(units[2..])
+    [0xD800..=0xDFFF, ..] => false
+    else => is_utf16(units[1..])
+  }
+}
+
+test "a used text is read exactly if it's valid, and is otherwise refused" {
+  set_time_limit(120s)
+  parts = [each(Spelling.all), each(Spelling.all), each(Spelling.all)]
+  (text, units) = (parts.map(part => part.text).join(""), parts.flat_map(part => copy part.units))
+  feed = "\{\"{text}\": 1, \"unused\": \"{text}\", \"a\": \"{text}\"}"
+  expect events_in_chunks(feed, 5)
+    == if is_utf16(units) {
+      "( a={json.quote(Text.from_utf16(units))} )"
+    } else {
+      "1:{feed.size}: a has half a surrogate pair"
+    }
+}
