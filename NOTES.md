@@ -5,8 +5,6 @@
   gives no limit, so none is, and such a feed takes memory with no warning, even where the field is
   unused: 42 MB of nested `<a>` takes 240 MB, and a 40 MB name takes 80 MB. If sellers can't be
   trusted, limits such as 10,000 levels and 64 KB would stop that.
-- Should half a surrogate pair in JSON, as in "\ud83d", refuse the feed? It's read as U+FFFD, which
-  suits a text that was cut inside an emoji, but makes two such keys equal.
 
 ## Rules that must always hold
 1. What I get from streaming is, byte for byte, what I'd get with the whole catalog in memory.
@@ -35,6 +33,8 @@
 - A run with `--out` that's killed leaves the old file, and a hidden partial one beside it.
 - A position in a feed is where the problem was noticed, and its column counts bytes.
 - JSON's `null` is missing, and so is a number or a flag that's empty or blank. An empty text isn't.
+- A used JSON value with an escape from `\ud800` to `\udfff` that isn't part of a high-then-low pair
+  refuses the feed. Keys aren't checked for that.
 - Any scalar may be quoted or not. A flag is `true`, `false`, `1` or `0`.
 - A `comma_number` such as "19.90" is refused, since its dot can't be separating thousands. An
   unquoted JSON number always has a decimal point.
