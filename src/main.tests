@@ -171,3 +171,30 @@ test "whole pairs and U+FFFD are read, and keys and unused fields aren't checked
     }
   })
 }
+
+test "a feed may nest 1,000 levels deep, and have names of 1,000 bytes" with scenarios {
+  with_tool(() => {
+    innermost = "<{"n".repeat(1000)} {"m".repeat(1000)}=\"1\"/>"
+    nested = "<a>".repeat(997) + innermost + "</a>".repeat(997)
+    expect convert_both_ways(
+      catalog,
+      "<catalogo><produto><sku>A</sku>{nested}</produto></catalogo>",
+    ) == CommandResult { stdout: `[{"sku":"A","price":null,"image":null}]` + "\n" }
+  })
+}
+
+test "an unused field that nests too deeply is refused" with scenarios {
+  with_tool(() => {
+    nested = "[".repeat(998) + "]".repeat(998)
+    expect refusal(lookup, `{"produtos":[{"sku":"A","extra":` + nested + "}]}")
+      == "1:1031: the feed nests more than 1,000 levels deep"
+  })
+}
+
+test "an unused name that's too long is refused" with scenarios {
+  with_tool(() => {
+    extra = "<extra {"é".repeat(500)}a=\"1\"/>"
+    expect refusal(catalog, "<catalogo><produto><sku>A</sku>{extra}</produto></catalogo>")
+      == "1:1040: a name has more than 1,000 bytes"
+  })
+}

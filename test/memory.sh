@@ -50,6 +50,7 @@ passes_over() {
 
 json() { passes_over shop.map '{}' "$@"; }
 xml() { passes_over catalog.map '<catalogo/>' "$@"; }
+refused_json() { padded "$@" | stays_small "$1$2...$3" 1 "$examples/shop.map"; }
 refused_xml() { padded "$@" | stays_small "$1$2...$3" 1 "$examples/catalog.map"; }
 
 json '' ' ' '{}'
@@ -82,6 +83,10 @@ refused_xml '<catalogo><![CDATA[' text ']]></catalogo>'
 refused_xml '<catalogo/>' text ''
 refused_xml '<catalogo/>&' name ';'
 refused_xml '<catalogo/><![CDATA[' ' ' ']]>'
+refused_xml '<catalogo>' '<a>' ''
+refused_xml '<catalogo><' name '/></catalogo>'
+refused_json '{"other":' '[' ''
+refused_json '{"other":' '{"":' ''
 
 # Many products, with fields that are held for a while, totals, and an output as large as the feed.
 product='{"nome":"Cafeteira Italiana de Aluminio","variantes":[{"sku":"A","preco":"1,50"},{"sku":"B","preco":2}],"marca":"M"},'
