@@ -153,3 +153,30 @@ test "a used text is read exactly if it's valid, and is otherwise refused" {
       "1:{feed.size}: a has half a surrogate pair"
     }
 }
+
+// Each kind of object and list, used and unused, so that one that's left open in the count shows.
+const closed_levels = `"unused": [[], {}, [1], {"k": 1}], "xs": [{}, null, {"é": "", "k": []}]`
+
+test "a feed is refused exactly if it nests more than 1,000 levels deep" {
+  set_time_limit(120s)
+  (before, after, outer_levels) = each(
+    (`{"k":`, "}", 1),
+    (`{"unused":`, "}", 1),
+    (`{"xs": [], "k":`, "}", 1),
+    (`{"xs": [{"k":`, "}]}", 3),
+    (`{"xs": [{}, {"é": "[{"}, {"k":`, "}]}", 3),
+    ("\{{closed_levels}, \"k\":", "}", 1),
+  )
+
+  (opener, closer) = each(("[", "]"), (`{"k":`, "}"))
+  (levels, innermost) = (each(1000, 1001), each("[]", "\{}", "[1]"))
+  count = levels - outer_levels - 1
+  feed = before + opener.repeat(count) + innermost + closer.repeat(count) + after
+  shown = events_in_chunks(feed, 100)
+  if levels <= 1000 {
+    expect shown.starts_with("(")
+  } else {
+    column = before.size + opener.size * count + 2
+    expect shown == "1:{column}: the feed nests more than 1,000 levels deep"
+  }
+}

@@ -188,3 +188,51 @@ test "a record is refused exactly if its elements are used, and it has only text
     }
   }
 }
+
+test "a feed is refused exactly if it nests more than 1,000 levels deep" {
+  set_time_limit(120s)
+  (before, after, outer_levels) = each(
+    ("<c>", "</c>", 1),
+    ("<c><p>", "</p></c>", 2),
+    ("<c><p><unused>", "</unused></p></c>", 3),
+    ("<?xml?><c><p/><q/><q><r/></q><p><name/><price>1</price></p><!--<q>--><p>", "</p></c>", 2),
+  )
+
+  (levels, innermost) = (each(1000, 1001), each("<q/>", "<q a='1'><![CDATA[<q>]]></q>"))
+  count = levels - outer_levels - 1
+  feed = before + "<q>".repeat(count) + innermost + "</q>".repeat(count) + after
+  expected: Text? = if levels > 1000 { "the feed nests more than 1,000 levels deep" } else { none }
+  expect refusal(parser.parse(sample), feed) == expected
+}
+
+// Each has a `*` where the name goes.
+const named_places: List<Text> = [
+  "<c><*/></c>",
+  "<c><p><*></*></p></c>",
+  "<c><q><*/></q></c>",
+  "<c *=''/>",
+  "<c><p><name *=''/></p></c>",
+  "<c><q *=''/></c>",
+  "<?*?><c/>",
+  "<c><p><name><?* x?></name></p></c>",
+  "<c/><?*?>",
+  "<?xml *=''?><c/>",
+  "<!DOCTYPE c [<?* x?>]><c/>",
+]
+
+test "a name is refused exactly if it has more than 1,000 bytes in the feed" {
+  set_time_limit(120s)
+  (declaration, letter) = each(("", "nn".bytes), ("", "é".bytes), (latin_1, [u8(0x80), 0xE7][..]))
+  (prefix, size) = each(("g:", 1000), ("g:n", 1001))
+  name = concat([prefix, List.filled(499, copy letter).join("")])
+  feed = concat([declaration, each(named_places).bytes.replace("*", name)])
+  expected: Text? = if size > 1000 { "a name has more than 1,000 bytes" } else { none }
+  expect name.size == size and refusal(parser.parse(sample), feed) == expected
+}
+
+test "a name that's too long is refused even if the mapping uses it" {
+  name = "n".repeat(1001)
+  parsed = parser.parse("feed xml \"c\" \{ @{name}: text, {name}: text } output feed")
+  expect refusal(parsed, each("<c {name}=''/>", "<c><{name}/></c>", "<c></{name}>"))
+    == "a name has more than 1,000 bytes"
+}
