@@ -1,10 +1,7 @@
 # Notes
 
 ## Open questions about the spec
-- Should a feed be refused for nesting absurdly deep, or for an absurdly long XML name? The spec
-  gives no limit, so none is, and such a feed takes memory with no warning, even where the field is
-  unused: 42 MB of nested `<a>` takes 240 MB, and a 40 MB name takes 80 MB. If sellers can't be
-  trusted, limits such as 10,000 levels and 64 KB would stop that.
+None.
 
 ## Rules that must always hold
 1. What I get from streaming is, byte for byte, what I'd get with the whole catalog in memory.
@@ -27,8 +24,7 @@
 - A field that's undeclared or unused is passed over. Its syntax is checked, but not its type, its
   order, its encoding or its entities. An XML name's encoding is always checked.
 - A used field that comes twice in one record, or isn't of its declared type, refuses the feed.
-- Even with no warning, a used value or an XML name is in memory whole while it's read, and memory
-  grows with how deeply the feed nests.
+- Even with no warning, a used value is in memory whole while it's read.
 - When a feed is refused, what was already printed stays printed, without the closing bracket.
 - A run with `--out` that's killed leaves the old file, and a hidden partial one beside it.
 - A position in a feed is where the problem was noticed, and its column counts bytes.
@@ -54,7 +50,8 @@
   character, and a declaration or a DOCTYPE that's loosely written or anywhere outside the root.
 - Text outside XML's root element has to be blank, and can't be written as an entity or as CDATA.
 - XML's attributes may come in any order, but are declared before the elements. Namespace prefixes
-  are matched as written. A DOCTYPE is ignored, so its entities are refused in a used field.
+  are matched as written. A DOCTYPE is ignored, so its entities are refused in a used field. Of the
+  names in it, only an instruction's is held to the limit of 1,000 bytes.
 
 **Mappings**
 - What's held is decided from the declaration alone, before any feed is read. The output's order is

@@ -13,6 +13,12 @@ areas for the fields that come too early. Feeds are JSON or XML, and the output 
 `--out FILE` saves the output only if all of it converts. The exit code is 1 for a mistake in the
 mapping or the feed, and 2 for a wrong command line or a file that can't be read or written.
 
+Two limits hold in used and unused fields alike, and a feed that goes over either is refused:
+- A feed may nest 1,000 levels deep. The root is level 1, and each XML element, even an empty one,
+  is a level, as is each JSON object or list.
+- The name of an XML element, attribute or instruction may have 1,000 bytes, counted as they are in
+  the feed, with any prefix. JSON keys have no limit.
+
 ## An example
 
 This is examples/shop.map:

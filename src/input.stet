@@ -18,6 +18,7 @@ pub type Input {
   column: Int = 1,
   pub readonly kept: List<u8> = [],
   room: Size = 0,
+  depth: Int = 0,  // how many elements, objects and lists are open
 }
 
 pub fn Input.new() -> Input { Input {} }
@@ -101,6 +102,19 @@ pub fn Input.keep(edit self, limit: Size = Size.max_items()) {
 }
 
 pub fn Input.stop_keeping(edit self) { @room = 0 }
+
+// A reader has to remember each level that's open, even in a field that it passes over.
+const max_levels = 1000
+
+pub inline fn Input.open_level(edit self) {
+  if @depth >= max_levels {
+    fail @error("the feed nests more than {max_levels.with_commas()} levels deep")
+  }
+
+  @depth += 1
+}
+
+pub inline fn Input.close_level(edit self) { @depth -= 1 }
 
 const byte_order_mark: [u8; 3] = [0xEF, 0xBB, 0xBF]
 

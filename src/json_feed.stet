@@ -29,8 +29,8 @@ fn read_field<E>(
   match selection.schema.fields[field].form {
     :scalar(scalar) => emit(:value(field, read_scalar(edit input, selection, field, scalar)))
     :list(item) => {
-      if not eat_token(edit input, '[') { fail wrong_form(edit input, selection, field, "a list") }
-      if eat_token(edit input, ']') { return }
+      if not eat_opener(edit input, '[') { fail wrong_form(edit input, selection, field, "a list") }
+      if eat_closer(edit input, ']') { return }
       loop {
         emit(:open(field))
         read_field(edit input, edit selection, item, emit)
@@ -48,8 +48,8 @@ fn read_record<E>(
   record: FieldId,
   emit: fn(Event) fails E,
 ) {
-  if not eat_token(edit input, '{') { fail wrong_form(edit input, selection, record, "an object") }
-  if eat_token(edit input, '}') { return }
+  if not eat_opener(edit input, '{') { fail wrong_form(edit input, selection, record, "an object") }
+  if eat_closer(edit input, '}') { return }
   selection.begin_record(record)
   loop {
     if read_key(edit input, selection, record) is some(member) {
@@ -131,7 +131,8 @@ fn pass_value(edit input: Input) {
     if next_token(edit input) is some(opener) and opener is '{' | '[' {
       closer: u8 = if opener == '{' { '}' } else { ']' }
       _ = input.eat(opener)
-      if not eat_token(edit input, closer) {
+      input.open_level()
+      if not eat_closer(edit input, closer) {
         closers.push(closer)
         continue
       }
@@ -189,11 +190,24 @@ fn pass_escape(edit input: Input) -> Bool {
 fn has_more(edit input: Input, closer: u8) -> Bool {
   if eat_token(edit input, ',') { return true }
   if not input.eat(closer) { fail input.expected("`,` or `{Char(closer)}`") }
+  input.close_level()
   false
 }
 
 fn expect_colon(edit input: Input) {
   if not eat_token(edit input, ':') { fail input.expected("`:`") }
+}
+
+inline fn eat_opener(edit input: Input, bracket: u8) -> Bool {
+  if not eat_token(edit input, bracket) { return false }
+  input.open_level()
+  true
+}
+
+inline fn eat_closer(edit input: Input, bracket: u8) -> Bool {
+  if not eat_token(edit input, bracket) { return false }
+  input.close_level()
+  true
 }
 
 inline fn eat_token(edit input: Input, byte: u8) -> Bool {

@@ -56,7 +56,7 @@ test "other fields are passed over, whatever they hold" {
   expect events(
     `{"unused": {"a": [[], {}, "]", {"n": 1}]}, "aaaaaaaaaaaaaaaaaaaaaaaaaaaaaaaaaaaaaaaaaaaa": 1}`
   ) == "( )"
-  expect events(`{"x": ` + "[".repeat(5000) + "]".repeat(5000) + "}") == "( )"
+  expect events(`{"x": ` + "[".repeat(999) + "]".repeat(999) + "}") == "( )"
 }
 
 test "nothing is kept of a field that's passed over" {

@@ -32,6 +32,7 @@ const value_stops = ascii_set("<&\"'")
 const doctype_stops = ascii_set("<>[]\"'")
 const reference_bytes = ascii_set_where(c => c.is_letter() or c.is_digit() or c == '#')
 const max_character_size = 4
+const max_name_size = 1000
 
 pub fn Xml.new(take input: Input) -> Xml { Xml { input } }
 
@@ -107,9 +108,12 @@ inline fn Xml.markup(edit self) -> Markup {
     name = @name()
     _ = @input.pass_while(blank)
     @expect(">")
+    @input.close_level()
     :tag(:end(name))
   } else {
-    :tag(:start(@name()))
+    name = @name()
+    @input.open_level()
+    :tag(:start(name))
   }
 }
 
@@ -118,6 +122,7 @@ pub fn Xml.next_attribute(edit self) -> Attribute {
   if @input.eat('>') { return :end_of_tag(false) }
   if @input.eat('/') {
     @expect(">")
+    @input.close_level()
     return :end_of_tag(true)
   }
 
@@ -167,9 +172,23 @@ fn Xml.opening_quote(edit self) -> u8 {
 
 fn Xml.name(edit self) -> Text {
   if @input.peek() is some('0'..='9' | '-' | '.') { fail @input.expected("a name") }
-  name = @run(name_stops)
-  if name.is_empty() { fail @input.expected("a name") }
+  @keep_name()
+  if @input.kept.is_empty() { fail @input.expected("a name") }
+  var name = @decode(@input.kept)
+
+  // Windows-1252 can triple a name's size, and each open element's name stays in memory.
+  if name.size > max_name_size { name.shrink_to_fit() }
   name
+}
+
+// Passes a name, and leaves its bytes in `@input.kept`.
+inline fn Xml.keep_name(edit self) {
+  @input.keep(max_name_size + 1)
+  _ = @input.pass_until(name_stops)
+  @input.stop_keeping()
+  if @input.kept.size > max_name_size {
+    fail @input.error("a name has more than {max_name_size.with_commas()} bytes")
+  }
 }
 
 fn Xml.add_text(edit self, edit text: Text) {
@@ -295,7 +314,10 @@ fn Xml.pass_doctype(edit self) {
         if not @input.eat(stop) { fail @input.expected("a closing quote") }
       }
       '[' | ']' => is_in_subset = stop == '['
-      '<' if @input.eat('?') => @pass_through("?>")
+      '<' if @input.eat('?') => {
+        @keep_name()
+        @pass_through("?>")
+      }
       '<' => if @input.eat('!') and @input.peek() == '-' { @pass_comment() }
       else => if not is_in_subset { return }
     }

@@ -41,7 +41,7 @@ test "an empty element is an empty text, or a missing number" {
 test "other elements are passed over, whatever they hold" {
   expect events("<c>x<q><p a='1'/>&nbsp;</q><p><unused><name>?</name></unused></p></c>")
     == "( ( ) )"
-  expect events("<c>{"<q>".repeat(5000)}{"</q>".repeat(5000)}</c>") == "( )"
+  expect events("<c>{"<q>".repeat(999)}{"</q>".repeat(999)}</c>") == "( )"
 }
 
 test "a feed that doesn't fit its declaration is refused" {

@@ -88,6 +88,15 @@ refused_xml '<catalogo><' name '/></catalogo>'
 refused_json '{"other":' '[' ''
 refused_json '{"other":' '{"":' ''
 
+# The most that the limits allow, with names whose every byte takes three once it's decoded.
+name=$(head -c 1000 /dev/zero | LC_ALL=C tr '\0' '\200')
+{
+  echo '<?xml version="1.0" encoding="Windows-1252"?><catalogo>'
+  yes "<$name>" | head -n 999
+  yes "</$name>" | head -n 999
+  echo '</catalogo>'
+} | stays_small "the longest names at every level" 0 "$examples/catalog.map"
+
 # Many products, with fields that are held for a while, totals, and an output as large as the feed.
 product='{"nome":"Cafeteira Italiana de Aluminio","variantes":[{"sku":"A","preco":"1,50"},{"sku":"B","preco":2}],"marca":"M"},'
 padded '{"produtos":[' "$product" '{}]}' > feed
