@@ -67,6 +67,7 @@ xml '' ' ' '<catalogo/>'
 xml '<catalogo/>' ' ' ''
 xml '<catalogo/>' ' <!-- a --> <?b c?>' ''
 xml '<?xml version="1.' 0 '"?><catalogo/>'
+xml '<?xml encoding="UTF&#' 0 '45;8"?><catalogo/>'
 xml '<?other ' text '?><catalogo/>'
 xml '<!DOCTYPE catalogo [' '<!ENTITY a "b">' ']><catalogo/>'
 xml '<!--' text '--><catalogo/>'
@@ -83,6 +84,8 @@ refused_xml '<catalogo><![CDATA[' text ']]></catalogo>'
 refused_xml '<catalogo/>' text ''
 refused_xml '<catalogo/>&' name ';'
 refused_xml '<catalogo/><![CDATA[' ' ' ']]>'
+refused_xml '<?xml encoding="' name '"?><catalogo/>'
+refused_xml '<?xml encoding="' '&amp;' '"?><catalogo/>'
 refused_xml '<catalogo>' '<a>' ''
 refused_xml '<catalogo><' name '/></catalogo>'
 refused_json '{"other":' '[' ''
