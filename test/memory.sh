@@ -91,6 +91,29 @@ refused_xml '<catalogo><' name '/></catalogo>'
 refused_json '{"other":' '[' ''
 refused_json '{"other":' '{"":' ''
 
+# Takes a mapping and a feed that has nothing in it which the mapping uses, and makes each of the
+# feed's bytes in turn 8 MB long. That often damages the feed, so it may be converted or refused.
+stretched() {
+  printf %s "$2" | "$PROGRAM" convert "$examples/$1" > expected
+  before= after=$2
+  while [ -n "$after" ]; do
+    byte=${after%"${after#?}"} after=${after#?}
+    octal=$(printf '\\%03o' "'$byte")
+    { printf %s "$before"; head -c 8000000 /dev/zero | tr '\0' "$octal"; printf %s "$after"; } > feed
+    measure "$examples/$1" feed
+    if [ "$code" -gt 1 ] || [ "$kb" -gt "$limit" ]; then
+      echo "$before$byte...: exit code $code and $kb KB, but the limit is $limit KB" >&2
+      exit 1
+    fi
+    [ "$code" = 1 ] || cmp expected out
+    before=$before$byte
+  done
+}
+
+stretched shop.map '{ "k\u00e9" : [-1.5e1, {"k": true}], "produtos": [{"descricao": "a\n"}] }'
+stretched catalog.map '<?xml v="1" encoding="UTF&#x02d;8"?> <!DOCTYPE c [<?i j?><!E "e"><!--c-->]>'\
+'<catalogo a = "&e;">t&#1;<![CDATA[ d]]><?i j?><!--c--><e a="v"><f/></e ></catalogo> '
+
 # The most that the limits allow, with names whose every byte takes three once it's decoded.
 name=$(head -c 1000 /dev/zero | LC_ALL=C tr '\0' '\200')
 {
