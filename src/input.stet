@@ -101,6 +101,9 @@ pub fn Input.keep(edit self, limit: Size = Size.max_items()) {
   @room = limit
 }
 
+// Leaves what's been kept, and keeps up to `limit` more bytes.
+pub fn Input.keep_more(edit self, limit: Size) { @room = limit }
+
 pub fn Input.stop_keeping(edit self) { @room = 0 }
 
 // A reader has to remember each level that's open, even in a field that it passes over.

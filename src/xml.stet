@@ -228,7 +228,16 @@ inline fn Xml.run(edit self, stops: AsciiSet) -> Text {
 
 fn Xml.reference(edit self) -> Char {
   _ = @input.eat('&')
-  @input.keep()
+
+  // Only leading zeros can make a valid reference long, and they mustn't crowd out its other
+  // digits.
+  @input.keep(max_name_size)
+  if @input.eat('#') {
+    _ = @input.eat('x')
+    _ = @input.pass_while("0")
+    @input.keep_more(max_name_size)
+  }
+
   _ = @input.pass_while(reference_bytes)
   @input.stop_keeping()
   if not @input.eat(';') { fail @input.error("a lone & has to be written as &amp;") }
@@ -281,7 +290,7 @@ fn Xml.declaration(edit self) -> Encoding? {
     _ = @input.pass_while(blank)
     if @input.eat('?') { break }
     if @attribute_name() == "encoding" {
-      declared = encoding_named(@attribute_value().lower_ascii())
+      declared = encoding_named(@encoding_name().lower_ascii())
       if declared is none {
         fail @input.error("the encoding has to be UTF-8, ISO-8859-1 or Windows-1252")
       }
@@ -292,6 +301,22 @@ fn Xml.declaration(edit self) -> Encoding? {
 
   @expect(">")
   declared
+}
+
+// Reads a value as `attribute_value` does, but gives up on one that's longer than any encoding's
+// name.
+fn Xml.encoding_name(edit self) -> Text {
+  quote = @opening_quote()
+  var name = ""
+  while name.size <= max_name_size and not @input.eat(quote) {
+    match @input.peek() {
+      some('&') => name.push_char(@reference())
+      some(other) if other != '<' and @input.eat(other) => name.push_char(Char(other))
+      else => fail @input.expected("a closing quote")
+    }
+  }
+
+  name
 }
 
 // A feed that says it's ISO-8859-1 is often really in Windows-1252, which only adds to it.

@@ -51,8 +51,16 @@ test "the declared encoding is followed" {
   expect tags(concat([`<?xml version="1.0" encoding="ISO-8859-1"?>`, latin])) == "(preço:€“Ÿ\u{A0}"
   expect tags(`<?xml version="1.0" encoding="UTF-8" standalone='yes'?><a>ç`) == "(a:ç"
   expect tags(latin) == "this isn't UTF-8, and no other encoding is declared"
-  expect tags(`<?xml encoding="Shift_JIS"?>`)
+  expect tags(`<?xml encoding="utf-8?><a>`) == "expected a closing quote"
+  expect tags("<?xml encoding='{each("Shift_JIS", "utf-8".repeat(300))}'?>")
     == "the encoding has to be UTF-8, ISO-8859-1 or Windows-1252"
+}
+
+test "a reference may have any number of leading zeros, in the encoding too" {
+  zeros = "0".repeat(each(0, 997, 998, 999, 1000, 3000))
+  expect tags("<a>&#{zeros}231;&#x{zeros}E3;") == "(a:çã"
+  expect tags(concat(["<?xml encoding='latin&#{zeros}49;'?><a>", [0xE7]])) == "(a:ç"
+  expect tags("<a>&#{zeros}1{"0".repeat(3000)};").ends_with("isn't one of XML's entities")
 }
 
 test "bad syntax is refused" {
