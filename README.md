@@ -153,6 +153,11 @@ XML's attributes and `#text`, comma numbers, nulls, and a list as the root:
 The XML reader is also compared with XML's grammar, on a sample with each stretch cut out and with
 stray characters at each place. Damage that leaves a feed well formed can't be noticed.
 
+Refusing XML text where a record's elements are used, half a surrogate pair, and a feed that's over
+a limit are only tested too: on each pair of kinds of content in a record, on each run of three
+escapes, and on both sides of each limit.
+
 **Measured** by test/memory.sh, which needs GNU time: the built program's peak memory stays within
 4 MB of a tiny feed's, with 40 MB of blanks, comments or unused fields, and with 40 MB of products
-or of output.
+or of output. So it does with the longest names at every level, with a feed that's far over either
+limit, and with any one byte of a sample of unused markup repeated for 8 MB.
