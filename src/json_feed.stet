@@ -97,11 +97,14 @@ fn read_scalar(edit input: Input, selection: Selection, field: FieldId, scalar: 
   written =
     input.kept.utf8() else fail input.error("{selection.schema.fields[field].path} isn't UTF-8")
   if first == '"' {
-    if json.has_lone_surrogate(written) {
+    text = json.unquote(written) else panic("pass_string has checked it")
+
+    // Half a pair is unquoted as U+FFFD, and looking for that first is quicker.
+    has_escapes = text.size < written.size - 2
+    if has_escapes and text.contains("\u{FFFD}") and json.has_lone_surrogate(written) {
       fail input.error("{selection.schema.fields[field].path} has half a surrogate pair")
     }
 
-    text = json.unquote(written) else panic("pass_string has checked it")
     return selection.read(field, scalar, text, input)
   }
 
