@@ -1,7 +1,9 @@
 # Notes
 
 ## Open questions about the spec
-None.
+- In XML, is a feed refused if an item that's set aside is itself out of place among the fields
+  around its list? Without that item the feed would convert, but rule 6 refuses a feed that's out of
+  order. For now it's refused, unless `--whole` is given.
 
 ## Rules that must always hold
 1. What I get from streaming is, byte for byte, what I'd get with the whole catalog in memory.
@@ -10,17 +12,28 @@ None.
 4. A field is held only if something it waits for comes later, and only until its last use.
 5. If the compiler gave me no warning, memory doesn't grow with the number of items in the feed.
 6. A feed that's damaged or out of order is refused, and never leaves output that looks complete.
+   Fields that are out of order within a checked item only set that item aside.
 7. Prices are exact: nothing is rounded unless I round or divide.
-8. A used value that isn't of the shape that I declared, or isn't valid text, refuses the feed. It
-   never quietly becomes missing or something else, apart from what's listed below.
+8. A used value that isn't of the shape that I declared, or isn't valid text, refuses the feed, or
+   sets aside the checked item that it's in. It never quietly becomes missing or something else,
+   apart from what's listed below.
 9. Whatever a seller puts in the parts of a feed that I don't use, memory stays within a few
    megabytes of what it is without them.
+10. The output is, byte for byte, what I'd get from the feed without the items set aside. Nothing of
+    them reaches an entry, a summary, a lookup or the next item.
+11. Every item of a checked list is either kept or reported once, and `--whole` gives the same report.
+12. Memory doesn't grow with the number of items set aside, and a field that only a check uses is held
+    no longer than the check needs it.
+13. A bad feed never wipes a catalog: it's refused if a checked list keeps no item, or has more than
+    its allowed share set aside.
 
 ## Other rules
 **Feeds**
 - Feeds are JSON or XML, and the output is JSON.
+- Within a checked item, whatever is refused below only because a field is used sets the item aside
+  instead. That includes a lone `&` in XML, and a number with too many digits.
 - A feed that breaks its declared order is refused, since going on would mean either a wrong answer
-  or holding everything. `--whole` takes fields in any order.
+  or holding everything. `--whole` takes fields in any order, except within a checked item.
 - A field that's undeclared or unused is passed over. Its syntax is checked, but not its type, its
   order, its encoding or its entities. An XML name's encoding is always checked.
 - A used field that comes twice in one record, or isn't of its declared type, refuses the feed.
@@ -52,6 +65,19 @@ None.
 - XML's attributes may come in any order, but are declared before the elements. Namespace prefixes
   are matched as written. A DOCTYPE is ignored, so its entities are refused in a used field. Of the
   names in it, only an instruction's is held to the limit of 1,000 bytes.
+
+**Checks**
+- An item is judged and reported when it closes, so one in which the feed is refused isn't reported.
+  Nothing is written for an item until then.
+- Whether a list has kept enough is decided at the end of the feed, so the report is complete even
+  if the feed is refused for that. The message names the first such list, in the checks' order.
+- An `id` may be inside one of the item's records, and in a list of scalars it may be the item itself.
+  One that's first given as `null` stays null if it comes again.
+- A check that uses none of an item's fields doesn't make the item's shape matter.
+- `allow` may have a fraction, as in `0.5%`.
+- The `--rejects` file is saved before the `--out` file, and a report that can't be written leaves
+  `--out` as it was. A run that ends for a mistake in the mapping, or with exit code 2 before the
+  feed has been read, leaves the old report.
 
 **Mappings**
 - What's held is decided from the declaration alone, before any feed is read. The output's order is
