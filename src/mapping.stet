@@ -1,4 +1,5 @@
 // A checked mapping: the wanted output, written as if the whole feed were in memory.
+import ./number { Number }
 import ./schema { FieldId, Schema }
 import ./value { Operation, Summary, Value }
 
@@ -32,8 +33,24 @@ pub data Member { key: Text, shape: Shape }
 // Gives the body's entries for each item that passes all the filters.
 pub data Loop { variable: Variable, filters: List<Expr>, body: Shape }
 
+// An item meets this if all the conditions are true. They're what was written, split at each `and`.
+pub data Requirement { conditions: List<Expr>, reason: Text }
+
+// Decides which items of the variable's list are set aside. It uses no field outside the item.
+pub data Check {
+  variable: Variable,
+  id: Place?,
+  requirements: List<Requirement>,
+  allowed_percent: Number?,
+}
+
 // The output is an object or a list.
-pub data Mapping { schema: Schema, variables: List<Binding>, output: Shape }
+pub data Mapping { schema: Schema, variables: List<Binding>, checks: List<Check>, output: Shape }
+
+// Returns the position of the list's check, if it has one.
+pub fn Mapping.check_of(self, list: FieldId) -> Size? {
+  @checks.find_where(check => @variables[check.variable].list == list)
+}
 
 // How many levels the compiler and the handlers may have to recurse through.
 pub fn Shape.depth(self) -> Int {
@@ -64,8 +81,20 @@ pub fn Mapping.source(self, variable: Variable) -> Place {
   Place { variable: @variables[variable].parent, field: @variables[variable].list }
 }
 
-// Whether the output reads this scalar or loops over this list, anywhere in it.
-pub spec fn Mapping.mentions(self, field: Int) -> Bool { @shape_mentions(@output, field) }
+// Whether the output or a check reads this scalar or loops over this list, anywhere in it.
+pub spec fn Mapping.mentions(self, field: Int) -> Bool {
+  @shape_mentions(@output, field) or any check in @checks { @check_mentions(check, field) }
+}
+
+pub spec fn Mapping.check_mentions(self, check: Check, field: Int) -> Bool {
+  (@variables.get(Int(check.variable)) is some(binding) and Int(binding.list) == field)
+    or (check.id is some(place) and Int(place.field) == field)
+    or any requirement in check.requirements { @requirement_mentions(requirement, field) }
+}
+
+pub spec fn Mapping.requirement_mentions(self, requirement: Requirement, field: Int) -> Bool {
+  any condition in requirement.conditions { @expr_mentions(condition, field) }
+}
 
 pub spec fn Mapping.shape_mentions(self, shape: Shape, field: Int) -> Bool {
   match shape {
@@ -112,7 +141,7 @@ pub spec fn Mapping.is_marked_right(self, used: [Bool], index: Int) -> Bool {
   }
 }
 
-// Says which fields the output mentions, along with the records and lists that lead to them.
+// Says which fields the mapping mentions, along with the records and lists that lead to them.
 pub fn Mapping.used_fields(self) -> SideTable<FieldId, Bool> {
   // A scalar or a list is marked exactly if it's mentioned, and a record if one of its members is
   // marked.
@@ -120,7 +149,7 @@ pub fn Mapping.used_fields(self) -> SideTable<FieldId, Bool> {
   claim every index in 0..@schema.fields.size { @is_marked_right(result.items, index) }
 
   var used = SideTable<FieldId, Bool>.filled(@schema.fields, false)
-  places = @places_in_shape(@output)
+  places = @places_in_shape(@output) + @checks.flat_map(check => @places_in_check(check))
   for done, place in places {
     invariant every index, is_used in used.items { is_used == has_field(places[..done], index) }
 
@@ -145,6 +174,22 @@ pub fn Mapping.used_fields(self) -> SideTable<FieldId, Bool> {
   }
 
   used
+}
+
+fn Mapping.places_in_check(self, check: Check) -> List<Place> {
+  claim every field: Int { has_field(result, field) == @check_mentions(check, field) }
+
+  var places: List<Place> = [@source(check.variable)]
+  if check.id is some(place) { places.push(place) }
+  places + check.requirements.flat_map(requirement => @places_in_requirement(requirement))
+}
+
+fn Mapping.places_in_requirement(self, requirement: Requirement) -> List<Place> {
+  claim every field: Int {
+    has_field(result, field) == @requirement_mentions(requirement, field)
+  }
+
+  requirement.conditions.flat_map(condition => @places_in(condition))
 }
 
 // Returns each scalar that's read and each list that's looped over.

@@ -1,7 +1,9 @@
 // Reads a mapping file. It resolves names and checks kinds as it goes, which it can do in one pass
 // because the feed is declared first, and a loop names its variable before it uses it.
 import scan { Scanner }
-import ./mapping { Binding, Expr, Loop, Mapping, Member, Place, Shape, Variable }
+import ./mapping {
+  Binding, Check, Expr, Loop, Mapping, Member, Place, Requirement, Shape, Variable,
+}
 import ./number { Number }
 import ./schema
 import ./tokens
@@ -27,15 +29,20 @@ const max_total_depth = 10 * tokens.max_nesting
 pub fn parse(source: Str) -> Mapping {
   var input = tokens.scanner(source)
   declared = schema.parse(edit input)
-  tokens.expect_keyword(edit input, "output")
   feed = Binding { name: "feed", parent: mapping.feed, list: schema.document, line: 1 }
   var parser = Parser {
     input,
     lines: scan.LineIndex.new(source),
-    mapping: Mapping { schema: declared, variables: [feed], output: :list([]) },
+    mapping: Mapping { schema: declared, variables: [feed], checks: [], output: :list([]) },
     visible: [mapping.feed],
   }
 
+  while tokens.eat_keyword(edit parser.input, "check") {
+    check = parser.parse_check()
+    parser.mapping.checks.push(check)
+  }
+
+  tokens.expect_keyword(edit parser.input, "output")
   parsed = parser.parse_term()
   output = parser.to_shape(parsed)
   if output is not (:object(_) | :list(_)) {
@@ -45,6 +52,62 @@ pub fn parse(source: Str) -> Mapping {
   if output.depth() > max_total_depth { fail TooDeep {} }
   parser.input.expect_end()
   Mapping { ..parser.mapping, output }
+}
+
+// Starts after the `check`. No item is in sight there, so the list can't be inside another.
+fn Parser.parse_check(edit self) -> Check {
+  at = tokens.start(edit @input)
+  variable = @parse_binding()
+  list = @mapping.variables[variable].list
+  if @mapping.check_of(list) is not none {
+    fail @input.error_at(at, "{@mapping.schema.fields[list].path} already has a check")
+  }
+
+  @input.expect_token("\{")
+  @visible.push(variable)
+  var check = Check { variable, id: none, requirements: [], allowed_percent: none }
+  if tokens.eat_keyword(edit @input, "id") { check.id = @parse_id(variable) }
+  while tokens.eat_keyword(edit @input, "require") { check.requirements.push(@parse_requirement()) }
+  if tokens.eat_keyword(edit @input, "allow") { check.allowed_percent = @parse_percent() }
+  _ = @visible.pop()
+  if not @input.eat_token("}") {
+    fail @input.error(
+      "expected `}`: a check has an `id`, any `require`s and an `allow`, in that order"
+    )
+  }
+
+  check
+}
+
+fn Parser.parse_id(edit self, item: Variable) -> Place {
+  parsed = @parse_term()
+  if @as_scalar(parsed.term) is some((:field(place), _)) and place.variable == item { return place }
+  fail @input.error_at(parsed.at, "`id` has to name a scalar field of the item")
+}
+
+fn Parser.parse_requirement(edit self) -> Requirement {
+  parsed = @parse_term()
+  condition = @to_condition(parsed)
+  if condition.depth() > max_total_depth { fail TooDeep {} }
+  if @mapping.places_in(condition).first_where(it => it.variable == mapping.feed) is some(place) {
+    path = @mapping.schema.fields[place.field].path
+    fail @input.error_at(parsed.at, "a check can't use {path}, which is outside the item")
+  }
+
+  tokens.expect_keyword(edit @input, "else")
+  reason = tokens.quoted(edit @input) else fail @input.error("expected a reason in quotes")
+  Requirement { conditions: conjuncts(condition), reason }
+}
+
+fn Parser.parse_percent(edit self) -> Number {
+  at = tokens.start(edit @input)
+  if @parse_number(at) is some(percent)
+      and percent.compare(Number.from_int(100)) <= 0
+      and @input.eat_token("%") {
+    return percent
+  }
+
+  fail @input.error_at(at, "expected a share from 0% to 100%")
 }
 
 // From the loosest to the tightest. A longer symbol comes before one that it starts with.
@@ -98,6 +161,14 @@ fn Parser.eat_operator(edit self, operation: Operation) -> Bool {
 
 const number_characters = ascii_set("0123456789.")
 
+// Returns none if no digit comes next.
+fn Parser.parse_number(edit self, at: Size) -> Number? {
+  if @input.peek_byte() is not some('0'..='9') { return none }
+  number = Number.parse(@input.eat_while(number_characters))
+    else fail @input.error_at(at, "this isn't a number")
+  number
+}
+
 fn Parser.parse_primary(edit self, at: Size) -> Term {
   if tokens.quoted(edit @input) is some(text) { return :scalar(:constant(:text(text)), :text) }
   if @input.eat("\{") { return :structure(:object(@parse_members())) }
@@ -113,11 +184,7 @@ fn Parser.parse_primary(edit self, at: Size) -> Term {
     return @call(:minus, [zero, @parse_level(precedence.size)], at)
   }
 
-  if @input.peek_byte() is some('0'..='9') {
-    number = Number.parse(@input.eat_while(number_characters))
-      else fail @input.error_at(at, "this isn't a number")
-    return :scalar(:constant(:number(number)), :number)
-  }
+  if @parse_number(at) is some(number) { return :scalar(:constant(:number(number)), :number) }
 
   word = tokens.word(edit @input)
   match word {
@@ -188,11 +255,7 @@ fn Parser.parse_choice(edit self, at: Size) -> Term {
 fn Parser.parse_loop(edit self) -> (Loop, Kind?) {
   max_depth tokens.max_nesting
 
-  name = tokens.word(edit @input)
-  if name.is_empty() { fail @input.error("expected a name for the item") }
-  tokens.expect_keyword(edit @input, "in")
-  source = @parse_term()
-  variable = @bind(name, @to_list(source), source.at)
+  variable = @parse_binding()
   @visible.push(variable)
 
   var filters = List<Expr>()
@@ -203,6 +266,15 @@ fn Parser.parse_loop(edit self) -> (Loop, Kind?) {
   (body, kind) = @parse_loop_body()
   _ = @visible.pop()
   (Loop { variable, filters, body }, kind)
+}
+
+// Reads `item in list`.
+fn Parser.parse_binding(edit self) -> Variable {
+  name = tokens.word(edit @input)
+  if name.is_empty() { fail @input.error("expected a name for the item") }
+  tokens.expect_keyword(edit @input, "in")
+  source = @parse_term()
+  @bind(name, @to_list(source), source.at)
 }
 
 fn Parser.parse_loop_body(edit self) -> (Shape, Kind?) {

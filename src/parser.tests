@@ -7,8 +7,8 @@ fn problem(text: Str) -> Text {
   "none"
 }
 
-fn used(text: Str) -> List<Text> {
-  parsed = parse("{feed} output {text}")
+fn used(text: Str, checks: Str = "") -> List<Text> {
+  parsed = parse("{feed} {checks} output {text}")
   is_used = parsed.used_fields()
   var paths = List<Text>()
   for id: schema.FieldId, field in parsed.schema.fields {
@@ -96,4 +96,79 @@ test "depth adds up over every kind of nesting, wherever it is in the output" {
   }
 
   expect output_of(output.replace("_", "1")) fails TooDeep {}
+}
+
+fn check_problem(checks: Str) -> Text {
+  _ = parse("{feed}\n{checks} output []") catch scan.ParseError(e) {
+    return "{e.column}: {e.message}"
+  }
+
+  "none"
+}
+
+fn line_problem(lines: Str) -> Text { check_problem("check i in items \{\n{lines} }") }
+
+test "each line of a check is optional" {
+  id = each("", "id i.sku", "id i.size.w")
+  requirements =
+    each("", `require true else ""`, `require has(i.sku) else "a" require (i.price > 0) else "b"`)
+  expect line_problem("{id} {requirements} {each("", "allow 0%", "allow 0.5%", "allow 100%")}")
+    == "none"
+}
+
+test "whatever a check names is used" {
+  expect used("[]", `check i in items {}`) == ["items"]
+  expect used("[]", `check i in items { id i.sku require count(i.tags) > i.price else "" }`)
+    == ["items", "items[]", "items[].sku", "items[].price", "items[].tags"]
+}
+
+test "a check is on a list that's in no other, and has no other check" {
+  expect check_problem("check s in shop \{}") == "12: expected one of the feed's lists"
+  expect check_problem("check t in items.tags \{}")
+    == "18: items has no field `tags`: it's a list, so loop over it with `for`"
+  expect check_problem("check i in items \{} check t in i.tags \{}") == "32: feed has no field `i`"
+  expect check_problem("check i in items \{} check j in feed.items \{}")
+    == "27: items already has a check"
+  expect problem("[] check i in items \{}") != "none"
+}
+
+test "a mistake in a check is reported where it is" {
+  expect line_problem(
+    "id {each("shop", "i", "i.size", "i.tags", "1", "trim(i.sku)", "first(i.tags)")}"
+  ) == "4: `id` has to name a scalar field of the item"
+  expect line_problem("require {each("i.sku", "null", "i.tags")} else \"a\"")
+    == "9: expected something that's true or false"
+  expect line_problem(`require any(for t in i.tags: t == shop) else "a"`)
+    == "9: a check can't use shop, which is outside the item"
+  expect line_problem(`require count(items) > 1 else "a"`)
+    == "9: a check can't use items, which is outside the item"
+  expect line_problem(`require true "a"`) == "14: expected `else`"
+  expect line_problem(`require true else i.sku`) == "19: expected a reason in quotes"
+  expect line_problem("allow {each("5", "-1%", "100.01%", "1e1%", "%", "i.price%")}")
+    == "7: expected a share from 0% to 100%"
+}
+
+test "a check's lines come in their order, and only `require` repeats" {
+  lines = [`id i.sku`, `require true else "a"`, "allow 5%"]
+  (first, second) = (each(0..3), each(0..3))
+  expect line_problem("{lines[first]}\n{lines[second]}")
+    == if first < second or first == second == 1 {
+      "none"
+    } else {
+      "1: expected `}`: a check has an `id`, any `require`s and an `allow`, in that order"
+    }
+}
+
+test "a check's words are still good names" {
+  name = each("check", "id", "require", "allow")
+  declared = "feed json \{ {name}: [\{ {name}: flag }] }"
+  expect parse("{declared} output \{ {name}: {name} }").checks == []
+  expect parse(
+    "{declared} check {name} in {name} \{ id {name}.{name} require {name}.{name} else \"\" allow 1% } output []"
+  ) succeeds
+}
+
+test "a condition can't be deeper than the output may be" {
+  condition = "any(for t in i.tags{" if true".repeat(3000)}: true)"
+  expect line_problem("require {condition} else \"a\"") fails TooDeep {}
 }

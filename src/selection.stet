@@ -37,7 +37,7 @@ pub fn Selection.new(mapping: Mapping) -> Selection {
 
 pub fn Selection.is_used(self, field: FieldId) -> Bool { @used[field] }
 
-// Whether this is a scalar that the mapping's output reads.
+// Whether this is a scalar that the mapping's output or one of its checks reads.
 pub spec fn Selection.is_mentioned(self, field: FieldId) -> Bool {
   @schema.fields.get(Int(field))?.form is some(:scalar(_)) and @mapping.mentions(Int(field))
 }
