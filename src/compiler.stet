@@ -10,6 +10,10 @@
 // other loop is *replayed*: each item leaves a row of the fields that the body uses, and one later
 // handler runs over the rows. A summary is a loop that adds to a total in place of the output, and
 // so has a cursor of its own.
+//
+// An item of a checked list is judged at the start of its closing handler, and no loop over the
+// list runs its body before then. Until it's judged, an item only changes its own areas, so
+// emptying those is all that it takes to set it aside.
 import ./lifetimes
 import ./mapping { Expr, Loop, Mapping, Place, Shape, Variable }
 import ./program { Area, AreaId, Code, HeldList, Key, Program, Purpose, Reason, Slot, Statement }
@@ -51,6 +55,9 @@ pub fn compile(mapping: Mapping) -> Program {
     columns: SideTable.filled(mapping.variables, []),
   }
 
+  // These come first, so that they're first in their handlers.
+  for check in 0..mapping.checks.size { compiler.judge(check) }
+
   // The last bracket waits for the end of the feed, so the output of a feed that's refused is never
   // valid JSON.
   lane = Lane { sink: :output }
@@ -63,9 +70,22 @@ pub fn compile(mapping: Mapping) -> Program {
   compiled
 }
 
+// Each condition is tested as soon as it can be, so that only its result waits for the item's end.
+fn Compiler.judge(edit self, index: Size) {
+  check = @mapping.checks[index]
+  list = @list_of(check.variable)
+  var tests = List<Code>()
+  for requirement in check.requirements {
+    passed = @decide_all(requirement.conditions, list) else panic("a requirement has a condition")
+    tests.push(:held(:area(passed)))
+  }
+
+  @program.handlers[@mapping.schema.closing(list)].push(:judge(index, tests))
+}
+
 // Spreads a shape over the handlers from `cursor` on, and returns the point at which it's finished.
 fn Compiler.stream(edit self, shape: Shape, cursor: Point, lane: Lane) -> Point {
-  proved require is_in_output(@mapping, shape)
+  proved require is_in_mapping(@mapping, shape)
 
   point = max(cursor, @ready(@mapping.places_in_shape(shape)))
   match shape {
@@ -84,7 +104,7 @@ fn Compiler.stream(edit self, shape: Shape, cursor: Point, lane: Lane) -> Point 
 
 // Streams an object or a list, and returns where it got to and the bracket that has to follow.
 fn Compiler.stream_unclosed(edit self, shape: Shape, start: Point, lane: Lane) -> (Point, Token) {
-  proved require is_in_output(@mapping, shape)
+  proved require is_in_mapping(@mapping, shape)
 
   var cursor = start
   match shape {
@@ -114,7 +134,7 @@ fn Compiler.stream_choice(
   cursor: Point,
   lane: Lane,
 ) {
-  proved require is_in_output(@mapping, :choice(condition, yes, no))
+  proved require is_in_mapping(@mapping, :choice(condition, yes, no))
 
   point = max(cursor, @ready(@mapping.places_in(condition)))
   is_yes = @decide(condition, point, lane)
@@ -142,10 +162,12 @@ fn Compiler.obstacle(self, each: Loop) -> Reason? {
 
 // Each filter is tested as soon as it can be, and guards all that follows.
 fn Compiler.stream_loop(edit self, each: Loop, outer: Lane) {
-  proved require is_in_output(@mapping, :each(each))
+  proved require is_in_mapping(@mapping, :each(each))
 
-  var cursor = @mapping.schema.opening(@list_of(each.variable)), lane = outer
-  end = max(cursor, @ready(@mapping.places_in_body(each)))
+  list = @list_of(each.variable)
+  var cursor = @mapping.schema.opening(list), lane = outer
+  earliest = if @mapping.check_of(list) is none { cursor } else { @mapping.schema.closing(list) }
+  end = max(earliest, @ready(@mapping.places_in_body(each)))
   filters = each.filters.sorted_by(filter => @ready(@mapping.places_in(filter)))
   for index, filter in filters {
     cursor = max(cursor, @ready(@mapping.places_in(filter)))
@@ -160,7 +182,7 @@ fn Compiler.stream_loop(edit self, each: Loop, outer: Lane) {
     lane.guard = @decide(filter, cursor, lane)
   }
 
-  _ = @stream(each.body, cursor, lane)
+  _ = @stream(each.body, max(cursor, earliest), lane)
 }
 
 // Returns an area that holds the condition's value. It stays empty if the lane isn't running.
@@ -172,6 +194,21 @@ fn Compiler.decide(edit self, condition: Expr, point: Point, lane: Lane) -> Area
   area = @new_area(:decision, @mapping.schema.scope_at(point))
   @emit(point, lane, block + [:set(area, code)])
   area
+}
+
+// Tests conditions as one of the list's items goes by. Returns an area that holds true if they all
+// are, or none if there are none.
+fn Compiler.decide_all(edit self, conditions: [Expr], list: FieldId) -> AreaId? {
+  proved require every condition in conditions { is_in_mapping(@mapping, :value(condition)) }
+
+  // A decision uses no sink, so any will do.
+  var lane = Lane { sink: :output }
+  for condition in conditions.sorted_by(it => @ready(@mapping.places_in(it))) {
+    point = max(@mapping.schema.opening(list), @ready(@mapping.places_in(condition)))
+    lane.guard = @decide(condition, point, lane)
+  }
+
+  lane.guard
 }
 
 // Returns statements that produce a whole shape in one handler, from what's been held.
@@ -247,24 +284,25 @@ fn Compiler.replay(edit self, each: Loop, site: Site, sink: Sink) -> List<Statem
   body = @filtered(late, each.body, Site { ..site, replays: site.replays + [variable] }, sink)
 
   // `keep` uses no sink, so any will do.
-  var lane = Lane { sink }
-  for filter in early.sorted_by(filter => @ready(@mapping.places_in(filter))) {
-    point = max(@mapping.schema.opening(source.field), @ready(@mapping.places_in(filter)))
-    lane.guard = @decide(filter, point, lane)
-  }
-
+  lane = Lane { sink, guard: @decide_all(early, source.field) }
   columns = copy @columns[variable]
-  reason = @obstacle(each)
-    else if site.replays.has(source.variable) {
-      :inside(@list_of(source.variable))
-    } else {
-      :wanted_at(site.point)
-    }
-
+  reason = @obstacle(each) else @delay(source.variable, site)
   rows = @new_area(:rows(HeldList { variable, columns, reason }), @list_of(source.variable))
   key_columns = keys.map(key => key.column)
   @emit(@mapping.schema.closing(source.field), lane, [:keep(rows, columns, key_columns)])
   block + [:replay(variable, @slot(source.variable, rows, site), keys, body)]
+}
+
+// Says why a list in the parent's item is replayed at this site, though nothing in its body is
+// late.
+fn Compiler.delay(self, parent: Variable, site: Site) -> Reason {
+  list = @list_of(parent)
+  if site.replays.has(parent) { return :inside(list) }
+  if @mapping.check_of(list) is not none and site.point == @mapping.schema.closing(list) {
+    return :unjudged(list)
+  }
+
+  :wanted_at(site.point)
 }
 
 // Removes each filter such as `c.id == p.category`, and returns keys that do their job. Without
@@ -446,13 +484,13 @@ spec fn has_arrived(mapping: Mapping, field: Int, point: Int) -> Bool {
   mapping.schema.fields.get(field) is some(declared) and declared.last <= point
 }
 
-spec fn is_in_output(mapping: Mapping, shape: Shape) -> Bool {
+spec fn is_in_mapping(mapping: Mapping, shape: Shape) -> Bool {
   every field: Int {
     if mapping.shape_mentions(shape, field) { mapping.mentions(field) }
   }
 }
 
-// Whether the output mentions each of the shape's fields, and they've all arrived by `point`.
+// Whether the mapping mentions each of the shape's fields, and they've all arrived by `point`.
 spec fn can_write(mapping: Mapping, shape: Shape, point: Int) -> Bool {
   every field: Int {
     if mapping.shape_mentions(shape, field) {

@@ -26,8 +26,8 @@ fn show(parsed: Mapping, compiled: Program, area: Area) -> Text {
 }
 
 // Lists each area, and the field at which it's dropped.
-fn held(output: Str) -> Text {
-  parsed = parser.parse("{catalog} output {output}")
+fn held(output: Str, checks: Str = "") -> Text {
+  parsed = parser.parse("{catalog} {checks} output {output}")
   compiled = compile(parsed)
   compiled.areas
     .map(area => {
@@ -108,4 +108,22 @@ test "a lookup tests no rows one by one, however many keys it has and however th
       }
     }
   }
+}
+
+fn requiring(condition: Str) -> Text { "check p in products \{ require {condition} else \"\" }" }
+
+test "a field that only a check uses is held no longer than its condition needs it" {
+  expect held("[]", requiring("has(p.sku)")) == "decision to products[]"
+  expect held("[]", requiring("has(p.brand) and has(p.sku)"))
+    == "decision to brand, decision to products[]"
+  expect held("[]", requiring("p.sku != p.category")) == "sku to category, decision to products[]"
+  expect held("[]", requiring("all(for v in p.variants: v.stock > 0)"))
+    == "all to variants, decision to products[]"
+}
+
+test "what the output needs of a checked item is held until it closes, but not a filter's fields" {
+  expect held(
+    "[for p in products if p.active: [p.sku, count(p.variants)]]",
+    "check p in products \{}",
+  ) == "decision to products[], sku to products[], count to products[]"
 }

@@ -37,6 +37,7 @@ fn areas_in(statements: [Statement]) -> List<AreaId> {
     :when(code, yes, no) => areas_in_code(code) + areas_in(yes) + areas_in(no)
     :replay(_, rows, keys, body) =>
       areas_in_slot(rows) + keys.flat_map(key => areas_in_code(key.wanted)) + areas_in(body)
+    :judge(_, tests) => tests.flat_map(areas_in_code)
   })
 }
 

@@ -175,6 +175,7 @@ fn reads(statements: [Statement], area: AreaId) -> Bool {
     :when(code, yes, no) => code_reads(code, area) or reads(yes, area) or reads(no, area)
     :replay(_, rows, keys, body) =>
       rows == :area(area) or reads(body, area) or keys.any(key => code_reads(key.wanted, area))
+    :judge(_, tests) => tests.any(code => code_reads(code, area))
   })
 }
 

@@ -1,6 +1,6 @@
 // Prints a compiled program for a person to read.
 import json
-import ./mapping { Mapping }
+import ./mapping { Check, Mapping }
 import ./program { AreaId, Code, Program, Purpose, Slot, Statement }
 import ./schema { FieldId, Schema }
 import ./tokens
@@ -20,6 +20,7 @@ pub fn text(mapping: Mapping, program: Program) -> Text {
   for point, handler in program.handlers {
     if handler.is_empty() { continue }
     listing.text.add("\non {mapping.schema.describe(point)}\n")
+    if point == mapping.schema.closing(schema.document) { listing.add_allowances() }
     listing.add_block(handler, 1)
   }
 
@@ -73,7 +74,17 @@ fn unused_inside(
 
 fn Listing.add_areas(edit self) {
   @add_line(0, "\nholding areas")
-  if @program.areas.is_empty() { return @add_line(1, "none") }
+  for check in @mapping.checks {
+    id = check.id else continue
+    until = @mapping.schema.describe(@mapping.schema.closing(@mapping.source(check.variable).field))
+    @add_line(1, "the report's id, {@mapping.schema.fields[id.field].path}, until {until}")
+  }
+
+  if @program.areas.is_empty() {
+    if @mapping.checks.all(check => check.id is none) { @add_line(1, "none") }
+    return
+  }
+
   width = @names.items.map(name => name.char_count()).max() else panic("there's an area")
   for id: AreaId, area in @program.areas {
     until = @mapping.schema.describe(area.until)
@@ -121,7 +132,28 @@ fn Listing.add_block(edit self, statements: [Statement], depth: Size) {
         @add_line(depth, "for {@mapping.variables[variable].name} in {@slot(rows)}{condition}")
         @add_block(body, depth + 1)
       }
+      :judge(check, tests) => @add_check(@mapping.checks[check], tests, depth)
     }
+  }
+}
+
+fn Listing.add_check(edit self, check: Check, tests: [Code], depth: Size) {
+  @add_line(depth, "check the item, and stop here if it's set aside")
+  if check.id is some(id) {
+    @add_line(depth + 1, "id {@mapping.schema.fields[id.field].path}")
+  }
+
+  for index, code in tests {
+    reason = json.quote(check.requirements[index].reason)
+    @add_line(depth + 1, "require {@code(code)} else {reason}")
+  }
+}
+
+fn Listing.add_allowances(edit self) {
+  for check in @mapping.checks {
+    path = @mapping.schema.fields[@mapping.source(check.variable).field].path
+    share = check.allowed_percent.map(it => ", or more than {it.text()}% are set aside") else ""
+    @add_line(1, "refuse the feed if {path} keeps no item{share}")
   }
 }
 

@@ -110,3 +110,51 @@ test "a scalar is listed as skipped, or is in what's listed, exactly if it's unu
     }
   }
 }
+
+test "a check is shown among the handlers" {
+  source = `
+    feed json { items: [{ sku: text, note: text, price: number, name: text }] }
+    check i in items {
+      id i.sku
+      require i.price > 0 and has(i.note) else "incomplete"
+      allow 2.5%
+    }
+    output [for i in items: i.name]
+    `
+  expected = `
+    skipped fields
+      none
+
+    holding areas
+      the report's id, items[].sku, until close items[]
+      $test    true or false, until value items[].price
+      $test:2  true or false, until close items[]
+      $name    items[].name, until close items[]
+
+    on open feed
+      write [
+
+    on value items[].note
+      hold $test = has(value)
+
+    on value items[].price
+      if $test
+        hold $test:2 = value > 0
+      drop $test
+
+    on value items[].name
+      hold $name = value
+
+    on close items[]
+      check the item, and stop here if it's set aside
+        id items[].sku
+        require $test:2 else "incomplete"
+      write $name
+      drop $test:2 $name
+
+    on close feed
+      refuse the feed if items keeps no item, or more than 2.5% are set aside
+      write ]
+    `
+  expect listed(source) == expected + "\n"
+}

@@ -19,6 +19,7 @@ pub type Machine {
   replays: List<Replay?>,  // for each variable
   next: Point = 0,         // the earliest point that the feed may still reach
   latest: FieldId = schema.document,
+  pub readonly unmet: List<Size> = [],  // the requirements that the item last judged didn't meet
 }
   claim every method { @holding.lists == old @holding.lists }
 
@@ -154,6 +155,14 @@ fn Machine.run<E>(edit self, statements: [Statement], current: Value, send: fn([
         }
 
         @replays[Int(variable)] = none
+      }
+      :judge(_, tests) => {
+        @unmet.clear()
+        for index, code in tests {
+          if not @evaluate(code, current).is_true() { @unmet.push(index) }
+        }
+
+        if not @unmet.is_empty() { return }
       }
     }
   }

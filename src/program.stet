@@ -39,6 +39,7 @@ pub type Reason =
   | needs(FieldId)        // its body uses a field that's only complete later
   | paired_with(FieldId)  // its body uses the items of an unrelated list
   | inside(FieldId)       // the list around it is held
+  | unjudged(FieldId)     // the item around it may yet be set aside
   | wanted_at(Point)      // its entries aren't wanted until then
 
 // Where something is held: in an area, or in the row that a replay has reached.
@@ -51,6 +52,8 @@ pub type Code = constant(Value) | current | held(Slot) | call(Operation, List<Co
 // keys.
 pub data Key { column: Size, wanted: Code }
 
+// `judge` has a test for each of a check's requirements. Unless they're all true, the item is set
+// aside, and the rest of its closing handler doesn't run.
 pub type Statement =
   | put(Token)
   | write(Code)
@@ -60,3 +63,4 @@ pub type Statement =
   | drop(AreaId)
   | when(Code, yes: List<Statement>, no: List<Statement>)
   | replay(Variable, rows: Slot, List<Key>, List<Statement>)
+  | judge(check: Size, tests: List<Code>)

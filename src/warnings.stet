@@ -72,6 +72,7 @@ fn cause(mapping: Mapping, held: HeldList) -> Text {
     }
     :paired_with(other) => "because they're matched with each {mapping.schema.item_path(other)}"
     :inside(outer) => "because {mapping.schema.item_path(outer)} is held"
+    :unjudged(outer) => "because {mapping.schema.item_path(outer)} isn't judged until it closes"
     :wanted_at(point) => "because they aren't wanted until {mapping.schema.describe(point)}"
   }
 }
