@@ -73,7 +73,7 @@ pub fn compile(mapping: Mapping) -> Program {
 // Each condition is tested as soon as it can be, so that only its result waits for the item's end.
 fn Compiler.judge(edit self, index: Size) {
   check = @mapping.checks[index]
-  list = @list_of(check.variable)
+  list = @mapping.list_of(check)
   var tests = List<Code>()
   for requirement in check.requirements {
     passed = @decide_all(requirement.conditions, list) else panic("a requirement has a condition")

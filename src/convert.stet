@@ -1,30 +1,59 @@
-// Converts the feed that `Source` gives, and passes the output to `send`.
+// Converts the feed that `Source` gives, and passes the output to `send`. Each item that's set
+// aside gets a line, which is passed to `report`, and the result says whether there was any.
 import ./compiler
 import ./feed { Reader }
 import ./machine { Machine, OutOfOrder }
 import ./mapping { Mapping }
+import ./screen { Screen }
 import ./selection { Selection }
 import ./whole { Document }
 import ./writer { Layout, Writer }
 
-pub fn streaming<E>(mapping: Mapping, layout: Layout, send: fn([u8]) fails E) {
+pub fn streaming<E>(
+  mapping: Mapping,
+  layout: Layout,
+  send: fn([u8]) fails E,
+  report: fn([u8]) fails E,
+) -> Bool {
   schema = mapping.schema
   program = compiler.compile(mapping)
   var reader = Reader.new(schema.format), machine = Machine.new(mapping, program, layout)
-  reader.read(Selection.new(mapping), event => {
-    machine.handle(schema, program, event, send)
+  var screen = Screen.new(mapping)
+  reader.read(Selection.new(mapping), event => match screen.admit(event) {
+    :pass => machine.handle(schema, program, event, send)
+    :judge(_) => {
+      machine.handle(schema, program, event, send)
+      if screen.finish(machine.unmet) is some(line) { report(line) }
+    }
   }) catch OutOfOrder(order) {
     (late, after) = (schema.fields[order.late], schema.fields[order.after])
     fail reader.error("{late.path} is declared before {after.path}, but comes after it")
   }
+
+  screen.has_rejects
 }
 
 // This takes the feed's fields in any order.
-pub fn in_memory<E>(mapping: Mapping, layout: Layout, send: fn([u8]) fails E) {
+pub fn in_memory<E>(
+  mapping: Mapping,
+  layout: Layout,
+  send: fn([u8]) fails E,
+  report: fn([u8]) fails E,
+) -> Bool {
   var reader = Reader.new(mapping.schema.format), document = Document.new()
-  reader.read(Selection.new(mapping), event => document.add(event))
+  var screen = Screen.new(mapping)
+  reader.read(Selection.new(mapping), event => match screen.admit(event) {
+    :pass => document.add(event)
+    :judge(index) => {
+      check = mapping.checks[index]
+      line = screen.finish(whole.unmet(mapping, document, check)) else return document.add(event)
+      document.discard(mapping.list_of(check))
+      report(line)
+    }
+  })
 
   var writer = Writer.new(layout)
   whole.write(mapping, document, edit writer)
   writer.flush(send)
+  screen.has_rejects
 }

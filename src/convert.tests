@@ -9,23 +9,23 @@ import ./schema { Field, FieldId }
 import ./warnings
 import ./samples { Data, Named, Node, Samples, declaration, reachable, secret }
 
-data Outcome { output: Text, is_refused: Bool }
+data Outcome { output: Text, is_refused: Bool, report: Text = "" }
 
 fn attempt(parsed: Mapping, feed: Str, is_whole: Bool = false) -> Outcome {
-  var output = List<u8>(), is_refused = false
+  var output = List<u8>(), report = List<u8>(), is_refused = false
   with Source = Chunks { bytes: feed.bytes, chunk_size: 50 } {
     {
-      if is_whole {
-        in_memory(parsed, :compact, bytes => output.extend(bytes))
+      _ = if is_whole {
+        in_memory(parsed, :compact, bytes => output.extend(bytes), line => report.extend(line))
       } else {
-        streaming(parsed, :compact, bytes => output.extend(bytes))
+        streaming(parsed, :compact, bytes => output.extend(bytes), line => report.extend(line))
       }
     } catch FeedError(_) {
       is_refused = true
     }
   }
 
-  Outcome { output: output.utf8_lossy(), is_refused }
+  Outcome { output: output.utf8_lossy(), is_refused, report: report.utf8_lossy() }
 }
 
 fn streamed(parsed: Mapping, feed: Data) -> Text {
@@ -304,6 +304,6 @@ test "a read that fails isn't taken for the end of the feed"
   Source.next_chunk.answer_next(each(:failed(io.error("feed", :closed)), :timed_out, :canceled))
 
   var output = ""
-  expect streaming(parsed, :compact, bytes => output.add(bytes.utf8_lossy())) fails
+  expect streaming(parsed, :compact, bytes => output.add(bytes.utf8_lossy()), _ => {}) fails
   expect output == `["x"`
 }

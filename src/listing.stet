@@ -76,7 +76,7 @@ fn Listing.add_areas(edit self) {
   @add_line(0, "\nholding areas")
   for check in @mapping.checks {
     id = check.id else continue
-    until = @mapping.schema.describe(@mapping.schema.closing(@mapping.source(check.variable).field))
+    until = @mapping.schema.describe(@mapping.schema.closing(@mapping.list_of(check)))
     @add_line(1, "the report's id, {@mapping.schema.fields[id.field].path}, until {until}")
   }
 
@@ -151,7 +151,7 @@ fn Listing.add_check(edit self, check: Check, tests: [Code], depth: Size) {
 
 fn Listing.add_allowances(edit self) {
   for check in @mapping.checks {
-    path = @mapping.schema.fields[@mapping.source(check.variable).field].path
+    path = @mapping.schema.fields[@mapping.list_of(check)].path
     share = check.allowed_percent.map(it => ", or more than {it.text()}% are set aside") else ""
     @add_line(1, "refuse the feed if {path} keeps no item{share}")
   }

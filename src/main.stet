@@ -64,7 +64,13 @@ fn is_the_feed(file: Path, feed: Path?) -> Bool {
   Stdin.stat_file() is :ok(input) and io.stat(file) is some(other) and input.is_same_file(other)
 }
 
-fn run_conversion(file: cli.File, options: Conversion) {
+// A report has to stay JSON, and a line that's lost has to be noticed, so `print_error` won't do.
+fn write_stderr(bytes: [u8]) {
+  if Stderr.write(bytes) is :failed(reason) { fail io.Error { path: "standard error", reason } }
+}
+
+// Returns whether any item was set aside.
+fn run_conversion(file: cli.File, options: Conversion) -> Bool {
   mapping = load(file)
   path = options.feed?.path()
   if options.out is some(out)
@@ -72,36 +78,48 @@ fn run_conversion(file: cli.File, options: Conversion) {
     fail cli.invalid("feedmap", "--out is one of the inputs")
   }
 
-  layout: Layout = if options.compact { :compact } else { :indented }
   reader = io.reader_or_stdin(path)
   name = copy reader.name
+  var has_rejects = false
   with Source = Feed { reader } {
     io.save_or_print(options.out?.path(), send => {
-      if options.whole { return convert.in_memory(mapping, layout, send) }
-      convert.streaming(mapping, layout, send)
+      has_rejects = convert_feed(mapping, options, send, write_stderr)
     }) catch FeedError(at) {
       fail Refusal { message: "{name}:{at.line}:{at.column}: {at.message}" }
     }
   }
+
+  has_rejects
+}
+
+fn convert_feed(
+  mapping: Mapping,
+  options: Conversion,
+  send: fn([u8]) fails io.Error,
+  report: fn([u8]) fails io.Error,
+) -> Bool {
+  layout: Layout = if options.compact { :compact } else { :indented }
+  if options.whole { return convert.in_memory(mapping, layout, send, report) }
+  convert.streaming(mapping, layout, send, report)
 }
 
 fn main() -> u8 {
   command = cli.read<Command>("feedmap") catch e { return cli.report(e) }
   run(command) catch failure {
-    return match failure {
+    match failure {
       Refusal(refusal) => io.report(1, "feedmap: {system.unquoted_line(refusal.message)}")
       cli.Error(e) => cli.report(e)
       io.Error(e) => io.report(2, "feedmap: {e}")
       NoAnswer(_) => io.report(2, "feedmap: reading the feed was interrupted")
     }
   }
-
-  0
 }
 
-fn run(command: Command) {
+fn run(command: Command) -> u8 {
   match command {
     :compile(file) => run_compiler(file)
-    :convert(file, options) => run_conversion(file, options)
+    :convert(file, options) => if run_conversion(file, options) { return 3 }
   }
+
+  0
 }

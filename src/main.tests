@@ -98,7 +98,7 @@ fn convert_both_ways(source: Str, input: Str, options: Str = "") -> CommandResul
   streamed = run_command("convert m.map --compact {options}", input: input)
   whole = run_command("convert m.map --compact --whole {options}", input: input)
   expect (whole.exit_code, whole.stderr) == (streamed.exit_code, streamed.stderr)
-  if streamed.exit_code == 0 { expect whole.stdout == streamed.stdout }
+  if streamed.exit_code is 0 | 3 { expect whole.stdout == streamed.stdout }
   streamed
 }
 
@@ -196,5 +196,67 @@ test "an unused name that's too long is refused" with scenarios {
     extra = "<extra {"é".repeat(500)}a=\"1\"/>"
     expect refusal(catalog, "<catalogo><produto><sku>A</sku>{extra}</produto></catalogo>")
       == "1:1040: a name has more than 1,000 bytes"
+  })
+}
+
+const checked_shop = `
+  feed json {
+    loja: text
+    produtos: [{ nome: text, variantes: [{ preco: comma_number }], marca: text, sku: text }]
+  }
+  check p in produtos {
+    id p.sku
+    require has(p.nome) else "no name"
+    require all(for v in p.variantes: v.preco > 0) else "free"
+  }
+  output {
+    offers: [for p in produtos for v in p.variantes: { sku: p.sku, brand: p.marca, price: v.preco }]
+    received: count(produtos)
+    total: sum(for p in produtos for v in p.variantes: v.preco)
+    seller: loja
+  }
+  `
+
+const hammock =
+  `{"nome":"Rede","variantes":[{"preco":"10,50"},{"preco":"1.200"}],"marca":"Sol","sku":"A"}`
+
+const hammock_offers =
+  `{"offers":[{"sku":"A","brand":"Sol","price":10.5},{"sku":"A","brand":"Sol","price":1200}`
+
+fn shop_feed(products: [Text]) -> Text {
+  "\{\"loja\":\"L\",\"produtos\":[\n{products.join(",\n")}\n]}\n"
+}
+
+fn lines(texts: [Text]) -> Text { texts.join("\n") + "\n" }
+
+test "an item that fails a condition is reported, and the rest are converted" with scenarios {
+  with_tool(() => {
+    input = shop_feed([
+      hammock,
+      `{"variantes":[{"preco":"7"},{"preco":"0"}],"marca":"Lua","sku":"B"}`,
+      `{"nome":"Copo","variantes":[{"preco":"2"}],"sku":"D"}`,
+    ])
+
+    output = hammock_offers
+      + `,{"sku":"D","brand":null,"price":2}],"received":2,"total":1212.5,"seller":"L"}`
+      + "\n"
+    report =
+      lines([`{"list":"produtos","item":2,"id":"B","field":null,"reasons":["no name","free"]}`])
+    expect convert_both_ways(checked_shop, input)
+      == CommandResult { exit_code: 3, stdout: output, stderr: report }
+    expect convert_both_ways(checked_shop, input, "--out out.json")
+      == CommandResult { exit_code: 3, stderr: report }
+    expect read_file("out.json") == output
+  })
+}
+
+test "the report is JSON, whatever is in a path, an id or a reason" with scenarios {
+  with_tool(() => {
+    source = `feed json { "g:x": [text] } check x in feed."g:x" { id x require x == "" else "\"\n" } output []`
+    expect convert_both_ways(source, `{"g:x": ["", "\u001b\u202e"]}`).stderr
+      == `{"list":"\"g:x\"","item":2,"id":"\u001b`
+        + "\u{202E}"
+        + `","field":null,"reasons":["\"\n"]}`
+        + "\n"
   })
 }

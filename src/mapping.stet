@@ -47,9 +47,11 @@ pub data Check {
 // The output is an object or a list.
 pub data Mapping { schema: Schema, variables: List<Binding>, checks: List<Check>, output: Shape }
 
+pub fn Mapping.list_of(self, check: Check) -> FieldId { @variables[check.variable].list }
+
 // Returns the position of the list's check, if it has one.
 pub fn Mapping.check_of(self, list: FieldId) -> Size? {
-  @checks.find_where(check => @variables[check.variable].list == list)
+  @checks.find_where(check => @list_of(check) == list)
 }
 
 // How many levels the compiler and the handlers may have to recurse through.

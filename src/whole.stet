@@ -3,7 +3,7 @@
 // This is the reference that the compiled handlers are checked against. Keep it plain, and don't
 // share code with the compiler or the machine, or one slip would change both.
 import ./event { Event }
-import ./mapping { Expr, Loop, Mapping, Shape }
+import ./mapping { Check, Expr, Loop, Mapping, Shape }
 import ./number { Number }
 import ./schema { FieldId }
 import ./totals
@@ -35,6 +35,13 @@ pub fn Document.add(edit self, event: Event) {
   }
 }
 
+// Forgets the checked item that's open, with all that's inside it. Its list is one of the root's.
+pub fn Document.discard(edit self, list: FieldId) {
+  @items.truncate(@open[1])
+  @open.truncate(1)
+  _ = @items[0].lists.get_or_insert(list, []).pop()
+}
+
 type Tree = value(Value) | object(List<(Text, Tree)>) | list(List<Tree>)
 
 // `current` has the item that each variable stands for.
@@ -43,6 +50,18 @@ type Evaluation { mapping: read Mapping, document: read Document, current: List<
 pub fn write(mapping: Mapping, document: Document, edit writer: Writer) {
   var evaluation = Evaluation { mapping, document, current: List.filled(mapping.variables.size, 0) }
   for tree in evaluation.entries(mapping.output) { write_tree(tree, edit writer) }
+}
+
+// Returns the requirements that aren't met by the item that's open.
+pub fn unmet(mapping: Mapping, document: Document, check: Check) -> List<Size> {
+  var evaluation = Evaluation { mapping, document, current: List.filled(mapping.variables.size, 0) }
+  evaluation.current[Int(check.variable)] = document.open[1]
+  var failed = List<Size>()
+  for index, requirement in check.requirements {
+    if not requirement.conditions.all(it => evaluation.value(it).is_true()) { failed.push(index) }
+  }
+
+  failed
 }
 
 fn Evaluation.entries(edit self, shape: Shape) -> List<Tree> {
