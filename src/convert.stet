@@ -4,7 +4,7 @@ import ./compiler
 import ./feed { Reader }
 import ./machine { Machine, OutOfOrder }
 import ./mapping { Mapping }
-import ./screen { Screen }
+import ./screen { Screen, TooFewKept }
 import ./selection { Selection }
 import ./whole { Document }
 import ./writer { Layout, Writer }
@@ -19,18 +19,22 @@ pub fn streaming<E>(
   program = compiler.compile(mapping)
   var reader = Reader.new(schema.format), machine = Machine.new(mapping, program, layout)
   var screen = Screen.new(mapping)
-  reader.read(Selection.new(mapping), event => match screen.admit(event) {
-    :pass => machine.handle(schema, program, event, send)
-    :judge(_) => {
-      machine.handle(schema, program, event, send)
-      if screen.finish(machine.unmet) is some(line) { report(line) }
+  {
+    reader.read(Selection.new(mapping), event => match screen.admit(event) {
+      :pass => machine.handle(schema, program, event, send)
+      :judge(_) => {
+        machine.handle(schema, program, event, send)
+        if screen.finish(machine.unmet) is some(line) { report(line) }
+      }
+    }) catch OutOfOrder(order) {
+      (late, after) = (schema.fields[order.late], schema.fields[order.after])
+      fail reader.error("{late.path} is declared before {after.path}, but comes after it")
     }
-  }) catch OutOfOrder(order) {
-    (late, after) = (schema.fields[order.late], schema.fields[order.after])
-    fail reader.error("{late.path} is declared before {after.path}, but comes after it")
+  } catch TooFewKept(e) {
+    fail reader.error(e.message)
   }
 
-  screen.has_rejects
+  screen.has_rejects()
 }
 
 // This takes the feed's fields in any order.
@@ -50,10 +54,12 @@ pub fn in_memory<E>(
       document.discard(mapping.list_of(check))
       report(line)
     }
-  })
+  }) catch TooFewKept(e) {
+    fail reader.error(e.message)
+  }
 
   var writer = Writer.new(layout)
   whole.write(mapping, document, edit writer)
   writer.flush(send)
-  screen.has_rejects
+  screen.has_rejects()
 }

@@ -260,3 +260,72 @@ test "the report is JSON, whatever is in a path, an id or a reason" with scenari
         + "\n"
   })
 }
+
+const quarter = `
+  feed json { itens: [{ id: text, check: flag, require: number, allow: text }] }
+  check p in itens {
+    require p.check else "not checked"
+    allow 25%
+  }
+  output [for p in itens: { id: p.id, require: p.require, allow: p.allow }]
+  `
+
+// The item X isn't checked.
+fn quarter_feed(ids: Str) -> Text {
+  items = ids.char_list().map(id => {
+    if id == 'X' {
+      copy `{"id":"X","check":false,"allow":"x"}`
+    } else {
+      "\{\"id\":\"{id}\",\"check\":true,\"require\":1}"
+    }
+  })
+
+  "\{\"itens\":[{items.join(",")}]}\n"
+}
+
+fn quarter_output(ids: Str) -> Text {
+  "[{ids.char_list().map(id => "\{\"id\":\"{id}\",\"require\":1,\"allow\":null}").join(",")}]\n"
+}
+
+fn unchecked(item: Int) -> Text {
+  "\{\"list\":\"itens\",\"item\":{item},\"id\":null,\"field\":null,\"reasons\":[\"not checked\"]}\n"
+}
+
+test "exactly the allowed share passes, and any more refuses the feed" with scenarios {
+  with_tool(() => {
+    expect convert_both_ways(quarter, quarter_feed("AB"))
+      == CommandResult { stdout: quarter_output("AB") }
+    expect convert_both_ways(quarter, quarter_feed("XABC"))
+      == CommandResult { exit_code: 3, stdout: quarter_output("ABC"), stderr: unchecked(1) }
+    expect refusal(quarter, quarter_feed("ABX"))
+      == unchecked(3)
+        + "feedmap: standard input:2:1: itens has 1 of 3 set aside, which is more than 25%"
+  })
+}
+
+test "a checked list that keeps no item refuses the feed" with scenarios {
+  with_tool(() => {
+    renamed = shop_feed([hammock]).replace("produtos", "products")
+    for input in [renamed, shop_feed([]), `{"produtos":null}`] {
+      expect refusal(checked_shop, input).ends_with(": produtos is empty or missing")
+    }
+
+    for allowance in ["", "allow 100%"] {
+      source = quarter.replace("allow 25%", allowance)
+      expect convert_both_ways(source, quarter_feed("XXA")).exit_code == 3
+      expect refusal(source, quarter_feed("XX"))
+        == unchecked(1)
+          + unchecked(2)
+          + "feedmap: standard input:2:1: itens keeps no item, with 2 of 2 set aside"
+    }
+  })
+}
+
+test "a later list is still judged and reported if an earlier one keeps too little" with scenarios {
+  with_tool(() => {
+    source = `feed json { a: [flag], b: [flag] } check x in a {} check x in b { require x else "" } output b`
+    expect refusal(source, `{"a": [], "b": [1, 0]}`)
+      == `{"list":"b","item":2,"id":null,"field":null,"reasons":[""]}`
+        + "\nfeedmap: standard input:1:23: a is empty or missing"
+  })
+}

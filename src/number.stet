@@ -153,3 +153,15 @@ pub fn Number.compare(self, other: Number) -> Int {
   places = max(@places, other.places)
   @units_at(places).compare(other.units_at(places))
 }
+
+// Whether the number is at least `numerator / denominator`, with nothing rounded.
+pub spec fn Number.reaches(self, numerator: Int, denominator: Int) -> Bool {
+  @units.value() * denominator >= numerator * big.power(10, @places)
+}
+
+pub fn Number.is_at_least(self, numerator: Int, denominator: Size) -> Bool {
+  claim result == @reaches(numerator, denominator)
+
+  @units.mul(Integer.from_int(denominator)).compare(Number.from_int(numerator).units_at(@places))
+    >= 0
+}
