@@ -1,8 +1,9 @@
 // Converts the feed that `Source` gives, and passes the output to `send`. Each item that's set
 // aside gets a line, which is passed to `report`, and the result says whether there was any.
 import ./compiler
+import ./event { OutOfOrder }
 import ./feed { Reader }
-import ./machine { Machine, OutOfOrder }
+import ./machine { Machine }
 import ./mapping { Mapping }
 import ./screen { Screen, TooFewKept }
 import ./selection { Selection }
@@ -26,9 +27,11 @@ pub fn streaming<E>(
         machine.handle(schema, program, event, send)
         if screen.finish(machine.unmet) is some(line) { report(line) }
       }
+      :discard(list) => machine.discard(schema, list)
+      :ignore => {}
+      :report(line) => report(line)
     }) catch OutOfOrder(order) {
-      (late, after) = (schema.fields[order.late], schema.fields[order.after])
-      fail reader.error("{late.path} is declared before {after.path}, but comes after it")
+      fail reader.error(order.message(schema))
     }
   } catch TooFewKept(e) {
     fail reader.error(e.message)
@@ -37,7 +40,7 @@ pub fn streaming<E>(
   screen.has_rejects()
 }
 
-// This takes the feed's fields in any order.
+// This takes the feed's fields in any order, except within a checked item.
 pub fn in_memory<E>(
   mapping: Mapping,
   layout: Layout,
@@ -54,6 +57,9 @@ pub fn in_memory<E>(
       document.discard(mapping.list_of(check))
       report(line)
     }
+    :discard(list) => document.discard(list)
+    :ignore => {}
+    :report(line) => report(line)
   }) catch TooFewKept(e) {
     fail reader.error(e.message)
   }

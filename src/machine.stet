@@ -1,14 +1,11 @@
 // Runs a program's handlers as a feed's events arrive.
-import ./event { Event }
+import ./event { Event, OutOfOrder }
 import ./holding { Cell, Holding, Rows }
 import ./mapping { Mapping }
 import ./program { Code, Program, Slot, Statement }
 import ./schema { FieldId, Point, Schema }
 import ./value { Value }
 import ./writer { Layout, Writer }
-
-// `late` is declared before `after`, but came after it.
-pub data OutOfOrder { late: FieldId, after: FieldId }
 
 // The row that a replay has reached.
 type Replay { rows: Frozen<Rows>, at: Size }
@@ -79,12 +76,7 @@ pub fn Machine.handle<E>(
     }
   }
 
-  (field, point) = match event {
-    :open(list) => (list, declared.opening(list))
-    :value(scalar, _) => (scalar, declared.fields[scalar].first)
-    :close(list) => (list, declared.closing(list))
-  }
-
+  (field, point) = event.place(declared)
   if point < @next { fail OutOfOrder { late: field, after: @latest } }
   @catch_up(declared, program, point, send)
   @latest = field
@@ -103,6 +95,17 @@ pub fn Machine.handle<E>(
   }
 
   @writer.flush(send)
+}
+
+// Forgets the checked item that's open, and runs none of the rest of its handlers. Its list is in
+// no other, so any list but the document that has an item open is this one, or is inside it.
+pub fn Machine.discard(edit self, declared: Schema, list: FieldId) {
+  for other in 1..@holding.is_open.size {
+    if @holding.is_open[other] { @holding.close_item(other) }
+  }
+
+  @latest = list
+  @next = declared.opening(list)
 }
 
 // The feed has skipped the points before `point`. So the fields there are missing, and the lists

@@ -20,7 +20,7 @@ type Command =
 data Conversion {
   feed: cli.FileOrDash?,  // the feed, or else standard input
   out: cli.File?,         // save the output here, only if all of it converts
-  whole: Bool,            // load the whole feed first, which takes its fields in any order
+  whole: Bool,            // load the whole feed first, which takes unchecked fields in any order
   compact: Bool,          // write the output on one line
 }
 

@@ -329,3 +329,55 @@ test "a later list is still judged and reported if an earlier one keeps too litt
         + "\nfeedmap: standard input:1:23: a is empty or missing"
   })
 }
+
+// A product's line in the report. It takes the id as JSON, and a message that starts with the
+// field.
+fn unreadable(item: Int, id: Str, message: Str, path: Str? = none) -> Text {
+  field = path else message.cut(' ').0
+  list = field.cut('[').0
+  "\{\"list\":\"{list}\",\"item\":{item},\"id\":{id},\"field\":\"{field}\",\"reasons\":[\"{message}\"]}\n"
+}
+
+const only_hammock = hammock_offers + `],"received":1,"total":1210.5,"seller":"L"}` + "\n"
+
+test "an item whose fields are out of order is set aside, even with --whole" with scenarios {
+  with_tool(() => {
+    input = shop_feed([
+      `{"sku":"B","marca":"Lua","nome":"Vaso"}`,
+      `{"variantes":[{"preco":"1"}],"nome":"Copo","sku":"C"}`,
+      hammock,
+      `{"nome":"Mesa","marca":"Mar","variantes":[{"preco":"1"}]}`,
+    ])
+
+    expect convert_both_ways(checked_shop, input) == CommandResult {
+      exit_code: 3,
+      stdout: only_hammock,
+      stderr: unreadable(
+        1,
+        `"B"`,
+        "produtos[].marca is declared before produtos[].sku, but comes after it",
+      )
+        + unreadable(
+          2,
+          `"C"`,
+          "produtos[].nome is declared before produtos[].variantes, but comes after it",
+        )
+        + unreadable(
+          4,
+          "null",
+          "produtos[].variantes is declared before produtos[].marca, but comes after it",
+        ),
+    }
+  })
+}
+
+test "a field that's out of order outside the items still refuses a streamed feed" with scenarios {
+  with_tool(() => {
+    write_file("m.map", checked_shop)
+    input = "\{\"produtos\":[{hammock},{`{"sku":"B","nome":"Vaso"}`}],\"loja\":\"L\"}"
+    streamed = run_command("convert m.map --compact", input: input)
+    expect streamed.exit_code == 1
+    expect streamed.stderr.ends_with("loja is declared before produtos, but comes after it\n")
+    expect run_command("convert m.map --compact --whole", input: input).stdout == only_hammock
+  })
+}

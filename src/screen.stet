@@ -1,16 +1,19 @@
 // Stands between a feed's reader and whatever maps its events. It follows each item of a checked
 // list, and writes the report's line for one that's set aside.
 import json
-import ./event { Event }
+import ./event { Event, OutOfOrder }
 import ./mapping { Mapping }
 import ./number { Number }
-import ./schema
+import ./schema { FieldId, Point, Schema }
 import ./value { Value }
 
 // What to do with an event.
 pub type Step =
-  | pass                // map it
-  | judge(check: Size)  // it closes a checked item, so test the requirements and call `finish`
+  | pass                    // map it
+  | judge(check: Size)      // it closes a checked item, so test the requirements and call `finish`
+  | discard(list: FieldId)  // it makes the item unreadable, so forget what's been mapped of that
+  | ignore                  // it's in an unreadable item
+  | report(line: Text)      // it closes an unreadable item
 
 // A checked list has lost too much for its feed to be trusted.
 pub data TooFewKept { message: Text }
@@ -18,8 +21,17 @@ pub data TooFewKept { message: Text }
 // How many of a list's items have been judged each way.
 data Tally { kept: Size = 0, set_aside: Size = 0 }
 
+// What makes an item unreadable.
+data Problem { field: FieldId, message: Text }
+
 // The checked item that's being read.
-type Item { check: Size, id: Value = :missing }
+type Item {
+  check: Size,
+  id: Value = :missing,
+  problem: Problem? = none,  // the first
+  next: Point,               // the earliest point that it may still reach
+  latest: FieldId,
+}
 
 pub type Screen {
   mapping: read Mapping,
@@ -35,7 +47,9 @@ pub fn Screen.has_rejects(self) -> Bool { @tallies.any(tally => tally.set_aside 
 
 pub fn Screen.admit(edit self, event: Event) -> Step {
   edit item = @item else {
-    if event is :open(list) and @mapping.check_of(list) is some(check) { @item = Item { check } }
+    if event is :open(list) and @mapping.check_of(list) is some(check) {
+      @item = Item { check, next: @mapping.schema.opening(list) + 1, latest: list }
+    }
 
     // This comes before the output's last bracket, and at the same place with `--whole`.
     if event is :close(list) and list == schema.document { @expect_enough_kept() }
@@ -43,25 +57,54 @@ pub fn Screen.admit(edit self, event: Event) -> Step {
   }
 
   check = @mapping.checks[item.check]
+  list = @mapping.list_of(check)
   if event is :value(field, value) and check.id?.field == field { item.id = value }
-  if event is :close(list) and list == @mapping.list_of(check) { :judge(item.check) } else { :pass }
+  if event is :close(closed) and closed == list {
+    problem = item.problem.take() else return :judge(item.check)
+    return :report(@set_aside(problem.field, [problem.message]))
+  }
+
+  if item.problem is not none { return :ignore }
+  item.problem = item.follow(@mapping.schema, event) else return :pass
+  :discard(list)
+}
+
+// Moves on through the item, and returns what's wrong if the event can't come next. Only the
+// machine needs the order elsewhere, but here `--whole` has to set the same items aside.
+fn Item.follow(edit self, declared: Schema, event: Event) -> Problem? {
+  (field, point) = event.place(declared)
+  if point < @next {
+    return Problem { field, message: OutOfOrder { late: field, after: @latest }.message(declared) }
+  }
+
+  @latest = field
+  @next = if event is :close(list) { declared.opening(list) } else { point + 1 }
+  none
 }
 
 // Takes the requirements that the item didn't meet, and returns its line if it's set aside.
 pub fn Screen.finish(edit self, unmet: [Size]) -> Text? {
-  item = @item.take() else panic("only an item that's open is judged")
-  edit tally = @tallies[item.check]
-  if unmet.is_empty() {
-    tally.kept += 1
-    return none
+  check = @item?.check else panic("only an item that's open is judged")
+  if not unmet.is_empty() {
+    reasons = unmet.map(index => copy @mapping.checks[check].requirements[index].reason)
+    return @set_aside(none, reasons)
   }
 
-  tally.set_aside += 1
-  check = @mapping.checks[item.check]
-  list = json.quote(@mapping.schema.fields[@mapping.list_of(check)].path)
-  reasons = unmet.map(index => json.quote(check.requirements[index].reason)).join(",")
-  "\{\"list\":{list},\"item\":{tally.total()},\"id\":{item.id.json()},"
-    + "\"field\":null,\"reasons\":[{reasons}]}\n"
+  @tallies[check].kept += 1
+  @item = none
+  none
+}
+
+// Ends the item that's open, and returns its line.
+fn Screen.set_aside(edit self, field: FieldId?, reasons: [Text]) -> Text {
+  item = @item.take() else panic("only an item that's open is set aside")
+  @tallies[item.check].set_aside += 1
+
+  declared = @mapping.schema
+  list = json.quote(declared.fields[@mapping.list_of(@mapping.checks[item.check])].path)
+  path = field.map(it => json.quote(declared.fields[it].path)) else "null"
+  "\{\"list\":{list},\"item\":{@tallies[item.check].total()},\"id\":{item.id.json()},"
+    + "\"field\":{path},\"reasons\":[{reasons.map(reason => json.quote(reason)).join(",")}]}\n"
 }
 
 fn Tally.total(self) -> Size { @kept + @set_aside }
