@@ -20,5 +20,6 @@ pub fn show_event(declared: Schema, event: Event) -> Text {
     :open(_) => "("
     :value(field, value) => "{declared.fields[field].path}={value.json()}"
     :close(_) => ")"
+    :misfit(_, message) => "[{message}]"
   }
 }

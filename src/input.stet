@@ -142,6 +142,8 @@ pub fn Input.error(self, message: Str) -> FeedError {
   FeedError { line, column, message }
 }
 
-pub fn Input.expected(edit self, what: Str) -> FeedError {
-  @error(if @peek() is none { "expected {what}, but the feed ends" } else { "expected {what}" })
+pub fn Input.expected(edit self, what: Str) -> FeedError { @error(@expectation(what)) }
+
+pub fn Input.expectation(edit self, what: Str) -> Text {
+  if @peek() is none { "expected {what}, but the feed ends" } else { "expected {what}" }
 }

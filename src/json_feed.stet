@@ -4,7 +4,6 @@ import ./event { Event }
 import ./input { Input }
 import ./schema { FieldId, Scalar }
 import ./selection { Selection }
-import ./value { Value }
 
 const blank = ascii_set(" \t\r\n")
 const digits = ascii_set("0123456789")
@@ -14,6 +13,7 @@ pub fn read<E>(edit input: Input, edit selection: Selection, emit: fn(Event) fai
   _ = input.pass_byte_order_mark()
   if next_token(edit input) is not some('{' | '[') { fail input.expected("an object or a list") }
   emit(:open(schema.document))
+  selection.begin_record(schema.root)
   read_field(edit input, edit selection, schema.root, emit)
   if next_token(edit input) is not none { fail input.error("expected the end of the feed") }
   emit(:close(schema.document))
@@ -27,12 +27,16 @@ fn read_field<E>(
 ) {
   if not selection.is_used(field) or next_token(edit input) == 'n' { return pass_value(edit input) }
   match selection.schema.fields[field].form {
-    :scalar(scalar) => emit(:value(field, read_scalar(edit input, selection, field, scalar)))
+    :scalar(scalar) => emit(read_scalar(edit input, selection, field, scalar))
     :list(item) => {
-      if not eat_opener(edit input, '[') { fail wrong_form(edit input, selection, field, "a list") }
+      if not eat_opener(edit input, '[') {
+        return emit(pass_wrong_form(edit input, selection, field, "a list"))
+      }
+
       if eat_closer(edit input, ']') { return }
       loop {
         emit(:open(field))
+        selection.begin_record(item)
         read_field(edit input, edit selection, item, emit)
         emit(:close(field))
         if not has_more(edit input, ']') { return }
@@ -48,12 +52,14 @@ fn read_record<E>(
   record: FieldId,
   emit: fn(Event) fails E,
 ) {
-  if not eat_opener(edit input, '{') { fail wrong_form(edit input, selection, record, "an object") }
+  if not eat_opener(edit input, '{') {
+    return emit(pass_wrong_form(edit input, selection, record, "an object"))
+  }
+
   if eat_closer(edit input, '}') { return }
-  selection.begin_record(record)
   loop {
-    if read_key(edit input, selection, record) is some(member) {
-      selection.arrive(member, input)
+    if read_key(edit input, selection, record) is some(member)
+        and selection.arrive(member, input, emit) {
       read_field(edit input, edit selection, member, emit)
     } else {
       pass_value(edit input)
@@ -82,27 +88,28 @@ fn read_key(edit input: Input, selection: Selection, record: FieldId) -> FieldId
 }
 
 // Sellers mix up "12" and 12, so either spelling will do for any type.
-fn read_scalar(edit input: Input, selection: Selection, field: FieldId, scalar: Scalar) -> Value {
+fn read_scalar(edit input: Input, selection: Selection, field: FieldId, scalar: Scalar) -> Event {
   proved require selection.is_used(field) and selection.is_mentioned(field)
 
   first = next_token(edit input)
   if first is some('{' | '[') {
-    fail wrong_form(edit input, selection, field, scalar.expected)
+    return pass_wrong_form(edit input, selection, field, scalar.expected)
   }
 
   input.keep()
   pass_scalar(edit input)
   input.stop_keeping()
 
-  written =
-    input.kept.utf8() else fail input.error("{selection.schema.fields[field].path} isn't UTF-8")
+  written = input.kept.utf8()
+    else return selection.misfit(field, "{selection.schema.fields[field].path} isn't UTF-8", input)
   if first == '"' {
     text = json.unquote(written) else panic("pass_string has checked it")
 
     // Half a pair is unquoted as U+FFFD, and looking for that first is quicker.
     has_escapes = text.size < written.size - 2
     if has_escapes and text.contains("\u{FFFD}") and json.has_lone_surrogate(written) {
-      fail input.error("{selection.schema.fields[field].path} has half a surrogate pair")
+      path = selection.schema.fields[field].path
+      return selection.misfit(field, "{path} has half a surrogate pair", input)
     }
 
     return selection.read(field, scalar, text, input)
@@ -112,13 +119,11 @@ fn read_scalar(edit input: Input, selection: Selection, field: FieldId, scalar: 
   selection.read(field, if scalar == :comma_number { :number } else { scalar }, written, input)
 }
 
-fn wrong_form(
-  edit input: Input,
-  selection: Selection,
-  field: FieldId,
-  form: Str,
-) -> input.FeedError {
-  input.expected("{form} for {selection.schema.fields[field].path}")
+fn pass_wrong_form(edit input: Input, selection: Selection, field: FieldId, form: Str) -> Event {
+  message = input.expectation("{form} for {selection.schema.fields[field].path}")
+  misfit = selection.misfit(field, message, input)
+  pass_value(edit input)
+  misfit
 }
 
 // The feed chooses the depth here, so this doesn't recurse.

@@ -71,7 +71,7 @@ pub fn Machine.handle<E>(
   claim if succeeds {
     @holding.is_open == match event {
       :open(list) => (old @holding.is_open).with_item_at(Int(list), true)
-      :value(_, _) => old @holding.is_open
+      :value(_, _) | :misfit(_, _) => old @holding.is_open
       :close(list) => (old @holding.is_open).with_item_at(Int(list), false)
     }
   }
@@ -92,6 +92,7 @@ pub fn Machine.handle<E>(
       @holding.close_item(Int(list))
       @next = declared.opening(list)
     }
+    :misfit(_, _) => panic("an item with a misfit is discarded")
   }
 
   @writer.flush(send)

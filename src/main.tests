@@ -381,3 +381,100 @@ test "a field that's out of order outside the items still refuses a streamed fee
     expect run_command("convert m.map --compact --whole", input: input).stdout == only_hammock
   })
 }
+
+test "an item with a bad value is set aside, and its id is found" with scenarios {
+  with_tool(() => {
+    input = shop_feed([
+      hammock,
+      `{"variantes":[{"preco":"7"},{"preco":"0"}],"marca":"Lua","sku":"B"}`,
+      `{"variantes":[{"preco":"99"},{"preco":"sob consulta"},{"preco":[1]}],"marca":"Mar","sku":"C"}`,
+      `{"nome":"Copo","variantes":[{"preco":"2"}],"sku":"D"}`,
+    ])
+
+    expect convert_both_ways(checked_shop, input) == CommandResult {
+      exit_code: 3,
+      stdout: hammock_offers
+        + `,{"sku":"D","brand":null,"price":2}],"received":2,"total":1212.5,"seller":"L"}`
+        + "\n",
+      stderr: lines([
+        `{"list":"produtos","item":2,"id":"B","field":null,"reasons":["no name","free"]}`,
+      ]) + unreadable(3, `"C"`, "produtos[].variantes[].preco should be a number such as 1.234,56"),
+    }
+  })
+}
+
+test "so is one with a repeat, the wrong shape or half a surrogate pair" with scenarios {
+  with_tool(() => {
+    input = shop_feed([
+      `{"marca":"Lua","nome":"Vaso","sku":"B"}`,
+      `{"nome":"Copo","sku":"C","sku":"D"}`,
+      "42",
+      "null",
+      `{"nome":"Mesa","sku":"x\ud83d"}`,
+      hammock,
+    ])
+
+    expect convert_both_ways(checked_shop, input) == CommandResult {
+      exit_code: 3,
+      stdout: only_hammock,
+      stderr: unreadable(
+        1,
+        `"B"`,
+        "produtos[].nome is declared before produtos[].marca, but comes after it",
+      )
+        + unreadable(2, `"C"`, "produtos[].sku comes twice")
+        + unreadable(3, "null", "expected an object for produtos[]", "produtos[]")
+        + lines([`{"list":"produtos","item":4,"id":null,"field":null,"reasons":["no name"]}`])
+        + unreadable(5, "null", "produtos[].sku has half a surrogate pair"),
+    }
+  })
+}
+
+test "broken syntax and the limits refuse the feed, even in an item that's set aside"
+    with scenarios {
+  with_tool(() => {
+    start = `{"nome":"Vaso","variantes":[{"preco":"sob consulta"}],"marca":`
+    for (rest, message) in [
+      (copy `"Lua" "sku":"B"}`, "expected `,` or `}`"),
+      (copy `[1,],"sku":"B"}`, "expected a value"),
+      (copy "\"\u{0}\"}", "the feed has a control character"),
+      ("[".repeat(998) + "]".repeat(998) + "}", "the feed nests more than 1,000 levels deep"),
+    ] {
+      refused = refusal(checked_shop, shop_feed([hammock, start + rest, hammock]))
+      expect refused.starts_with("3:") and refused.ends_with(message)
+    }
+
+    expect refusal(checked_shop, `{"produtos":[` + start).ends_with("but the feed ends")
+    expect refusal(checked_shop, `{"produtos":{}}`) == "1:13: expected a list for produtos"
+    expect refusal(checked_shop, `{"loja":[]}`) == "1:9: expected text for loja"
+  })
+}
+
+// Returns the id in the report of an item that's followed by a good one.
+fn reported_id(format: Str, code: Str, id: Str, input: Str) -> Text {
+  source = "feed {format} \{ p: [\{ n: number, code: \{ {code} } }] } "
+    + "check p in p \{ id p.code.{id} } output [for p in p: p.n]"
+  result = convert_both_ways(source, input)
+  expect (result.stdout, result.stderr.lines().size) == ("[7]\n", 1)
+  (result.stderr.cut_text(`"id":`).1 else "").cut(',').0
+}
+
+test "an id's first value counts, wherever it is in a JSON item" with scenarios {
+  with_tool(() => {
+    for (members, id) in [
+      (`"n":{"code":{"a":9}},"code":{"a":"1.50"}`, "1.5"),
+      (`"code":{"a":1},"n":1`, "1"),
+      (`"code":{"a":1,"a":2}`, "1"),
+      (`"code":{"a":null,"a":2}`, "null"),
+      (`"code":{"a":"x","a":2}`, "null"),
+      (`"code":{"a":[1],"a":2}`, "null"),
+      (`"code":{"a":1},"code":{"a":2}`, "1"),
+      (`"code":{"a":null},"code":{"a":2}`, "null"),
+      (`"code":{},"code":{"a":2}`, "2"),
+      (`"code":5,"code":{"a":2}`, "2"),
+    ] {
+      input = "\{\"p\":[\{{members}},{`{"n":7,"code":{"a":3}}`}]}"
+      expect (members, reported_id("json", "a: number", "a", input)) == (members, id)
+    }
+  })
+}

@@ -58,6 +58,8 @@ pub fn Screen.admit(edit self, event: Event) -> Step {
 
   check = @mapping.checks[item.check]
   list = @mapping.list_of(check)
+
+  // A reader only reports a field's first value.
   if event is :value(field, value) and check.id?.field == field { item.id = value }
   if event is :close(closed) and closed == list {
     problem = item.problem.take() else return :judge(item.check)
@@ -73,6 +75,7 @@ pub fn Screen.admit(edit self, event: Event) -> Step {
 // machine needs the order elsewhere, but here `--whole` has to set the same items aside.
 fn Item.follow(edit self, declared: Schema, event: Event) -> Problem? {
   (field, point) = event.place(declared)
+  if event is :misfit(_, message) { return Problem { field, message } }
   if point < @next {
     return Problem { field, message: OutOfOrder { late: field, after: @latest }.message(declared) }
   }

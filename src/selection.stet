@@ -1,4 +1,5 @@
 // The fields that a reader reports. It passes over all others, whether they're declared or not.
+import ./event { Event }
 import ./input { Input }
 import ./mapping { Mapping }
 import ./number { Number }
@@ -10,6 +11,7 @@ pub type Selection {
   pub readonly longest_name: Size,
   used: SideTable<FieldId, Bool>,
   members: SideTable<FieldId, Map<List<u8>, FieldId>>,
+  is_checked: SideTable<FieldId, Bool>,   // whether it's in an item of a checked list
   has_arrived: SideTable<FieldId, Bool>,  // in the record that's being read
   pub readonly mapping: ProofOnly<Mapping>,
 }
@@ -30,9 +32,19 @@ pub fn Selection.new(mapping: Mapping) -> Selection {
     longest_name: fields.map(field => field.name.size).max() else panic("a schema has a root"),
     used: mapping.used_fields(),
     members,
+    is_checked: SideTable<FieldId, Bool>.filled_by(
+      fields,
+      field => is_in_check(mapping, field.scope),
+    ),
     has_arrived: SideTable.filled(fields, false),
     mapping: proof_only(mapping),
   }
+}
+
+fn is_in_check(mapping: Mapping, scope: FieldId) -> Bool {
+  scope != schema.document
+    and (mapping.check_of(scope) is not none
+      or is_in_check(mapping, mapping.schema.fields[scope].scope))
 }
 
 pub fn Selection.is_used(self, field: FieldId) -> Bool { @used[field] }
@@ -57,17 +69,34 @@ pub fn Selection.uses_element_of(self, record: FieldId) -> Bool {
   })
 }
 
+// Call this before the root, and before each item of a list. `arrive` does it for a member.
 pub fn Selection.begin_record(edit self, record: FieldId) {
   for _, member in @members[record] { @has_arrived[member] = false }
 }
 
-// Refuses a member that has already come in this record, since either one could be the right one.
-pub fn Selection.arrive(edit self, member: FieldId, input: Input) {
+// Refuses the feed, unless the field is in a checked item. There the reader has to emit the result
+// and go on, since the item's id may be still to come.
+pub fn Selection.misfit(self, field: FieldId, message: Str, input: Input) -> Event {
+  if not @is_checked[field] { fail input.error(message) }
+  :misfit(field, message)
+}
+
+// A member that has already come in this record is a misfit, since either one could be the right
+// one. Returns whether to read it. A second record is read as more of the first, for an id's sake.
+pub fn Selection.arrive<E>(
+  edit self,
+  member: FieldId,
+  input: Input,
+  emit: fn(Event) fails E,
+) -> Bool {
   if @has_arrived[member] {
-    fail input.error("{@schema.fields[member].path} comes twice")
+    emit(@misfit(member, "{@schema.fields[member].path} comes twice", input))
+    return @schema.fields[member].form is :record(_)
   }
 
   @has_arrived[member] = true
+  @begin_record(member)
+  true
 }
 
 // Reads a field's text as the type that was declared for it.
@@ -77,14 +106,14 @@ pub fn Selection.read(
   scalar: Scalar,
   take text: Text,
   input: Input,
-) -> Value {
+) -> Event {
   // Every value that a reader reports is made here, so a field that the mapping doesn't mention
   // never becomes one.
   proved require @is_used(field) and @is_mentioned(field)
 
-  if scalar == :text { return :text(text) }
-  parse_scalar(scalar, text.trim())
-    else fail input.error("{@schema.fields[field].path} should be {scalar.expected}")
+  if scalar == :text { return :value(field, :text(text)) }
+  if parse_scalar(scalar, text.trim()) is some(value) { return :value(field, value) }
+  @misfit(field, "{@schema.fields[field].path} should be {scalar.expected}", input)
 }
 
 fn parse_scalar(scalar: Scalar, text: Str) -> Value? {

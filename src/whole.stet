@@ -32,6 +32,7 @@ pub fn Document.add(edit self, event: Event) {
     }
     :value(field, value) => @items[@open[@open.size - 1]].values[field] = value
     :close(_) => _ = @open.pop()
+    :misfit(_, _) => panic("an item with a misfit is discarded")
   }
 }
 

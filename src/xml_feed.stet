@@ -3,7 +3,6 @@
 import ./event { Event }
 import ./schema { FieldId, Scalar }
 import ./selection { Selection }
-import ./value { Value }
 import ./xml { Xml }
 
 pub fn read<E>(edit xml: Xml, edit selection: Selection, root_name: Str, emit: fn(Event) fails E) {
@@ -13,6 +12,7 @@ pub fn read<E>(edit xml: Xml, edit selection: Selection, root_name: Str, emit: f
   }
 
   emit(:open(schema.document))
+  selection.begin_record(schema.root)
   read_element(edit xml, edit selection, schema.root, root_name, emit)
   if xml.next_outer_tag(is_encoding_known: true) != :end_of_feed {
     fail xml.input.error("expected the end of the feed")
@@ -33,10 +33,11 @@ fn read_element<E>(
   match selection.schema.fields[field].form {
     :scalar(_) => {
       is_empty = pass_attributes(edit xml)
-      emit(:value(field, read_text(edit xml, selection, field, name, is_empty)))
+      emit(read_text(edit xml, selection, field, name, is_empty))
     }
     :list(item) => {
       emit(:open(field))
+      selection.begin_record(item)
       read_element(edit xml, edit selection, item, name, emit)
       emit(:close(field))
     }
@@ -51,23 +52,22 @@ fn read_record<E>(
   name: Str,
   emit: fn(Event) fails E,
 ) {
-  selection.begin_record(record)
   is_empty = read_attributes(edit xml, edit selection, record, emit)
-  if selection.member(record, "#text") is some(field) {
-    return emit(:value(field, read_text(edit xml, selection, field, name, is_empty)))
+  if selection.member(record, "#text") is some(field) and selection.arrive(field, xml.input, emit) {
+    return emit(read_text(edit xml, selection, field, name, is_empty))
   }
 
   if is_empty { return }
   var no_text: Text? = none, has_child = false
   while child_name(edit xml, name, edit no_text) is some(child) {
     has_child = true
-    member = selection.member(record, child) else {
+    if selection.member(record, child) is some(member)
+        and (selection.schema.fields[member].form is :list(_)
+          or selection.arrive(member, xml.input, emit)) {
+      read_element(edit xml, edit selection, member, child, emit)
+    } else {
       pass_element(edit xml, child)
-      continue
     }
-
-    if selection.schema.fields[member].form is not :list(_) { selection.arrive(member, xml.input) }
-    read_element(edit xml, edit selection, member, child, emit)
   }
 
   if not has_child and xml.has_passed_text and selection.uses_element_of(record) {
@@ -77,34 +77,40 @@ fn read_record<E>(
   }
 }
 
-// XML gives attributes no order, so they're reported in the declared one. Returns whether the tag
-// is an empty element's.
+// XML gives attributes no order, so their values are reported in the declared one, after any
+// misfits. Returns whether the tag is an empty element's.
 fn read_attributes<E>(
   edit xml: Xml,
   edit selection: Selection,
   record: FieldId,
   emit: fn(Event) fails E,
 ) -> Bool {
-  var values = List<(FieldId, Value)>()
+  var values = List<(FieldId, Event)>()
   loop {
     match xml.next_attribute() {
       :name(name) => {
-        field = selection.member(record, "@{name}") else {
+        if selection.member(record, "@{name}") is some(field)
+            and selection.arrive(field, xml.input, emit) {
+          event = read_attribute(edit xml, selection, field)
+          if event is :misfit(_, _) { emit(event) } else { values.push((field, event)) }
+        } else {
           xml.pass_attribute_value()
-          continue
         }
-
-        selection.arrive(field, xml.input)
-        text = xml.attribute_value()
-        values.push((field, selection.read(field, scalar_of(selection, field), text, xml.input)))
       }
       :end_of_tag(is_empty) => {
         values.sort_by(((field, _)) => field)
-        for (field, value) in values { emit(:value(field, value)) }
+        for (_, event) in values { emit(event) }
         return is_empty
       }
     }
   }
+}
+
+fn read_attribute(edit xml: Xml, selection: Selection, field: FieldId) -> Event {
+  proved require selection.is_used(field)
+
+  text = xml.attribute_value()
+  selection.read(field, scalar_of(selection, field), text, xml.input)
 }
 
 // Starts after the start tag.
@@ -114,7 +120,7 @@ fn read_text(
   field: FieldId,
   name: Str,
   is_empty: Bool,
-) -> Value {
+) -> Event {
   proved require selection.is_used(field)
 
   var text: Text? = ""
