@@ -478,3 +478,63 @@ test "an id's first value counts, wherever it is in a JSON item" with scenarios 
     }
   })
 }
+
+test "an id's first value counts in XML too" with scenarios {
+  with_tool(() => {
+    for (content, field, id) in [
+      (`<n>x</n><code a="1"/>`, "@a", "1"),
+      (`<code a="1" a="2"/>`, "@a", "1"),
+      (`<code a="&x;" a="2"/>`, "@a", "null"),
+      (`<code a="1"/><code a="2"/>`, "@a", "1"),
+      (`<code/><code a="2"/>`, "@a", "2"),
+      (`<code>1</code><code>2</code>`, "#text", "1"),
+      (`<code>1<b/></code><code>2</code>`, "#text", "null"),
+    ] {
+      input = "<c><p>{content}</p><p><n>7</n><code a='3'>3</code></p></c>"
+      expect (content, reported_id(`xml "c"`, "@a: number, #text: number", field, input))
+        == (content, id)
+    }
+  })
+}
+
+test "an XML item that's set aside is in no lookup" with scenarios {
+  with_tool(() => {
+    source = `
+      feed xml "catalogo" {
+        categorias: { categoria: [{ @id: number, #text: text }] }
+        produto: [{ @sku: text, nome: text, categoria: number, ativo: flag }]
+      }
+      check c in categorias.categoria {
+        id c.@id
+        require c.#text != "" else "no name"
+      }
+      check p in produto {
+        id p.@sku
+        require p.ativo else "not active"
+      }
+      output [for p in produto: {
+        name: p.nome
+        category: first(for c in categorias.categoria if c.@id == p.categoria: c.#text)
+      }]
+      `
+    input = `
+      <catalogo>
+      <categorias><categoria id="1"/><categoria id="1">Casa</categoria><categoria id="2">Cama <b>e</b> banho</categoria></categorias>
+      <produto sku="A"><nome>Rede</nome><categoria>1</categoria><ativo>1</ativo></produto>
+      <produto sku="B"><nome>Vaso&nbsp;azul</nome><categoria>1</categoria><ativo>1</ativo></produto>
+      <produto sku="C"><nome>Copo</nome><categoria>1</categoria></produto>
+      <produto sku="D"><categoria>2</categoria><ativo>true</ativo></produto>
+      </catalogo>
+      `
+    expect convert_both_ways(source, input) == CommandResult {
+      exit_code: 3,
+      stdout: `[{"name":"Rede","category":"Casa"},{"name":null,"category":null}]` + "\n",
+      stderr: lines([
+        `{"list":"categorias.categoria","item":1,"id":1,"field":null,"reasons":["no name"]}`,
+      ])
+        + unreadable(3, "2", "categorias.categoria[].#text should be plain text, but has <b> in it")
+        + unreadable(2, `"B"`, "&nbsp; isn't one of XML's entities", "produto[].nome")
+        + lines([`{"list":"produto","item":3,"id":"C","field":null,"reasons":["not active"]}`]),
+    }
+  })
+}

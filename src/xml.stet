@@ -7,10 +7,15 @@ type Encoding = utf8 | windows_1252
 pub type Xml {
   pub input: Input,
   encoding: Encoding = :utf8,
+  quote: u8 = '"',                             // what the latest attribute's value opened with
   pub readonly has_passed_text: Bool = false,  // whether `next_tag` last passed more than blanks
 }
   // Nothing inside the root element, such as one product, changes how the rest is decoded.
   claim every method except [next_outer_tag] { @encoding == old @encoding }
+
+// Text that was asked for can't be decoded, which wouldn't have mattered had it been passed over.
+// So it's possible to go on, by `next_tag` or by `pass_rest_of_value`.
+pub data BadText { message: Text }
 
 // After `start`, call `next_attribute` until the tag ends.
 pub type Tag = start(Text) | end(Text) | end_of_feed
@@ -139,14 +144,14 @@ fn Xml.attribute_name(edit self) -> Text {
 }
 
 pub fn Xml.attribute_value(edit self) -> Text {
-  quote = @opening_quote()
+  @open_quote()
   var value = ""
   loop {
     value.add(@run(value_stops).replace("\n", " ").replace("\t", " "))
     match @input.peek() {
       some('&') => value.push_char(@reference())
       some(other) if other != '<' and @input.eat(other) => {
-        if other == quote { return value }
+        if other == @quote { return value }
         value.push_char(Char(other))
       }
       else => fail @input.expected("a closing quote")
@@ -155,26 +160,29 @@ pub fn Xml.attribute_value(edit self) -> Text {
 }
 
 pub fn Xml.pass_attribute_value(edit self) {
-  quote = @opening_quote()
+  @open_quote()
+  @pass_rest_of_value()
+}
+
+pub fn Xml.pass_rest_of_value(edit self) {
   while @input.pass_until(value_stops) is some(stop) and stop != '<' {
     _ = @input.eat(stop)
-    if stop == quote { return }
+    if stop == @quote { return }
   }
 
   fail @input.expected("a closing quote")
 }
 
-fn Xml.opening_quote(edit self) -> u8 {
-  if @input.eat('"') { return '"' }
-  if @input.eat('\'') { return '\'' }
-  fail @input.expected("a value in quotes")
+fn Xml.open_quote(edit self) {
+  @quote = if @input.peek() == '"' { '"' } else { '\'' }
+  if not @input.eat(@quote) { fail @input.expected("a value in quotes") }
 }
 
 fn Xml.name(edit self) -> Text {
   if @input.peek() is some('0'..='9' | '-' | '.') { fail @input.expected("a name") }
   @keep_name()
   if @input.kept.is_empty() { fail @input.expected("a name") }
-  var name = @decode(@input.kept)
+  var name = @decode(@input.kept) catch BadText(bad) { fail @input.error(bad.message) }
 
   // Windows-1252 can triple a name's size, and each open element's name stays in memory.
   if name.size > max_name_size { name.shrink_to_fit() }
@@ -240,9 +248,12 @@ fn Xml.reference(edit self) -> Char {
 
   _ = @input.pass_while(reference_bytes)
   @input.stop_keeping()
-  if not @input.eat(';') { fail @input.error("a lone & has to be written as &amp;") }
+  if not @input.eat(';') {
+    fail BadText { message: "a lone & has to be written as &amp;" }
+  }
+
   referenced(@input.kept)
-    else fail @input.error("&{@input.kept.utf8_lossy()}; isn't one of XML's entities")
+    else fail BadText { message: "&{@input.kept.utf8_lossy()}; isn't one of XML's entities" }
 }
 
 fn referenced(name: [u8]) -> Char? {
@@ -271,16 +282,16 @@ fn Xml.character_data(edit self, edit text: Text?) {
   if edit text is some(kept) {
     @input.keep()
     @pass_through("]]>")
+    @input.stop_keeping()
     kept.add(@decode(@input.kept[..@input.kept.size - "]]>".size]))
   } else {
     // It's blank if its end is what follows the first blanks.
     _ = @input.pass_while(blank)
     @input.keep("]]>".size)
     @pass_through("]]>")
+    @input.stop_keeping()
     if not @input.kept.starts_with("]]>") { @has_passed_text = true }
   }
-
-  @input.stop_keeping()
 }
 
 // Starts after `<?xml`, and returns the encoding that's declared, if there is one.
@@ -306,9 +317,9 @@ fn Xml.declaration(edit self) -> Encoding? {
 // Reads a value as `attribute_value` does, but gives up on one that's longer than any encoding's
 // name.
 fn Xml.encoding_name(edit self) -> Text {
-  quote = @opening_quote()
+  @open_quote()
   var name = ""
-  while name.size <= max_name_size and not @input.eat(quote) {
+  while name.size <= max_name_size and not @input.eat(@quote) {
     match @input.peek() {
       some('&') => name.push_char(@reference())
       some(other) if other != '<' and @input.eat(other) => name.push_char(Char(other))
@@ -391,9 +402,8 @@ const windows_extras: List<Char> =
 fn Xml.decode(self, bytes: [u8]) -> Text {
   var text = ""
   match @encoding {
-    :utf8 => text.add(
-      bytes.utf8() else fail @input.error("this isn't UTF-8, and no other encoding is declared")
-    )
+    :utf8 => text.add(bytes.utf8()
+      else fail BadText { message: "this isn't UTF-8, and no other encoding is declared" })
     :windows_1252 => for byte in bytes {
       text.push_char(windows_extras.get(Int(byte) - 0x80) else Char(byte))
     }

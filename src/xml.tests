@@ -23,7 +23,7 @@ fn rewrite(edit xml: Xml) -> Text {
 fn tags_in_chunks(feed: [u8], chunk_size: Size) -> Text {
   var xml = Xml.new(Input.new())
   with Source = Chunks { bytes: feed, chunk_size } {
-    rewrite(edit xml) catch FeedError(e) { e.message }
+    (rewrite(edit xml) catch BadText(e) { e.message }) catch FeedError(e) { e.message }
   }
 }
 

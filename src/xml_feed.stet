@@ -3,9 +3,20 @@
 import ./event { Event }
 import ./schema { FieldId, Scalar }
 import ./selection { Selection }
-import ./xml { Xml }
+import ./xml { BadText, Xml }
 
 pub fn read<E>(edit xml: Xml, edit selection: Selection, root_name: Str, emit: fn(Event) fails E) {
+  read_document(edit xml, edit selection, root_name, emit) catch BadText(bad) {
+    fail xml.input.error(bad.message)
+  }
+}
+
+fn read_document<E>(
+  edit xml: Xml,
+  edit selection: Selection,
+  root_name: Str,
+  emit: fn(Event) fails E,
+) {
   is_utf8 = xml.input.pass_byte_order_mark()
   if xml.next_outer_tag(is_encoding_known: is_utf8) != :start(root_name) {
     fail xml.input.error("expected <{root_name}>")
@@ -71,8 +82,9 @@ fn read_record<E>(
   }
 
   if not has_child and xml.has_passed_text and selection.uses_element_of(record) {
-    fail xml.input.error(
-      "{selection.schema.fields[record].path} should have elements, but <{name}> has only text"
+    path = selection.schema.fields[record].path
+    emit(
+      selection.misfit(record, "{path} should have elements, but <{name}> has only text", xml.input)
     )
   }
 }
@@ -109,7 +121,12 @@ fn read_attributes<E>(
 fn read_attribute(edit xml: Xml, selection: Selection, field: FieldId) -> Event {
   proved require selection.is_used(field)
 
-  text = xml.attribute_value()
+  text = xml.attribute_value() catch BadText(bad) {
+    misfit = selection.misfit(field, bad.message, xml.input)
+    xml.pass_rest_of_value()
+    return misfit
+  }
+
   selection.read(field, scalar_of(selection, field), text, xml.input)
 }
 
@@ -124,10 +141,19 @@ fn read_text(
   proved require selection.is_used(field)
 
   var text: Text? = ""
-  if not is_empty and child_name(edit xml, name, edit text) is some(child) {
-    fail xml.input.error(
-      "{selection.schema.fields[field].path} should be plain text, but has <{child}> in it"
-    )
+  inner = (if is_empty { none } else { child_name(edit xml, name, edit text) }) catch BadText(bad) {
+    misfit = selection.misfit(field, bad.message, xml.input)
+    pass_content(edit xml, name)
+    return misfit
+  }
+
+  if inner is some(child) {
+    path = selection.schema.fields[field].path
+    misfit =
+      selection.misfit(field, "{path} should be plain text, but has <{child}> in it", xml.input)
+    pass_element(edit xml, child)
+    pass_content(edit xml, name)
+    return misfit
   }
 
   some(kept) = text else panic("next_tag only adds to it")
@@ -152,9 +178,13 @@ fn child_name(edit xml: Xml, parent: Str, edit text: Text?) -> Text? {
   }
 }
 
-// The feed chooses the depth here, so this doesn't recurse.
 fn pass_element(edit xml: Xml, name: Str) {
-  if pass_attributes(edit xml) { return }
+  if not pass_attributes(edit xml) { pass_content(edit xml, name) }
+}
+
+// Passes the rest of an element's content, and its end tag. The feed chooses the depth here, so
+// this doesn't recurse.
+fn pass_content(edit xml: Xml, name: Str) {
   var open: List<Text> = [name], no_text: Text? = none
   while open.last() is some(parent) {
     match child_name(edit xml, parent, edit no_text) {

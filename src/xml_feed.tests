@@ -90,8 +90,9 @@ test "damage that would join two products, or hide one, is refused" {
 const every_markup = `<p a="1" x='>'><!--a-b--><name>n]<![CDATA[<]]></name><?i j?></p>`
   + `<p a="2" x='"' ><!----><name><![CDATA[]]]></name ><?i?><g:e-1.f/></p>`
 
-fn is_accepted(output: Str, content: Str) -> Bool {
-  parsed = parser.parse("feed xml \"c\" \{ p: [\{ @a: text, name: text }] } output {output}")
+fn is_accepted(output: Str, content: Str, checks: Str = "") -> Bool {
+  parsed =
+    parser.parse("feed xml \"c\" \{ p: [\{ @a: text, name: text }] } {checks} output {output}")
   var source = Xml.new(Input.new()), wanted = Selection.new(parsed)
   with Source = Chunks { bytes: "<c>{content}</c>".bytes, chunk_size: 7 } {
     read(edit source, edit wanted, "c", _ => {}) catch FeedError(_) { return false }
@@ -100,10 +101,12 @@ fn is_accepted(output: Str, content: Str) -> Bool {
   true
 }
 
-// Where the fields are used, a feed can also be refused for not fitting its declaration.
+// Where the fields are used, a feed can also be refused for not fitting its declaration, unless
+// they're checked.
 fn check_syntax(content: Str) {
   is_xml = xml_grammar.is_element("<c>{content}</c>")
   expect (content, is_accepted("[]", content)) == (content, is_xml)
+  expect (content, is_accepted("[p]", "<q/>{content}", "check p in p \{}")) == (content, is_xml)
   if not is_xml {
     expect (content, is_accepted("[p]", content)) == (content, false)
   }
@@ -235,4 +238,62 @@ test "a name that's too long is refused even if the mapping uses it" {
   parsed = parser.parse("feed xml \"c\" \{ @{name}: text, {name}: text } output feed")
   expect refusal(parsed, each("<c {name}=''/>", "<c><{name}/></c>", "<c></{name}>"))
     == "a name has more than 1,000 bytes"
+}
+
+const checked = `
+  feed xml "c" { p: [{ @a: text, @b: number, name: text, size: { w: number } }] }
+  check p in p {}
+  output p
+  `
+
+// A `*` stands for a byte that isn't UTF-8.
+fn checked_events(item: Str) -> Text {
+  parsed = parser.parse(checked)
+  var source = Xml.new(Input.new()), wanted = Selection.new(parsed), shown = List<Text>()
+  with Source = Chunks { bytes: "<c>{item}</c>".bytes.replace("*", [0xFF]), chunk_size: 3 } {
+    read(
+      edit source,
+      edit wanted,
+      "c",
+      event => shown.push(show_event(parsed.schema, event)),
+    ) catch FeedError(e) {
+      return e.message
+    }
+  }
+
+  shown[2..shown.size - 2].join(" ").replace("p[].", "")
+}
+
+test "text that can't be decoded is a misfit in a checked item, and the rest is still read" {
+  (text, message) = each(
+    ("&nbsp;", "&nbsp; isn't one of XML's entities"),
+    ("P & B", "a lone & has to be written as &amp;"),
+    ("&", "a lone & has to be written as &amp;"),
+    ("*&x;", "this isn't UTF-8, and no other encoding is declared"),
+  )
+
+  expect checked_events("<p a='{text}\">' b='1'/>") == "[{message}] @b=1"
+  expect checked_events("<p a=\"'{text}\" b='1'/>") == "[{message}] @b=1"
+  expect checked_events("<p><name>{text}<name/></name><size><w>1</w></size></p>")
+    == "[{message}] size.w=1"
+}
+
+test "so is the wrong kind of content" {
+  expect checked_events("<p><name><![CDATA[*]]>&x;</name><size>1</size></p>")
+    == "[this isn't UTF-8, and no other encoding is declared] "
+      + "[size should have elements, but <size> has only text]"
+  expect checked_events("<p><name>a<b><b/></b>&x;<i/></name><size><w>1</w></size></p>")
+    == "[name should be plain text, but has <b> in it] size.w=1"
+}
+
+test "what's refused in an unused field is refused after a misfit" {
+  expect checked_events("<p><name>{each("", "&x;")}<*/></name></p>")
+    == "this isn't UTF-8, and no other encoding is declared"
+  expect checked_events("<p><name>&x]]></name></p>") == "this ]]> doesn't end any CDATA"
+  expect checked_events("<p><name><b></name></p>") == "expected </b>, and not </name>"
+  expect checked_events("<p a='&x;<'/>") == "expected a closing quote"
+  expect checked_events("<p><name><b/><{"n".repeat(1001)}/></name></p>")
+    == "a name has more than 1,000 bytes"
+  expect checked_events("<p><name>{"<b>".repeat(998)}")
+    == "the feed nests more than 1,000 levels deep"
 }
