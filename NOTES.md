@@ -76,8 +76,8 @@
 - A check that uses none of an item's fields doesn't make the item's shape matter.
 - `allow` may have a fraction, as in `0.5%`.
 - The `--rejects` file is saved before the `--out` file, and a report that can't be written leaves
-  `--out` as it was. A run that ends for a mistake in the mapping, or with exit code 2 before the
-  feed has been read, leaves the old report.
+  `--out` as it was. A mistake in the mapping or the command line leaves the old report, and so does
+  a run that's stopped by a failed read or write, or is killed.
 
 **Mappings**
 - What's held is decided from the declaration alone, before any feed is read. The output's order is

@@ -1,5 +1,6 @@
 // The feedmap command. Only this file touches files and streams.
 import cli
+import file_details
 import io
 import scan
 import system
@@ -20,12 +21,16 @@ type Command =
 data Conversion {
   feed: cli.FileOrDash?,  // the feed, or else standard input
   out: cli.File?,         // save the output here, only if all of it converts
+  rejects: cli.File?,     // report the items set aside here, and not on standard error
   whole: Bool,            // load the whole feed first, which takes unchecked fields in any order
   compact: Bool,          // write the output on one line
 }
 
 Command is cli.Cli
-Conversion is cli.Cli { feed as "FEED", out as "-o --out FILE" }
+
+Conversion is cli.Cli {
+  feed as "FEED", out as "-o --out FILE", rejects as "--rejects FILE"
+}
 
 // A message for the user, about the mapping or the feed.
 data Refusal { message: Text }
@@ -58,10 +63,37 @@ fn run_compiler(file: cli.File) {
   }
 }
 
-// With no path, the feed is standard input, which may be redirected from a file.
-fn is_the_feed(file: Path, feed: Path?) -> Bool {
+// With no path for it, the feed is standard input, which may be redirected from a file.
+fn is_an_input(file: Path, mapping: Path, feed: Path?) -> Bool {
+  if io.is_same_file(file, mapping) { return true }
   if feed is some(path) { return io.is_same_file(file, path) }
   Stdin.stat_file() is :ok(input) and io.stat(file) is some(other) and input.is_same_file(other)
+}
+
+// Whether two saves would replace one file, which needn't exist yet.
+fn is_same_target(first: Path, second: Path) -> Bool {
+  if io.stat(first) is not none or io.stat(second) is not none {
+    return io.is_same_file(first, second)
+  }
+
+  (a, b) = (file_details.resolve_link(first), file_details.resolve_link(second))
+  io.is_within(a, b) and io.is_within(b, a)
+}
+
+fn check_files(mapping: cli.File, options: Conversion) {
+  feed = options.feed?.path()
+  if options.out is some(out) and is_an_input(out.path(), mapping.path(), feed) {
+    fail cli.invalid("feedmap", "--out is one of the inputs")
+  }
+
+  rejects = (options.rejects else return).path()
+  if is_an_input(rejects, mapping.path(), feed) {
+    fail cli.invalid("feedmap", "--rejects is one of the inputs")
+  }
+
+  if options.out is some(out) and is_same_target(rejects, out.path()) {
+    fail cli.invalid("feedmap", "--rejects is the --out file")
+  }
 }
 
 // A report has to stay JSON, and a line that's lost has to be noticed, so `print_error` won't do.
@@ -72,23 +104,39 @@ fn write_stderr(bytes: [u8]) {
 // Returns whether any item was set aside.
 fn run_conversion(file: cli.File, options: Conversion) -> Bool {
   mapping = load(file)
-  path = options.feed?.path()
-  if options.out is some(out)
-      and (io.is_same_file(out.path(), file.path()) or is_the_feed(out.path(), path)) {
-    fail cli.invalid("feedmap", "--out is one of the inputs")
-  }
+  check_files(file, options)
 
-  reader = io.reader_or_stdin(path)
+  reader = io.reader_or_stdin(options.feed?.path())
   name = copy reader.name
   var has_rejects = false
   with Source = Feed { reader } {
     io.save_or_print(options.out?.path(), send => {
-      has_rejects = convert_feed(mapping, options, send, write_stderr)
+      has_rejects = convert_and_report(mapping, options, send)
     }) catch FeedError(at) {
       fail Refusal { message: "{name}:{at.line}:{at.column}: {at.message}" }
     }
   }
 
+  has_rejects
+}
+
+// The report is saved even if the feed is refused, and before the output is.
+fn convert_and_report(
+  mapping: Mapping,
+  options: Conversion,
+  send: fn([u8]) fails io.Error,
+) -> Bool {
+  file = options.rejects else return convert_feed(mapping, options, send, write_stderr)
+  var has_rejects = false, refusal: FeedError? = none
+  io.save_or_print(file.path(), report => {
+    {
+      has_rejects = convert_feed(mapping, options, send, report)
+    } catch FeedError(e) {
+      refusal = e
+    }
+  })
+
+  if refusal is some(e) { fail e }
   has_rejects
 }
 

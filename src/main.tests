@@ -538,3 +538,54 @@ test "an XML item that's set aside is in no lookup" with scenarios {
     }
   })
 }
+
+test "--rejects gets the report alone, even if it's empty or the feed is refused" with scenarios {
+  with_tool(() => {
+    write_file("m.map", quarter)
+    command = "convert m.map --compact --rejects rejects.jsonl {each("", "--whole")}"
+    expect run_command(command, input: quarter_feed("XABC"))
+      == CommandResult { exit_code: 3, stdout: quarter_output("ABC") }
+    expect read_file("rejects.jsonl") == unchecked(1)
+
+    expect run_command("{command} --out out.json", input: quarter_feed("A")) == CommandResult {}
+    expect read_file("rejects.jsonl") == ""
+
+    for (input, report) in [
+      (quarter_feed("AXX"), unchecked(2) + unchecked(3)),
+      (quarter_feed("XAX").replace("}]}", ""), unchecked(1)),
+    ] {
+      refused = run_command("{command} --out out.json", input: input)
+      expect (refused.exit_code, refused.stderr.lines().size) == (1, 1)
+      expect read_file("rejects.jsonl") == report and read_file("out.json") == quarter_output("A")
+    }
+  })
+}
+
+test "--rejects is never an input, or the --out file" with scenarios {
+  with_tool(() => {
+    write_file("old.json", "old")
+    for files in [
+      "feed.json",
+      "shop.map",
+      "old.json --out ./old.json",
+      "new.json --out ./new.json",
+    ] {
+      refused = run_command("convert shop.map feed.json --rejects {files}")
+      expect refused.exit_code == 2 and refused.stderr.contains("--rejects is")
+    }
+
+    expect read_file("feed.json") == feed and read_file("shop.map") == shop
+    expect read_file("old.json") == "old" and read_file("new.json") is none
+  })
+}
+
+test "the output isn't saved if its report can't be" with scenarios {
+  with_tool(() => {
+    write_file("m.map", quarter)
+    expect run_command(
+      "convert m.map --out out.json --rejects no/rejects",
+      input: quarter_feed("XABC"),
+    ).exit_code == 2
+    expect read_file("out.json") is none
+  })
+}

@@ -33,3 +33,38 @@ grep -qF 'is one of the inputs' err
 # Another file may still be replaced.
 "$PROGRAM" convert "$examples/catalog.map" --compact --out feed.json < "$examples/catalog.xml"
 cmp streamed feed.json
+
+# --rejects can't name the feed or the --out file in a roundabout way either.
+cat > m.map <<'END'
+feed json [number] check n in feed { id n require n > 0 else "free" } output feed
+END
+echo '[1, 0]' > feed.json
+mkdir folder
+ln -s folder linked
+ln -s new.json dangling
+for files in feed.json 'linked/new.json --out folder/new.json' 'dangling --out new.json' \
+  'new.json --out dangling' 'folder/../new.json --out new.json'; do
+  code=0
+  "$PROGRAM" convert m.map --rejects $files < feed.json > out 2> err || code=$?
+  [ "$code" = 2 ]
+  grep -qF -e '--rejects is' err
+done
+[ ! -e new.json ]
+[ ! -e folder/new.json ]
+
+# An item mustn't be set aside without a word, so a report that's lost stops the run.
+if [ -c /dev/full ]; then
+  code=0
+  "$PROGRAM" convert m.map feed.json --out new.json 2> /dev/full || code=$?
+  [ "$code" = 2 ]
+  [ ! -e new.json ]
+fi
+
+code=0
+"$PROGRAM" convert m.map feed.json --compact --out new.json --rejects folder/rejects || code=$?
+[ "$code" = 3 ]
+echo '[1]' | diff - new.json
+echo '{"list":"feed","item":2,"id":0,"field":null,"reasons":["free"]}' | diff - folder/rejects
+
+# The report may go down a pipe.
+"$PROGRAM" convert m.map feed.json --out other.json --rejects /dev/fd/3 3>&1 | cmp - folder/rejects
