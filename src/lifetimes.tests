@@ -195,12 +195,21 @@ fn is_read_after(declared: Schema, compiled: Program, start: Point, area: AreaId
   reached.any(point => reads(compiled.handlers[point], area))
 }
 
-// This takes any mapping, with its filters, choices, summaries and lookups.
+// This takes any mapping, with its filters, choices, summaries, lookups and checks.
 test "an area is emptied by the last handler that can read it" (seed: u64) {
+  set_time_limit(120s)
   var samples = Samples.new(seed)
-  for _ in 0..10 {
+  for round in 0..20 {
     root = samples.root()
-    source = "feed json {declaration(root)} output {samples.output(root)}"
+    checks = reachable("feed", root).filter_map(it => {
+      if round >= 10 and it.node is :list(item) {
+        samples.check(it.name, item).text()
+      } else {
+        none
+      }
+    })
+
+    source = "feed json {declaration(root)} {checks.join(" ")} output {samples.output(root)}"
     parsed = parser.parse(source)
     compiled = compiler.compile(parsed)
     for id: AreaId, area in compiled.areas {

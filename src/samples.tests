@@ -35,7 +35,7 @@ pub fn Samples.root(edit self) -> Node {
 }
 
 // To JSON, the names of attributes and `#text` are just keys.
-fn Samples.record(edit self, depth: Int) -> Node {
+pub fn Samples.record(edit self, depth: Int) -> Node {
   count = if @below(2) == 0 { 0 } else { 1 + @below(2) }
   attributes = List.filled_by(count, _ => Named { name: @new_name("@f"), node: @scalar() })
   if count > 0 and @below(3) == 0 {
@@ -256,4 +256,50 @@ fn Samples.plain_summary(edit self, scope: [Named], kind: Node) -> Text? {
 
   list = try @place(scope.filter(it => it.node is :list(item) and item == kind))
   "{if kind is :flag { "all" } else { "max" }}({list.name})"
+}
+
+// A check whose item is called `p`, and whose reasons are "r0", "r1" and so on.
+pub data SampleCheck { list: Text, id: Text?, conditions: List<Text> }
+
+pub fn Samples.check(edit self, list: Str, item: Node) -> SampleCheck {
+  scope = reachable("p", item)
+
+  // In XML, a `#text` that comes twice is just a longer text.
+  ids = scope.filter(
+    it => it.node is :text | :number | :flag and not (@fits_xml and it.name.ends_with("#text"))
+  )
+  SampleCheck {
+    list,
+    id: if @below(5) > 0 { @place(ids).map(it => copy it.name) } else { none },
+    conditions: List.filled_by(@below(3), _ => @expr(scope, :flag, 2)),
+  }
+}
+
+pub fn SampleCheck.text(self) -> Text {
+  var text = "check p in {@list} \{ {@id.map(id => "id {id}") else ""}"
+  for index, condition in @conditions { text += " require {condition} else \"r{index}\"" }
+  text + " }"
+}
+
+// Now and then swaps two members, repeats one, or gives something the wrong type or shape.
+pub fn Samples.spoiled(edit self, node: Node, data: Data) -> Data {
+  if @below(25) == 0 {
+    return if @below(2) == 0 { :scalar(`"x"`) } else { :record([("other", :scalar("1"))]) }
+  }
+
+  match (node, data) {
+    (:list(item), :list(items)) => :list(items.map(it => @spoiled(item, it)))
+    (:record(declared), :record(members)) => {
+      var mixed = List<(Text, Data)>()
+      for (name, member) in members {
+        inner = declared.first_where(it => it.name == name)?.node else panic("it's declared")
+        mixed.push((name, @spoiled(inner, member)))
+        if @below(25) == 0 { mixed.push((name, @data_or_null(inner))) }
+      }
+
+      if mixed.size > 1 and @below(6) == 0 { mixed.swap(0, 1 + @below(mixed.size - 1)) }
+      :record(mixed)
+    }
+    else => data
+  }
 }
