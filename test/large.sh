@@ -54,3 +54,25 @@ awk 'BEGIN {
   print "null]" > "expected"
 }' | timeout 60 "$PROGRAM" convert stock.map --compact > out
 cmp expected out
+
+# One product in 1,000 has a price that can't be read, and as many have no name.
+awk 'BEGIN {
+  printf "{\"produtos\":["
+  printf "[" > "expected"
+  for (i = 1; i <= 500000; i++) {
+    printf "%s{%s", (i > 1 ? "," : ""), (i % 1000 == 500 ? "" : "\"nome\":\"N" i "\",")
+    printf "\"variantes\":[{\"preco\":\"1\"},{\"preco\":\"%s\"}],\"sku\":\"S%d\"}", i % 1000 ? i : "sob consulta", i
+    start = "{\"list\":\"produtos\",\"item\":" i ",\"id\":\"S" i "\",\"field\":"
+    price = "produtos[].variantes[].preco"
+    if (i % 1000 == 500) print start "null,\"reasons\":[\"no name\"]}" > "report"
+    else if (i % 1000 == 0) print start "\"" price "\",\"reasons\":[\"" price " should be a number such as 1.234,56\"]}" > "report"
+    else printf "%s{\"sku\":\"S%d\",\"name\":\"N%d\",\"variants\":2}", (i > 1 ? "," : ""), i, i > "expected"
+  }
+  print "]}"
+  print "]" > "expected"
+}' > feed
+code=0
+"$PROGRAM" convert "$examples/checked.map" feed --compact > out 2> err || code=$?
+[ "$code" = 3 ]
+cmp expected out
+cmp report err

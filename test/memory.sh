@@ -142,6 +142,26 @@ awk 'BEGIN { printf "{\"xs\":["; for (i = 1; i < 1000; i++) printf "\"%020d\",",
   stays_small "pairs of held rows" 0 pairs.map
 [ "$(wc -l < out)" -eq 1000002 ]
 
+# Items that are set aside take no memory, even with --whole, and neither does their report.
+sed 's/allow 50%//' "$examples/checked.map" > checked.map
+bad='{"nome":"N","variantes":[{"preco":"1"},{"preco":"sob consulta"}],"sku":"A"},{"variantes":[{"preco":1}]},'
+padded '{"produtos":[' "$bad" '{"nome":"N"}]}' > feed
+stays_small "items set aside" 3 checked.map feed
+[ "$(wc -l < err)" -eq $((40000000 / ${#bad} * 2)) ]
+stays_small "items set aside, with --whole" 3 checked.map feed --whole --rejects rejects
+cmp err /dev/null
+[ "$(wc -l < rejects)" -eq $((40000000 / ${#bad} * 2)) ]
+
+# Nor does a list that's only checked and counted, or the rest of an item that's unreadable.
+padded '{"produtos":[{"nome":"N","variantes":[' '{"preco":"1,50"},' '{"preco":1}]}]}' |
+  stays_small "one product's variants" 0 checked.map
+echo 'feed xml "c" { p: [{ name: text, tag: [text] }] } check p in p {} output p' > tags.map
+padded '<c><p/><p><tag>&x;</tag>' '<tag>text</tag>' '</p></c>' |
+  stays_small "tags after a bad one" 3 tags.map
+padded '<c><p/><p><name>&x;' 'text ' '</name></p></c>' | stays_small "the rest of a bad text" 3 tags.map
+padded '{"produtos":[{"nome":"N"},{"nome":["' 'text ' '"]}]}' |
+  stays_small "a value of the wrong shape" 3 checked.map
+
 # The measure itself has to notice a feed that's kept.
 padded '{"loja":"' text '"}' > feed
 measure "$examples/shop.map" feed
