@@ -10,7 +10,7 @@ pub type Event =
   | misfit(FieldId, message: Text)  // a field of a checked item can't be read as it's declared
 
 // Returns the event's field, and where the event belongs on the timeline.
-pub fn Event.place(self, declared: Schema) -> (FieldId, Point) {
+pub inline fn Event.place(self, declared: Schema) -> (FieldId, Point) {
   match self {
     :open(list) => (list, declared.opening(list))
     :value(field, _) | :misfit(field, _) => (field, declared.fields[field].first)

@@ -45,7 +45,12 @@ pub fn Screen.new(mapping: Mapping) -> Screen {
 
 pub fn Screen.has_rejects(self) -> Bool { @tallies.any(tally => tally.set_aside > 0) }
 
-pub fn Screen.admit(edit self, event: Event) -> Step {
+// A mapping with no checks doesn't pay for a call.
+pub inline fn Screen.admit(edit self, event: Event) -> Step {
+  if @tallies.is_empty() { :pass } else { @step(event) }
+}
+
+fn Screen.step(edit self, event: Event) -> Step {
   edit item = @item else {
     if event is :open(list) and @mapping.check_of(list) is some(check) {
       @item = Item { check, next: @mapping.schema.opening(list) + 1, latest: list }
