@@ -101,7 +101,21 @@ pub fn Machine.handle<E>(
 // Forgets the checked item that's open, and runs none of the rest of its handlers. Its list is in
 // no other, so any list but the document that has an item open is this one, or is inside it.
 pub fn Machine.discard(edit self, declared: Schema, list: FieldId) {
+  // Nothing of the item is left in any area, and nothing outside it has changed.
+  claim every area, cell in @holding.cells {
+    if @holding.lists[area] == Int(schema.document) {
+      identical(cell, (old @holding.cells)[area])
+    } else {
+      cell is :value(:missing)
+    }
+  }
+
+  claim identical(@writer, old @writer)
+
   for other in 1..@holding.is_open.size {
+    invariant @holding.is_open.size == (old @holding.is_open).size
+    invariant every done in 1..other { not @holding.is_open[done] }
+
     if @holding.is_open[other] { @holding.close_item(other) }
   }
 

@@ -38,6 +38,33 @@ pub type Screen {
   tallies: List<Tally>,  // for each check
   item: Item? = none,
 }
+  claim @tallies.size == @mapping.checks.size
+  claim every method { identical(@mapping, old @mapping) }
+
+// Whether one item has been added to this check's tally, as kept or as set aside, and that's all.
+spec fn counts_one(before: [Tally], after: [Tally], check: Int, is_kept: Bool) -> Bool {
+  after.size == before.size and every index, tally in after {
+    tally.kept == before[index].kept + (if index == check and is_kept { 1 } else { 0 })
+      and tally.set_aside
+        == before[index].set_aside + (if index == check and not is_kept { 1 } else { 0 })
+  }
+}
+
+// Whether a list has kept an item, and at most the allowed share of its items are set aside.
+spec fn is_acceptable(tally: Tally, allowed_percent: Number?) -> Bool {
+  tally.kept > 0
+    and if allowed_percent is some(percent) {
+      percent.reaches(100 * tally.set_aside, tally.kept + tally.set_aside)
+    } else {
+      true
+    }
+}
+
+spec fn Screen.has_kept_enough(self) -> Bool {
+  every index, tally in @tallies {
+    @mapping.checks.get(index) is some(check) and is_acceptable(tally, check.allowed_percent)
+  }
+}
 
 pub fn Screen.new(mapping: Mapping) -> Screen {
   Screen { mapping, tallies: List.filled(mapping.checks.size, Tally {}) }
@@ -47,10 +74,40 @@ pub fn Screen.has_rejects(self) -> Bool { @tallies.any(tally => tally.set_aside 
 
 // A mapping with no checks doesn't pay for a call.
 pub inline fn Screen.admit(edit self, event: Event) -> Step {
+  // The end of the feed gets through exactly if every checked list has kept enough.
+  claim if old @item is none and event is :close(list) and list == schema.document {
+    succeeds == (old self).has_kept_enough()
+  }
+
   if @tallies.is_empty() { :pass } else { @step(event) }
 }
 
 fn Screen.step(edit self, event: Event) -> Step {
+  // Once an item has a problem, nothing more of it is mapped, and it's reported when it closes.
+  claim if old @item is some(open) and open.problem is not none {
+    succeeds
+      and if event is :close(list) and list == @mapping.list_of(@mapping.checks[open.check]) {
+        result is :report(_)
+          and @item is none
+          and counts_one(old @tallies, @tallies, open.check, false)
+      } else {
+        result is :ignore
+          and @item is some(still)
+          and still.check == open.check
+          and still.problem == open.problem
+      }
+  }
+
+  // A misfit is a problem.
+  claim if old @item is not none and event is :misfit(_, _) {
+    succeeds
+      and result is :discard(_) | :ignore
+      and @item is some(open)
+      and open.problem is not none
+  }
+
+  claim if succeeds and result is not :report(_) { @tallies == old @tallies }
+
   edit item = @item else {
     if event is :open(list) and @mapping.check_of(list) is some(check) {
       @item = Item { check, next: @mapping.schema.opening(list) + 1, latest: list }
@@ -92,6 +149,10 @@ fn Item.follow(edit self, declared: Schema, event: Event) -> Problem? {
 
 // Takes the requirements that the item didn't meet, and returns its line if it's set aside.
 pub fn Screen.finish(edit self, unmet: [Size]) -> Text? {
+  // The item is counted once, and has a line exactly if it isn't counted as kept.
+  claim (result is none) == unmet.is_empty() and @item is none
+  claim old @item is some(open) and counts_one(old @tallies, @tallies, open.check, result is none)
+
   check = @item?.check else panic("only an item that's open is judged")
   if not unmet.is_empty() {
     reasons = unmet.map(index => copy @mapping.checks[check].requirements[index].reason)
