@@ -113,7 +113,6 @@ pub fn Machine.discard(edit self, declared: Schema, list: FieldId) {
   claim identical(@writer, old @writer)
 
   for other in 1..@holding.is_open.size {
-    invariant @holding.is_open.size == (old @holding.is_open).size
     invariant every done in 1..other { not @holding.is_open[done] }
 
     if @holding.is_open[other] { @holding.close_item(other) }
