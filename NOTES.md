@@ -68,7 +68,8 @@
 
 **Checks**
 - An item is judged and reported when it closes, so one in which the feed is refused isn't reported.
-  Nothing is written for an item until then.
+  Nothing is written for an item until then. What's held for it is let go at its first unreadable
+  field, but not when a condition fails.
 - Whether a list has kept enough is decided at the end of the feed, so the report is complete even
   if the feed is refused for that. The message names the first such list, in the checks' order.
 - An `id` may be inside one of the item's records, and in a list of scalars it may be the item itself.

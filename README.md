@@ -11,7 +11,8 @@ areas for the fields that come too early. Feeds are JSON or XML, and the output 
 
 `convert --whole` loads the feed first and evaluates the mapping directly, for comparison.
 `--out FILE` saves the output only if all of it converts. The exit code is 1 for a mistake in the
-mapping or the feed, and 2 for a wrong command line or a file that can't be read or written.
+mapping or the feed, 2 for a wrong command line or a file that can't be read or written, and 3 if
+the output is complete but a check set some items aside.
 
 Two limits hold in used and unused fields alike, and a feed that goes over either is refused:
 - A feed may nest 1,000 levels deep. The root is level 1, and each XML element, even an empty one,
@@ -93,6 +94,40 @@ or `if`. Any other goes through every item that those leave.
 
 A missing value is written as `null`, and a missing list is empty. NOTES.md has the finer rules.
 
+## Setting bad items aside
+
+Between its feed and its output, a mapping may have checks. This one is from examples/checked.map:
+
+    check p in produtos {
+      id p.sku
+      require has(p.nome) else "no name"
+      require all(for v in p.variantes: v.preco > 0) else "free"
+      allow 50%
+    }
+
+Each line is optional, they come in this order, and only `require` repeats. The list can't be inside
+another, and has one check at most. `id` names a scalar field of the item, and a condition can't use
+a field outside the item. Whatever a check names counts as used.
+
+An item is set aside if a condition is false or missing, or if it's unreadable: a used field has the
+wrong type or shape, isn't valid text, or comes twice or out of order, even with `--whole`. The
+output is then what it would be without that item. Broken syntax, a cut feed, the two limits and a
+bad value outside the checked items still refuse the feed.
+
+Each item that's set aside gets a line on standard error, or else in the `--rejects FILE`:
+
+    {"list":"produtos","item":2,"id":"B","field":null,"reasons":["no name","free"]}
+
+`item` counts from 1 over all of the list's items, and `id` is null if it's missing, unreadable or not
+asked for. For an unreadable item, `field` and `reasons` give its first problem. The file is replaced
+even if the report is empty or the feed is refused, and it can't be an input or the `--out` file.
+
+So that a bad feed can't wipe a catalog, it's refused if a checked list keeps no item, even because
+it's empty or missing, or if more than the `allow`ed share of its items is set aside.
+
+What the output needs of an item is held until the item closes and is judged. `compile` warns if
+that includes one of the item's own lists.
+
 ## What's proved, and what's tested
 
 The proofs start from the parsed mapping. That the parser reads your text rightly is only tested.
@@ -122,10 +157,23 @@ That the readers send those events at the right places, and that totals and the 
 and `if`s belong to the right list, is only tested. It's checked at run time that nothing is stored
 in an area unless its list has an item open, and that an item never opens before the last has closed.
 
+**Nothing of an item that's set aside reaches the output.** As a whole this is only tested, and so is
+what the report says. It's proved that:
+- Once an item has a problem, none of its later events is to be mapped, and its closing gives a line
+  for the report. A value that a reader couldn't read is such a problem.
+- Discarding an unreadable item empties every area but the whole feed's own, and changes neither
+  those nor the output.
+- An item that's judged or reported is counted once, and as kept exactly if it gets no line.
+- The end of the feed is let through exactly if, by those counts, each checked list has kept an item
+  and lost no more than its share, with nothing rounded.
+
+That the readers notice each problem, that both modes act on these answers, and that the handlers
+change nothing outside an item until it has been judged, is only tested.
+
 **Unused fields are never held.** It's proved that:
-- A scalar or a list is marked as used exactly if the output mentions it, and a record exactly if
-  one of its members is marked.
-- The function that turns a feed's text into a value is never called for a field that the output
+- A scalar or a list is marked as used exactly if the output or a check mentions it, and a record
+  exactly if one of its members is marked.
+- The function that turns a feed's text into a value is never called for a field that the mapping
   doesn't mention, and the compiler makes no area for one.
 
 That the readers keep none of the bytes that they pass over is only measured, as below.
@@ -143,7 +191,9 @@ XML's attributes and `#text`, comma numbers, nulls, and a list as the root:
 - A product comes out the same as if it were the only one in the feed.
 - A field that the mapping's text doesn't mention is never reported by the JSON reader, or held.
 - With no warning, no area ever holds rows or a joined text.
-- Each area is dropped by the last handler that can read it.
+- Each area is dropped by the last handler that can read it, with checks or without.
+- With two checked lists of spoiled items, both modes give the output of the feed without the bad
+  items, and the report that's worked out by mapping each item alone with no check.
 - After each event, the texts that are held are exactly those that the output needs and can't write
   yet, except that a list's first item may wait with the rest. That's tried on feeds with no field
   missing, and on mappings of copies, loops, `+`, `count`, and conditions that are just a flag.
@@ -159,5 +209,6 @@ escapes, and on both sides of each limit.
 
 **Measured** by test/memory.sh, which needs GNU time: the built program's peak memory stays within
 4 MB of a tiny feed's, with 40 MB of blanks, comments or unused fields, and with 40 MB of products
-or of output. So it does with the longest names at every level, with a feed that's far over either
-limit, and with any one byte of a sample of unused markup repeated for 8 MB.
+or of output, or of items that are set aside. So it does with the longest names at every level,
+with a feed that's far over either limit, and with any one byte of a sample of unused markup repeated
+for 8 MB.
