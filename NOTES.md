@@ -1,9 +1,10 @@
 # Notes
 
 ## Open questions about the spec
-- In XML, is a feed refused if an item that's set aside is itself out of place among the fields
-  around its list? Without that item the feed would convert, but rule 6 refuses a feed that's out of
-  order. For now it's refused, unless `--whole` is given.
+- What should `--lines` leave on standard output when a feed is refused? The ticket leaves the list's
+  brackets out, but whole lines, or no lines, look like the complete output of a smaller feed, which
+  rule 6 forbids. For now the output then ends with a `[` and no line feed, so that its last line is
+  never JSON.
 
 ## Rules that must always hold
 1. What I get from streaming is, byte for byte, what I'd get with the whole catalog in memory.
@@ -12,7 +13,9 @@
 4. A field is held only if something it waits for comes later, and only until its last use.
 5. If the compiler gave me no warning, memory doesn't grow with the number of items in the feed.
 6. A feed that's damaged or out of order is refused, and never leaves output that looks complete.
-   Fields that are out of order within a checked item only set that item aside.
+   Fields that are out of order within a checked item only set that item aside. An XML item that's
+   out of place among the fields around its list refuses a streamed feed, even if it would have been
+   set aside. `--whole` takes it, and judges it like any other.
 7. Prices are exact: nothing is rounded unless I round or divide.
 8. A used value that isn't of the shape that I declared, or isn't valid text, refuses the feed, or
    sets aside the checked item that it's in. It never quietly becomes missing or something else,
@@ -26,6 +29,9 @@
     no longer than the check needs it.
 13. A bad feed never wipes a catalog: it's refused if a checked list keeps no item, or has more than
     its allowed share set aside.
+14. A converted feed's `--lines`, joined by commas and put in brackets, are byte for byte the line
+    that `--compact` gives.
+15. `--lines` needs no more memory than `--compact`, however many entries there are.
 
 ## Other rules
 **Feeds**
@@ -38,7 +44,10 @@
   order, its encoding or its entities. An XML name's encoding is always checked.
 - A used field that comes twice in one record, or isn't of its declared type, refuses the feed.
 - Even with no warning, a used value is in memory whole while it's read.
-- When a feed is refused, what was already printed stays printed, without the closing bracket.
+- When a feed is refused, what was already printed stays printed, without the closing bracket. With
+  `--lines` a `[` follows it, even if nothing was printed, and so it does after a failed read of the
+  feed or a failed write of the report. A run that's killed, or that fails before it reads the feed,
+  can't be told from a complete one by its lines alone.
 - A run with `--out` that's killed leaves the old file, and a hidden partial one beside it.
 - A position in a feed is where the problem was noticed, and its column counts bytes.
 - JSON's `null` is missing, and so is a number or a flag that's empty or blank. An empty text isn't.
