@@ -382,6 +382,50 @@ test "a field that's out of order outside the items still refuses a streamed fee
   })
 }
 
+const checked_catalog = `
+  feed xml "catalogo" { produto: [{ @sku: text, preco: number }], loja: text }
+  check p in produto {
+    id p.@sku
+    require p.preco > 0 else "free"
+  }
+  output [for p in produto: { sku: p.@sku, price: p.preco, seller: loja }]
+  `
+
+const free_b = `{"list":"produto","item":2,"id":"B","field":null,"reasons":["free"]}` + "\n"
+
+test "a misplaced XML item refuses a streamed feed, and --whole judges it" with scenarios {
+  with_tool(() => {
+    write_file("m.map", checked_catalog)
+    first = `{"sku":"A","price":5,"seller":"L"}`
+    for (price, exit_code, entries, report) in [
+      ("0", 3, copy first, copy free_b),
+      (
+        "x",
+        3,
+        copy first,
+        unreadable(2, `"B"`, "produto[].preco should be a number such as 1234.56"),
+      ),
+      ("1", 0, first + `,{"sku":"B","price":1,"seller":"L"}`, ""),
+    ] {
+      input = """
+        <catalogo>
+        <produto sku="A"><preco>5</preco></produto>
+        <loja>L</loja>
+        <produto sku="B"><preco>{price}</preco></produto>
+        </catalogo>
+        """
+      expect run_command("convert m.map --compact --out out.json", input: input) == CommandResult {
+        exit_code: 1,
+        stderr: "feedmap: standard input:4:9: produto is declared before loja, but comes after it\n",
+      }
+
+      expect read_file("out.json") is none
+      expect run_command("convert m.map --compact --whole", input: input)
+        == CommandResult { exit_code, stdout: "[{entries}]\n", stderr: report }
+    }
+  })
+}
+
 test "an item with a bad value is set aside, and its id is found" with scenarios {
   with_tool(() => {
     input = shop_feed([
