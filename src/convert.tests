@@ -11,14 +11,19 @@ import ./samples { Data, Named, Node, SampleCheck, Samples, declaration, reachab
 
 data Outcome { output: Text, is_refused: Bool, report: Text = "", message: Text = "" }
 
-fn attempt(parsed: Mapping, feed: Str, is_whole: Bool = false) -> Outcome {
+fn attempt(
+  parsed: Mapping,
+  feed: Str,
+  is_whole: Bool = false,
+  layout: Layout = :compact,
+) -> Outcome {
   var output = List<u8>(), report = List<u8>(), is_refused = false, message = ""
   with Source = Chunks { bytes: feed.bytes, chunk_size: 50 } {
     {
       _ = if is_whole {
-        in_memory(parsed, :compact, bytes => output.extend(bytes), line => report.extend(line))
+        in_memory(parsed, layout, bytes => output.extend(bytes), line => report.extend(line))
       } else {
-        streaming(parsed, :compact, bytes => output.extend(bytes), line => report.extend(line))
+        streaming(parsed, layout, bytes => output.extend(bytes), line => report.extend(line))
       }
     } catch FeedError(e) {
       is_refused = true
@@ -99,6 +104,32 @@ test "the same data gives the same output as XML" (seed: u64) {
   feed = samples.data(sample.root)
   expect attempt(sample.for_xml(), feed.xml("root"), is_whole: each(false, true))
     == Outcome { output: streamed(sample.parsed, feed), is_refused: false }
+}
+
+// Each line has to be JSON by itself, or a list could be cut at any of its commas.
+fn joined(lines: Str) -> Text {
+  var entries = lines.split('\n').list()
+  expect entries.pop() == ""
+  for entry in entries {
+    expect (entry, json.find_error(entry, false) is none) == (entry, true)
+  }
+
+  "[{entries.join(",")}]\n"
+}
+
+test "the lines, joined by commas and put in brackets, are the compact output" (seed: u64) {
+  set_time_limit(120s)
+  var samples = Samples.new(seed)
+  for _ in 0..10 {
+    sample = any_sample(edit samples)
+    if sample.parsed.output is not :list(_) { continue }
+    feed = samples.data(sample.root)
+    for is_whole in [false, true] {
+      outcome = attempt(sample.parsed, feed.json(), is_whole, :lines)
+      expect (sample.source, feed.json(), outcome.is_refused, joined(outcome.output))
+        == (sample.source, feed.json(), false, streamed(sample.parsed, feed))
+    }
+  }
 }
 
 // What a copy of this data should be, worked out without the parser, the readers or the writer.
@@ -316,8 +347,14 @@ fn Model.parse(self, rest: Str) -> Mapping {
   parser.parse("feed {if @is_xml { `xml "root"` } else { "json" }} {declaration(@root)} {rest}")
 }
 
-fn Model.run(self, parsed: Mapping, feed: Data, is_whole: Bool = false) -> Outcome {
-  attempt(parsed, if @is_xml { feed.xml("root") } else { feed.json() }, is_whole)
+fn Model.run(
+  self,
+  parsed: Mapping,
+  feed: Data,
+  is_whole: Bool = false,
+  layout: Layout = :compact,
+) -> Outcome {
+  attempt(parsed, if @is_xml { feed.xml("root") } else { feed.json() }, is_whole, layout)
 }
 
 // Maps a feed that has nothing but this item.
@@ -406,13 +443,20 @@ fn compare_checks_with_model(edit samples: Samples, is_xml: Bool) -> Outcome {
   source = "{checks.map(check => check.text()).join(" ")} output {output}"
   case = "{declaration(model.root)} {source} {Data.record(feed).json()}"
   expected = model.run(model.parse("output {output}"), :record(without)).output
+  parsed = model.parse(source)
   for is_whole in [true, false] {
-    outcome = model.run(model.parse(source), :record(feed), is_whole)
+    outcome = model.run(parsed, :record(feed), is_whole)
     expect (case, outcome.report, outcome.is_refused) == (case, report, not keeps_enough)
     if keeps_enough {
       expect (case, outcome.output) == (case, expected)
     } else {
       expect json.find_error(outcome.output, false) is not none
+    }
+
+    if parsed.output is :list(_) {
+      cut = model.run(parsed, :record(feed), is_whole, :lines)
+      expect (case, cut.report, cut.message) == (case, report, outcome.message)
+      if keeps_enough { expect (case, joined(cut.output)) == (case, expected) }
     }
   }
 

@@ -4,7 +4,9 @@ import ./value { Value }
 
 pub type Token = open_object | close_object | open_list | close_list | key(Text)
 
-pub type Layout = indented | compact
+// `lines` is only for a list. It gives each entry a compact line, and leaves out the list's own
+// brackets and commas.
+pub type Layout = indented | compact | lines
 
 // What was written last.
 type Previous = nothing | opening | key | entry
@@ -31,7 +33,7 @@ pub fn Writer.put(edit self, token: Token) {
 pub fn Writer.put_value(edit self, value: Value) {
   @separate()
   if value is :text(text) { json.quote_into(edit @text, text) } else { @text.add(value.json()) }
-  @previous = :entry
+  @end_entry()
 }
 
 // Passes on what's been written since the last flush.
@@ -43,26 +45,38 @@ pub fn Writer.flush<E>(edit self, send: fn([u8]) fails E) {
 
 fn Writer.open(edit self, bracket: Ascii) {
   @separate()
-  @text.push(bracket)
   @depth += 1
+  if not @is_between_lines() { @text.push(bracket) }
   @previous = :opening
 }
 
 fn Writer.close(edit self, bracket: Ascii) {
+  is_shown = not @is_between_lines()
   @depth -= 1
-  if @previous == :entry { @break_line() }
-  @text.push(bracket)
-  if @depth == 0 { @text.push('\n') }
+  if is_shown {
+    if @previous == :entry { @break_line() }
+    @text.push(bracket)
+    if @depth == 0 { @text.push('\n') }
+  }
+
+  @end_entry()
+}
+
+// Whether the innermost open bracket is that of the list that's cut into lines.
+fn Writer.is_between_lines(self) -> Bool { @layout == :lines and @depth == 1 }
+
+fn Writer.end_entry(edit self) {
+  if @is_between_lines() { @text.push('\n') }
   @previous = :entry
 }
 
 fn Writer.separate(edit self) {
-  if @previous == :entry { @text.push(',') }
+  if @previous == :entry and not @is_between_lines() { @text.push(',') }
   if @previous is :entry | :opening { @break_line() }
 }
 
 fn Writer.break_line(edit self) {
-  if @layout == :compact { return }
+  if @layout != :indented { return }
   @text.push('\n')
   for _ in 0..@depth { @text.add("  ") }
 }

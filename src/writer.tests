@@ -27,3 +27,21 @@ test "the indented layout has one entry on each line" {
     `
   expect sample(:indented) == expected + "\n"
 }
+
+test "a line ends as soon as its entry does, and only the outermost list is cut" {
+  var writer = Writer.new(:lines)
+  writer.put(:open_list)
+  expect writer.text == ""
+  writer.put_value(:text("a\r\n"))
+  expect writer.text == `"a\r\n"` + "\n"
+  writer.text.clear()
+
+  writer.put(:open_list)
+  writer.put_value(:missing)
+  writer.put(:open_list)
+  writer.put(:close_list)
+  writer.put(:close_list)
+  expect writer.text == "[null,[]]\n"
+  writer.put(:close_list)
+  expect writer.text == "[null,[]]\n"
+}
