@@ -24,6 +24,7 @@ data Conversion {
   rejects: cli.File?,     // report the items set aside here, and not on standard error
   whole: Bool,            // load the whole feed first, which takes unchecked fields in any order
   compact: Bool,          // write the output on one line
+  lines: Bool,            // write each entry of the output's list on a line of its own (JSON Lines)
 }
 
 Command is cli.Cli
@@ -104,6 +105,10 @@ fn write_stderr(bytes: [u8]) {
 // Returns whether any item was set aside.
 fn run_conversion(file: cli.File, options: Conversion) -> Bool {
   mapping = load(file)
+  if options.lines and mapping.output is not :list(_) {
+    fail cli.invalid("feedmap", "--lines needs a mapping whose output is a list")
+  }
+
   check_files(file, options)
 
   reader = io.reader_or_stdin(options.feed?.path())
@@ -146,7 +151,14 @@ fn convert_feed(
   send: fn([u8]) fails io.Error,
   report: fn([u8]) fails io.Error,
 ) -> Bool {
-  layout: Layout = if options.compact { :compact } else { :indented }
+  layout: Layout = if options.lines {
+    :lines
+  } else if options.compact {
+    :compact
+  } else {
+    :indented
+  }
+
   if options.whole { return convert.in_memory(mapping, layout, send, report) }
   convert.streaming(mapping, layout, send, report)
 }

@@ -633,3 +633,99 @@ test "the output isn't saved if its report can't be" with scenarios {
     expect read_file("out.json") is none
   })
 }
+
+const offers = `
+  feed json { produtos: [{ nome: text, variantes: [{ sku: text, preco: comma_number }], marca: text }] }
+  output [for p in produtos for v in p.variantes if v.preco > 0:
+    { sku: v.sku, name: p.nome, brand: p.marca, price: v.preco }]
+  `
+
+test "--lines writes each entry on a line, with or without --compact" with scenarios {
+  with_tool(() => {
+    input = `
+      {"produtos":[
+      {"nome":"Rede\nde casal","variantes":[{"sku":"A1","preco":"10,50"},{"sku":"A2","preco":"0"},{"sku":"A3","preco":"1.200"}],"marca":"Sol"},
+      {"nome":"Copo","variantes":[{"sku":"B1","preco":"2"}]}
+      ]}
+      `
+    write_file("m.map", offers)
+    options = each("", "--whole", "--compact", "--whole --compact")
+    expect run_command("convert m.map --lines {options}", input: input) == CommandResult {
+      stdout: lines([
+        `{"sku":"A1","name":"Rede\nde casal","brand":"Sol","price":10.5}`,
+        `{"sku":"A3","name":"Rede\nde casal","brand":"Sol","price":1200}`,
+        `{"sku":"B1","name":"Copo","brand":null,"price":2}`,
+      ]),
+    }
+
+    expect run_command("convert --help").stdout.contains("--lines")
+  })
+}
+
+test "--lines takes any kind of entry, in a list that's written out or copied" with scenarios {
+  with_tool(() => {
+    source = `
+      feed json { loja: text, produtos: [{ tags: [text] }] }
+      output [loja, for p in produtos: p.tags, null, {}, count(produtos)]
+      `
+    input = `{"loja":"a,]b","produtos":[{"tags":["x","y"]},{}]}`
+    expect convert_both_ways(source, input, "--lines")
+      == CommandResult { stdout: lines([`"a,]b"`, `["x","y"]`, "[]", "null", `{}`, "2"]) }
+
+    expect convert_both_ways(
+      `feed json [{ sku: text, preco: number }] output feed`,
+      `[{"sku":"A","preco":19.90},{"preco":3}]`,
+      "--lines",
+    ) == CommandResult { stdout: lines([`{"sku":"A","preco":19.9}`, `{"sku":null,"preco":3}`]) }
+  })
+}
+
+test "an empty list gives no lines, and --out saves an empty file" with scenarios {
+  with_tool(() => {
+    input = `{"produtos":[{"nome":"Brinde","variantes":[{"sku":"C1","preco":"0"}]}]}`
+    expect convert_both_ways(offers, input, "--lines") == CommandResult {}
+
+    write_file("old.jsonl", "1\n")
+    for file in ["old.jsonl", "new.jsonl"] {
+      expect convert_both_ways(offers, input, "--lines --out {file}") == CommandResult {}
+      expect read_file(file) == ""
+    }
+  })
+}
+
+test "--lines leaves the report and the exit code as they are" with scenarios {
+  with_tool(() => {
+    input = `
+      <catalogo>
+      <produto sku="A"><preco>5</preco></produto>
+      <produto sku="B"><preco>0</preco></produto>
+      <produto sku="C"><preco>7.25</preco></produto>
+      <loja>L</loja>
+      </catalogo>
+      `
+    output = lines([`{"sku":"A","price":5,"seller":"L"}`, `{"sku":"C","price":7.25,"seller":"L"}`])
+    expect convert_both_ways(checked_catalog, input, "--lines")
+      == CommandResult { exit_code: 3, stdout: output, stderr: free_b }
+    expect convert_both_ways(checked_catalog, input, "--lines --out out.jsonl --rejects rejects")
+      == CommandResult { exit_code: 3 }
+    expect read_file("out.jsonl") == output and read_file("rejects") == free_b
+  })
+}
+
+test "--lines is a wrong command line if the output is an object" with scenarios {
+  with_tool(() => {
+    write_file("old", "old")
+    for source in [
+      `feed json { produtos: [{ sku: text }] } output { offers: [for p in produtos: p.sku] }`,
+      `feed json { produtos: [{ sku: text }] } output feed`,
+    ] {
+      // Opening a feed that isn't there would give another message.
+      for files in ["", "absent.json", "--out old --rejects new", "--out new --rejects old"] {
+        refused = convert_both_ways(source, `{"produtos":[{"sku":"A"}]}`, "--lines {files}")
+        expect (refused.exit_code, refused.stdout) == (2, "")
+        expect refused.stderr.contains("--lines needs a mapping whose output is a list")
+        expect read_file("old") == "old" and read_file("new") is none
+      }
+    }
+  })
+}
