@@ -46,8 +46,9 @@
 - Even with no warning, a used value is in memory whole while it's read.
 - When a feed is refused, what was already printed stays printed, without the closing bracket. With
   `--lines` a `[` follows it, even if nothing was printed, and so it does after a failed read of the
-  feed or a failed write of the report. A run that's killed, or that fails before it reads the feed,
-  can't be told from a complete one by its lines alone.
+  feed or a failed write of the report. A run that's killed, or that fails before it opens the feed,
+  can't be told from a complete one by its lines alone. An `--out` that's a pipe gets the `[` too,
+  with up to 64 KB of blanks after it.
 - A run with `--out` that's killed leaves the old file, and a hidden partial one beside it.
 - A position in a feed is where the problem was noticed, and its column counts bytes.
 - JSON's `null` is missing, and so is a number or a flag that's empty or blank. An empty text isn't.

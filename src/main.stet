@@ -33,6 +33,9 @@ Conversion is cli.Cli {
   feed as "FEED", out as "-o --out FILE", rejects as "--rejects FILE"
 }
 
+// How much `io.save_or_print` gathers before it writes to a pipe.
+const out_buffer_bytes = 65_536
+
 // A message for the user, about the mapping or the feed.
 data Refusal { message: Text }
 
@@ -116,13 +119,23 @@ fn run_conversion(file: cli.File, options: Conversion) -> Bool {
   var has_rejects = false
   with Source = Feed { reader } {
     io.save_or_print(options.out?.path(), send => {
-      has_rejects = convert_and_report(mapping, options, send)
+      has_rejects = convert_and_report(mapping, options, send) catch e {
+        if options.lines { mark_unfinished(options, send) }
+        fail e
+      }
     }) catch FeedError(at) {
       fail Refusal { message: "{name}:{at.line}:{at.column}: {at.message}" }
     }
   }
 
   has_rejects
+}
+
+// Whole lines, or none, would pass for the output of a smaller feed, but no JSON ends with `[`.
+fn mark_unfinished(options: Conversion, send: fn([u8]) fails io.Error) {
+  // An `--out` that's a pipe loses what's still buffered, so blanks push the mark through.
+  blanks = if options.out is none { 0 } else { out_buffer_bytes }
+  send("[" + " ".repeat(blanks)) catch _ {}  // The run has already failed, and that's reported.
 }
 
 // The report is saved even if the feed is refused, and before the output is.

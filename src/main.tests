@@ -729,3 +729,55 @@ test "--lines is a wrong command line if the output is an object" with scenarios
     }
   })
 }
+
+test "the lines of a refused feed end with one that isn't JSON, and aren't saved" with scenarios {
+  with_tool(() => {
+    write_file(
+      "m.map",
+      `feed json [number] check n in feed { require n > 0 else "" allow 50% } output feed`,
+    )
+    write_file("old", "old")
+    for (input, printed) in [
+      ("", ""),
+      ("[]", ""),
+      ("[0]", ""),
+      ("[12,3", "12\n3\n"),
+      ("[12,3] x", "12\n3\n"),
+      ("[12,0,0]", "12\n"),
+    ] {
+      for (mode, stdout) in [("", printed + "["), ("--whole", "[")] {
+        stderr = run_command("convert m.map --compact {mode}", input: input).stderr
+        command = "convert m.map --lines {mode}"
+        expect run_command(command, input: input) == CommandResult { exit_code: 1, stdout, stderr }
+        expect run_command("{command} --rejects rejects", input: input).stdout == stdout
+        expect run_command("{command} --out old", input: input)
+          == CommandResult { exit_code: 1, stderr }
+        expect read_file("old") == "old"
+      }
+    }
+  })
+}
+
+test "wherever a feed is cut, its lines are right but for the last, which isn't JSON"
+    with scenarios {
+  with_tool(() => {
+    source = `feed json { a: [[number]], b: text } output [1, for x in a: { k: x }, b, count(a)]`
+    input = `{"a":[[12,3],[]],"b":"x"}`
+    output = lines(["1", `{"k":[12,3]}`, `{"k":[]}`, `"x"`, "2"])
+    expect convert_both_ways(source, input, "--lines").stdout == output
+    for size in 0..input.size {
+      refused = convert_both_ways(source, input[..size], "--lines")
+      written = refused.stdout.lines()
+      expect refused.exit_code == 1
+        and json.find_error(written[written.size - 1], false) is not none
+      expect written[..written.size - 1] == output.lines()[..written.size - 1]
+    }
+  })
+}
+
+test "the lines don't look complete if the report can't be saved" with scenarios {
+  with_tool(() => {
+    failed = run_command("convert shop.map feed.json --lines --rejects no/rejects")
+    expect (failed.exit_code, failed.stdout) == (2, "[")
+  })
+}

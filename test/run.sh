@@ -68,3 +68,22 @@ echo '{"list":"feed","item":2,"id":0,"field":null,"reasons":["free"]}' | diff - 
 
 # The report may go down a pipe.
 "$PROGRAM" convert m.map feed.json --out other.json --rejects /dev/fd/3 3>&1 | cmp - folder/rejects
+
+# An --out that's a pipe or a descriptor can't be taken back, so a refused feed's lines have to end
+# with one that isn't JSON there too. The counts end on either side of a full buffer.
+echo 'feed json [number] output feed' > m.map
+for count in 0 2 12773 12774 100000; do
+  { echo '['; seq -s , "$count"; } > feed.json
+  { seq "$count"; printf '['; } > expected
+  "$PROGRAM" convert m.map feed.json --lines --out /dev/fd/3 3>&1 2> err | tr -d ' ' | cmp expected -
+  code=0
+  "$PROGRAM" convert m.map feed.json --lines --out /dev/fd/3 3> out 2> err || code=$?
+  [ "$code" = 1 ]
+  tr -d ' ' < out | cmp expected -
+done
+
+# So do the lines of a feed that can't be read.
+code=0
+"$PROGRAM" convert m.map --lines < folder > out 2> err || code=$?
+[ "$code" = 2 ]
+printf '[' | cmp - out
