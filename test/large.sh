@@ -76,3 +76,24 @@ code=0
 [ "$code" = 3 ]
 cmp expected out
 cmp report err
+
+# Three million offers, one to a line. Joined again, they're the compact output.
+cat > offers.map <<'END'
+feed json { produtos: [{ nome: text, variantes: [{ sku: text, preco: comma_number }], marca: text }] }
+output [for p in produtos for v in p.variantes: { sku: v.sku, brand: p.marca, price: v.preco }]
+END
+awk 'BEGIN {
+  printf "{\"produtos\":["
+  for (i = 1; i <= 1500000; i++) {
+    printf "{\"variantes\":[{\"sku\":\"A%d\",\"preco\":\"%d,05\"},{}],\"marca\":\"M\\n\"},", i, i
+    printf "{\"sku\":\"A%d\",\"brand\":\"M\\n\",\"price\":%d.05}\n", i, i > "expected"
+    print "{\"sku\":null,\"brand\":\"M\\n\",\"price\":null}" > "expected"
+  }
+  print "{}]}"
+}' > feed
+"$PROGRAM" convert offers.map feed --lines > out
+cmp expected out
+printf '[' > joined
+paste -s -d , out | tr '\n' ']' >> joined
+echo >> joined
+"$PROGRAM" convert offers.map feed --compact | cmp joined -

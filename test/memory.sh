@@ -142,6 +142,21 @@ awk 'BEGIN { printf "{\"xs\":["; for (i = 1; i < 1000; i++) printf "\"%020d\",",
   stays_small "pairs of held rows" 0 pairs.map
 [ "$(wc -l < out)" -eq 1000002 ]
 
+# --lines holds no entries back, whether they're many, or come from one event, or one is long.
+padded '[' '{"sku":"A"},' '{}]' > feed
+echo 'feed json [{ sku: text }] output feed' > lines.map
+stays_small "lines" 0 lines.map feed --lines
+[ "$(wc -l < out)" -eq $((40000000 / 12 + 1)) ]
+mv out expected
+stays_small "lines, to a file" 0 lines.map feed --lines --out saved
+cmp expected saved
+echo 'feed json [{ sku: text }] output [feed]' > line.map
+stays_small "one long line" 0 line.map feed --lines
+[ "$(wc -l < out)" -eq 1 ]
+awk 'BEGIN { printf "{\"xs\":["; for (i = 1; i < 1000; i++) printf "\"%020d\",", i; print "\"\"]}" }' |
+  stays_small "lines of held rows" 0 pairs.map --lines
+[ "$(wc -l < out)" -eq 1000000 ]
+
 # Items that are set aside take no memory, even with --whole, and neither does their report.
 sed 's/allow 50%//' "$examples/checked.map" > checked.map
 bad='{"nome":"N","variantes":[{"preco":"1"},{"preco":"sob consulta"}],"sku":"A"},{"variantes":[{"preco":1}]},'
