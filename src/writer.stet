@@ -80,3 +80,52 @@ fn Writer.break_line(edit self) {
   @text.push('\n')
   for _ in 0..@depth { @text.add("  ") }
 }
+
+// What a writer can be given.
+pub type Piece = token(Token) | value(Value)
+
+// This is only here to be proved. It writes a list of these pieces in both layouts, and takes each
+// line as it comes, as `flush` does. Pieces that don't make whole entries pass untried.
+pub fn lines_join_to_compact(pieces: [Piece]) -> Bool {
+  // Each entry ends with a line feed, and nothing else is written. Without those line feeds, the
+  // entries, joined by commas and put in brackets, are the compact line.
+  claim result
+
+  var compact = Writer.new(:compact), lines = Writer.new(:lines), entries = List<Text>()
+  compact.put(:open_list)
+  lines.put(:open_list)
+  for piece in pieces {
+    invariant compact.layout == :compact and lines.layout == :lines
+    invariant compact.depth == lines.depth >= 1 and compact.previous == lines.previous
+    invariant if lines.depth == 1 {
+      lines.text == ""
+        and compact.text == "[" + entries.join(",")
+        and lines.previous == (if entries.is_empty() { :opening } else { :entry })
+    } else {
+      compact.text
+        == "[" + entries.join(",") + (if entries.is_empty() { "" } else { "," }) + lines.text
+    }
+
+    match piece {
+      :token(:key(_) | :close_object | :close_list) if lines.depth == 1 => return true
+      :token(token) => {
+        compact.put(token)
+        lines.put(token)
+      }
+      :value(value) => {
+        compact.put_value(value)
+        lines.put_value(value)
+      }
+    }
+
+    if lines.depth == 1 {
+      entries.push(lines.text.strip_suffix("\n") else return false)
+      lines.text.clear()
+    }
+  }
+
+  if lines.depth > 1 { return true }
+  compact.put(:close_list)
+  lines.put(:close_list)
+  lines.text == "" and compact.text == "[" + entries.join(",") + "]\n"
+}
