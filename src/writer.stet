@@ -95,7 +95,6 @@ pub fn lines_join_to_compact(pieces: [Piece]) -> Bool {
   compact.put(:open_list)
   lines.put(:open_list)
   for piece in pieces {
-    invariant compact.layout == :compact and lines.layout == :lines
     invariant compact.depth == lines.depth >= 1 and compact.previous == lines.previous
     invariant if lines.depth == 1 {
       lines.text == ""
