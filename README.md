@@ -65,6 +65,24 @@ memory, where `--whole` takes 2.4 GB.
 In a listing, `$name` is a holding area, and `keep` adds a row to one. The handler of a missing field
 runs too, with `value` missing, as soon as the feed has gone past its place. Commas are implied.
 
+## One entry to a line
+
+If the mapping's output is a list, `convert --lines` writes JSON Lines. Each entry of that list is
+written as `--compact` would write it, and is followed by a line feed. So
+`output [for p in produtos: { name: p.nome }]` gives:
+
+    {"name":"Café Torrado"}
+    {"name":"Máquina de Espresso"}
+
+Only the outermost list is cut into lines, and an entry may be of any kind. An empty list gives no
+lines, so `--out` saves an empty file. `--compact` beside it changes nothing, and the other options,
+the report and the exit codes are as they are without it. If the output is an object, `--lines` is a
+wrong command line.
+
+Lines that have been printed can't be taken back. So if the feed is refused, a `[` with no line feed
+follows them, and the last line isn't JSON. An import that mustn't act on part of a feed should wait
+for the exit code, or use `--out FILE`.
+
 ## The mapping language
 
 **The feed** starts with `feed json` or `feed xml "root-element"`, and lists its fields in the order
@@ -178,6 +196,11 @@ change nothing outside an item until it has been judged, is only tested.
 
 That the readers keep none of the bytes that they pass over is only measured, as below.
 
+**The lines, joined by commas and put in brackets, are the `--compact` line.** That's proved of the
+writer, for any list: it ends each entry with a line feed, and writes nothing else that `--compact`
+wouldn't. That an entry has no line feed inside it, that the command gives the writer the same list
+either way, and that a refused feed's lines end with a `[`, are only tested.
+
 **Also proved:** adding, negating, multiplying and ordering numbers is exact, and there are as many
 warnings as there are areas for rows or joined texts. Reading, writing, dividing and rounding
 numbers, `==` on them, that each of a mapping's operators does the right one of these, and that each
@@ -188,6 +211,8 @@ XML's attributes and `#text`, comma numbers, nulls, and a list as the root:
 - Streaming gives the same bytes as `--whole`, and XML the same as JSON. The two modes share the
   parser, the readers, the operators and the writer. Those have tests of their own, and a copy of a
   whole feed is compared with the data that it was made from.
+- In both modes, each of the `--lines` is JSON, and joined they're the `--compact` output. With
+  checks, the report is the same too.
 - A product comes out the same as if it were the only one in the feed.
 - A field that the mapping's text doesn't mention is never reported by the JSON reader, or held.
 - With no warning, no area ever holds rows or a joined text.
@@ -209,6 +234,6 @@ escapes, and on both sides of each limit.
 
 **Measured** by test/memory.sh, which needs GNU time: the built program's peak memory stays within
 4 MB of a tiny feed's, with 40 MB of blanks, comments or unused fields, and with 40 MB of products
-or of output, or of items that are set aside. So it does with the longest names at every level,
-with a feed that's far over either limit, and with any one byte of a sample of unused markup repeated
-for 8 MB.
+or of output, with `--lines` or without, or of items that are set aside. So it does with the longest
+names at every level, with a feed that's far over either limit, and with any one byte of a sample of
+unused markup repeated for 8 MB.
