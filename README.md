@@ -148,63 +148,65 @@ that includes one of the item's own lists.
 
 ## What's proved, and what's tested
 
-The proofs start from the parsed mapping. That the parser reads your text rightly is only tested.
+None of the five rules below is proved from feed to output. Each is tested, and has the proved parts
+that are listed under it. That a mapping's text and a feed's bytes are read rightly is only tested.
 
-**Streaming gives the same bytes as `--whole`.** As a whole this is only tested. These parts of it
-are proved:
-- Adding a list's entries to a running total, one at a time, gives the same `count`, `sum`, `min`,
-  `max`, `first`, `last`, `any`, `all` or `join` as `--whole` works out from all of them. Both sides
-  add and compare values with the same functions. That the handlers add the right entries, and read
-  the total at the right time, is only tested.
+An *area* is a holding area, as `compile` prints it. It holds a field, a running total, the result of
+a condition, or *rows*: the fields that are kept from each item of a list.
+
+**Streaming gives the same bytes as `--whole`.** It's proved that:
+- A running total gives the same `count`, `sum`, `min`, `max`, `first`, `last`, `any`, `all` or
+  `join` as `--whole` works out from the same entries. Both add and compare with the same functions.
+  That the right entries are added, and the total is read at the right time, is only tested.
 - A lookup's index finds exactly the held rows whose keys are `==` to the wanted values, in their
   order. Which rows are kept, and which keys are looked up, is only tested.
-- The compiler reads a field as the value of its own handler, or else from that field's own area or
-  a column copied from it, and never plans a read for before the field's place in the feed. That the
-  code goes in the handler it was planned for, that a column is the right loop's, and that the area
-  is filled by then and not yet dropped, is only tested.
+- The compiler never plans to read a field before its place in the feed, or from another field's
+  area. That the handlers follow this plan, and find the right item's value there, is only tested.
 
-**Nothing leaks from one product into the next.** It's proved that:
-- A field's area belongs to the innermost list that the field is declared in, and the rows of a held
-  list belong to the list of the loop that it's reached through, or else to the whole feed.
-- Whatever the handlers do, an item's closing event leaves all of its list's areas empty, and they're
-  still empty when the next item opens. Only its own events open or close an item.
-- A loop over held rows lets go of them before the next event, so they don't outlive their area.
-- Closing an item leaves other lists' areas alone, and storing in one area changes no other.
+**Nothing leaks from one product into the next.** It's proved, of streaming, that:
+- A field's area belongs to the innermost list that the field is declared in. An area of rows belongs
+  to the list around the one that's held, or else to the whole feed.
+- Whatever the handlers do, a list's areas are emptied when an item closes, and are still empty when
+  the next one opens.
+- A loop over held rows keeps none of them once it has ended.
+- Emptying one list's areas, or storing in one area, changes no other area.
 
-That the readers send those events at the right places, and that totals and the results of filters
-and `if`s belong to the right list, is only tested. It's checked at run time that nothing is stored
-in an area unless its list has an item open, and that an item never opens before the last has closed.
+That the areas for totals and conditions belong to the right list is only tested. It's checked at run
+time that nothing is stored in an area unless its list has an item open, and that an item never opens
+before the last has closed.
 
-**Nothing of an item that's set aside reaches the output.** As a whole this is only tested, and so is
-what the report says. It's proved that:
-- Once an item has a problem, none of its later events is to be mapped, and its closing gives a line
-  for the report. A value that a reader couldn't read is such a problem.
-- Discarding an unreadable item empties every area but the whole feed's own, and changes neither
-  those nor the output.
+**Nothing of an item that's set aside reaches the output.** It's proved that:
+- Once an item is found unreadable, the rest of it is marked to be skipped, and it gets a line for
+  the report when it closes.
+- Discarding an unreadable item empties the areas of every list. It changes neither the whole feed's
+  areas nor the output.
 - An item that's judged or reported is counted once, and as kept exactly if it gets no line.
-- The end of the feed is let through exactly if, by those counts, each checked list has kept an item
-  and lost no more than its share, with nothing rounded.
+- By those counts, a feed passes its checks exactly if each checked list has kept an item and lost no
+  more than its share, with nothing rounded.
 
-That the readers notice each problem, that both modes act on these answers, and that the handlers
-change nothing outside an item until it has been judged, is only tested.
+Finding the items that are unreadable or fail a `require` is only tested. So are what the report
+says, that both modes act on these decisions, and that an item changes nothing outside itself until
+it has been judged.
 
 **Unused fields are never held.** It's proved that:
-- A scalar or a list is marked as used exactly if the output or a check mentions it, and a record
-  exactly if one of its members is marked.
-- The function that turns a feed's text into a value is never called for a field that the mapping
-  doesn't mention, and the compiler makes no area for one.
+- A scalar or a list counts as used exactly if the output or a check mentions it, and a record
+  exactly if one of its fields is used.
+- An unused field gets no area, and is never given to the function that turns a feed's text into a
+  value.
 
-That the readers keep none of the bytes that they pass over is only measured, as below.
+That none of the skipped bytes stay in memory is only measured, as below.
 
-**The lines, joined by commas and put in brackets, are the `--compact` line.** That's proved of the
-writer, for any list: it ends each entry with a line feed, and writes nothing else that `--compact`
-wouldn't. That an entry has no line feed inside it, that the command gives the writer the same list
-either way, and that a refused feed's lines end with a `[`, are only tested.
+**The lines, joined by commas and put in brackets, are the `--compact` line.** It's proved that the
+code that writes JSON, given the same list both ways, ends each entry with a line feed and otherwise
+differs only by the list's own brackets and commas. That proof trusts the same code to tell where an
+entry ends, which is only tested. So are that an entry has no line feed inside it, that the command
+gives the same list both ways, and that a refused feed's lines end with a `[`.
 
-**Also proved:** adding, negating, multiplying and ordering numbers is exact, and there are as many
-warnings as there are areas for rows or joined texts. Reading, writing, dividing and rounding
-numbers, `==` on them, that each of a mapping's operators does the right one of these, and that each
-warning is printed and what it says, are only tested.
+**Also proved:**
+- Adding, negating, multiplying and ordering numbers is exact. Reading, writing, dividing and
+  rounding them, `==` on them, and that each operator does the right one of these, are only tested.
+- There are as many warnings as there are areas for rows or joined texts. That each is printed, and
+  what it says, is only tested.
 
 **Tested** on random declarations, mappings and feeds, which include copies of records and lists,
 XML's attributes and `#text`, comma numbers, nulls, and a list as the root:
