@@ -72,3 +72,70 @@ I saw each of these. They look deliberate, or no rule covers them, but each coul
    reader that splits as Python's `splitlines` does cuts the entry there.
 7. **Are 5,000 decimal places too many from an untrusted seller?** One price of `1e-5000` takes a
    `sum` of a million prices from 0.16 s to 8 s.
+
+## 2027-01-09, a second review, of ea63b96
+
+I looked where the review above didn't. I found no wrong answer and no panic, and two more mappings
+that take minutes. Its bugs and questions are still open.
+
+**Tried**, all on the built program:
+- `compile`, on 87,000 random mappings with lists joined to themselves, lookups inside lookups, hidden
+  variables, lists of lists and checks. On 260,000 feeds, streaming matched `--whole`. On 200,000 of
+  them I also ran the printed handlers in an interpreter of my own, and got the same bytes.
+- 400,000 damaged mapping files. Each was compiled or refused with exit code 1.
+- 68,000 whole and damaged feeds that arrive 1 to 20 bytes at a time. The output, the messages and
+  their positions didn't change.
+- Closed and non-blocking standard streams, a report whose reader stalls or leaves, and six runs at
+  once with the same `--out` and `--rejects`.
+- Memory where the warnings are only about one product. It stayed at 2 MB over 400,000 products.
+- Odd spellings of numbers, mixed encodings, index keys that differ very little, and long texts.
+
+### Bugs, worst first
+Each run is `feedmap convert MAPPING FEED --compact`, and gives the right output in the end.
+
+**1. Comparing each product with the highest price of its brand takes minutes.**
+
+    feed json { marcas: [{ id: text }], produtos: [{ marca: text, preco: number }] }
+    output [for m in marcas for p in produtos if p.marca == m.id:
+      p.preco / max(for q in produtos if q.marca == m.id: q.preco)]
+
+- Feed: ten brands `{"id":"m<i>"}`, and 200,000 products
+  `{"marca":"m<i mod 10>","preco":<i mod 997 + 1>}`.
+- Right: under a second, since there are only ten maximums. Listing them takes 0.15 s, and the same
+  output with `997` in place of the `max` takes 0.2 s. This differs from bug 3 above, since a `max`
+  needs every match.
+- Seen: 286 s, and 57 s for 100,000 products.
+
+**2. A long top-level text slows down every product, even if none of them needs it.**
+
+    feed json { logo: text, produtos: [{ imagem: text }] }
+    output [for p in produtos: p.imagem ?? logo]
+
+- Feed: a `logo` of 3,000,000 letters, as an embedded picture would be, and a million products
+  `{"imagem":"i<i>.jpg"}`. The logo is never written.
+- Right: under a second. `if has(p.imagem) then p.imagem else logo` gives the same bytes in 0.26 s.
+- Seen: 195 s, and 22 s with a logo of 1,000,000 letters. `has(logo)` for each product is slow too.
+
+### For the owner to decide
+I saw each of these. They look deliberate, or no rule covers them, but each could hurt a user.
+1. **Should a JSON key that isn't UTF-8 refuse the feed?** In a feed saved as ISO-8859-1, the key
+   `preço` counts as undeclared. So the price is `null` and the exit code is 0, even under a check
+   with `allow 0%`, unless some used value has an accent too. The same name in XML refuses the feed.
+2. **Should XML that says it's ISO-8859-1, but is in UTF-8, be refused?** `Café` becomes `CafÃ©`, and
+   `<preço>` is missing. The exit code is 0.
+3. **Should a `null` item count as a product?** `{"produtos":[null]}` gives a product whose fields are
+   all `null`, which is enough to pass a check that has no `require`. And a copy of a missing record
+   is an object of nulls, though README.md says that a missing value is written as `null`.
+4. **Should an XML text that's empty, or marked `xsi:nil="true"`, be missing?** Both give `""`. So
+   `require has(p.nome) else "no name"`, as in README.md, keeps a product with `<nome/>`.
+5. **Should `--rejects /dev/stdout` be refused when there's no `--out`?** The report lands inside the
+   output, which then isn't JSON, and the exit code is 3. With `--out /dev/stdout` it's refused.
+6. **Should `compile` warn of a loop that goes through a whole list for each product?** README.md
+   allows it, but a small change of wording decides it, and the warnings are only about memory.
+   - With 5,000 blocked SKUs and 500,000 products, `any(for b in bloqueados: b == p.sku)` takes 116 s.
+     `any(for b in bloqueados if b == p.sku: true)` takes 0.12 s.
+   - With 5,000 shops and a million products, of which 100 pass,
+     `for p in produtos for l in lojas if p.destaque` takes 59 s. With the `if` before the second
+     `for`, it takes 0.22 s.
+7. **Should two handlers be printed under the same heading?** With a list as the root, `compile` can
+   print `on close feed` twice: for the list's end and for the feed's. A list of lists is alike.
