@@ -781,3 +781,36 @@ test "the lines don't look complete if the report can't be saved" with scenarios
     expect (failed.exit_code, failed.stdout) == (2, "[")
   })
 }
+
+const priced = `feed json { produtos: [{ sku: text, "preço": number }] }`
+const prices = `output [for p in produtos: { sku: p.sku, price: p."preço" }]`
+
+test "a price under a key that's saved as ISO-8859-1 doesn't vanish" with scenarios {
+  with_tool(() => {
+    input = `{"produtos":[{"preço":19.9,"sku":"A"},{"sku":"B","pre\u00e7o":5}]}`
+    write_file("latin.json", input.bytes.replace("ç", [0xE7]))
+    message = "produtos[] has a key that isn't UTF-8"
+    expect convert_both_ways("{priced} {prices}", "", "latin.json --out out.json")
+      == CommandResult { exit_code: 1, stderr: "feedmap: latin.json:1:23: {message}\n" }
+
+    checked = "{priced} check p in produtos \{ id p.sku allow 50% } {prices}"
+    expect convert_both_ways(checked, "", "latin.json") == CommandResult {
+      exit_code: 3,
+      stdout: `[{"sku":"B","price":5}]` + "\n",
+      stderr: unreadable(1, `"A"`, message),
+    }
+
+    expect convert_both_ways(checked.replace("50%", "0%"), "", "latin.json").exit_code == 1
+  })
+}
+
+test "a key in UTF-8 is matched, escaped or not, or else passed over" with scenarios {
+  with_tool(() => {
+    input = `{"produtos":[{"sku":"A","descrição":"x","preço":19.90},{"sku":"B","pre\u00e7o":5},`
+      + "\{\"sku\":\"C\",\"pre\u{FFFD}o\":7}]}\n"
+    source = "{priced} check p in produtos \{ id p.sku allow 0% } {prices}"
+    expect convert_both_ways(source, input) == CommandResult {
+      stdout: `[{"sku":"A","price":19.9},{"sku":"B","price":5},{"sku":"C","price":null}]` + "\n",
+    }
+  })
+}
