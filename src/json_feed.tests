@@ -1,5 +1,6 @@
 import ./helpers { Chunks, show_event }
 import ./input { FeedError }
+import ./mapping { Mapping }
 import ./parser
 
 const sample = `
@@ -179,4 +180,78 @@ test "a feed is refused exactly if it nests more than 1,000 levels deep" {
     column = before.size + opener.size * count + 2
     expect shown == "1:{column}: the feed nests more than 1,000 levels deep"
   }
+}
+
+// Returns the message if the feed is refused, or that of the first misfit in brackets.
+fn first_problem(parsed: Mapping, feed: [u8]) -> Text? {
+  var source = Input.new(), wanted = Selection.new(parsed), problems = List<Text>()
+  with input.Source = Chunks { bytes: feed, chunk_size: 5 } {
+    read(edit source, edit wanted, event => {
+      if event is :misfit(_, _) { problems.push(show_event(parsed.schema, event)) }
+    }) catch FeedError(e) {
+      return e.message
+    }
+  }
+
+  problems.first()
+}
+
+// No two of these make a character between them.
+table KeyPart  | bytes: [u8]        | is_utf8: Bool {
+  letter       | "a".bytes          | true
+  accent       | "ç".bytes          | true
+  escape       | `\u00e7`.bytes     | true
+  quote        | `\"`.bytes         | true
+  latin_1      | [0xE7]             | false
+  cut_short    | [0xF0, 0x9F, 0x98] | false
+  overlong     | [0xC0, 0xAF]       | false
+  half_a_pair  | [0xED, 0xA0, 0x80] | false
+  never_in_use | [0xFF]             | false
+}
+
+test "a key that isn't UTF-8 is refused exactly if a used name in its object isn't ASCII" {
+  set_time_limit(120s)
+  (members, output, could_hide) = each(
+    (`"preço": number`, `[r."preço"]`, true),
+    (`a: text, "é": [text]`, `[r.a, count(r."é")]`, true),
+    (`"é": { a: text }`, `[r."é".a]`, true),
+    (`a: text, "preço": number`, "[r.a]", false),
+    (`a: { "preço": number }`, "[r.a]", false),
+  )
+
+  // A `*` stands for the object.
+  check = "check p in p \{}"
+  (fields, checks, entries, outline, path) = each(
+    (members, "", output.replace("r.", "feed."), "*", "feed"),
+    ("r: \{ {members} }", "", copy output, `{"r":*}`, "r"),
+    ("p: [\{ {members} }]", "", "[for r in p: {output}]", `{"p":[{},*]}`, "p[]"),
+    ("p: [\{ {members} }]", check, "[for r in p: {output}]", `{"p":[{},*]}`, "p[]"),
+    ("p: [[\{ {members} }]]", check, "[for p in p for r in p: {output}]", `{"p":[[*]]}`, "p[][]"),
+  )
+
+  parsed = parser.parse("feed json \{ {fields} } {checks} output {entries}")
+  message = "{path} has a key that isn't UTF-8"
+  for first in KeyPart.all {
+    for second in KeyPart.all {
+      object = concat(["\{\"", first.bytes, second.bytes, "\":1}"])
+      expected: Text? = if could_hide and not (first.is_utf8 and second.is_utf8) {
+        if checks.is_empty() { copy message } else { "[{message}]" }
+      } else {
+        none
+      }
+
+      expect (first, second, first_problem(parsed, outline.bytes.replace("*", object)))
+        == (first, second, expected)
+
+      // The keys of an undeclared object inside it hide nothing.
+      inside = concat([`{"other":`, object, "}"])
+      expect first_problem(parsed, outline.bytes.replace("*", inside)) is none
+    }
+  }
+}
+
+test "a long key in UTF-8 is passed over, wherever the reader stops keeping it" {
+  parsed = parser.parse(`feed json { "é": text } output feed`)
+  key = "a".repeat(each(0..20)) + each("ç", "€", "😀", `ç\"`).repeat(4)
+  expect first_problem(parsed, "\{\"{key}\":1}") is none
 }
