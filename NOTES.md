@@ -32,6 +32,8 @@
 14. A converted feed's `--lines`, joined by commas and put in brackets, are byte for byte the line
     that `--compact` gives.
 15. `--lines` needs no more memory than `--compact`, however many entries there are.
+16. A used field or a product never quietly vanishes behind a JSON key that isn't UTF-8, streamed or
+    with `--whole`.
 
 ## Other rules
 **Feeds**
@@ -41,7 +43,9 @@
 - A feed that breaks its declared order is refused, since going on would mean either a wrong answer
   or holding everything. `--whole` takes fields in any order, except within a checked item.
 - A field that's undeclared or unused is passed over. Its syntax is checked, but not its type, its
-  order, its encoding or its entities. An XML name's encoding is always checked.
+  order, its encoding or its entities. An XML name's encoding is always checked. A JSON key's is
+  checked only in an object of which a field is used whose name isn't ASCII, and only if the key has
+  fewer than six times as many bytes as the longest declared name.
 - A used field that comes twice in one record, or isn't of its declared type, refuses the feed.
 - Even with no warning, a used value is in memory whole while it's read.
 - When a feed is refused, what was already printed stays printed, without the closing bracket. With

@@ -58,7 +58,7 @@ fn read_record<E>(
 
   if eat_closer(edit input, '}') { return }
   loop {
-    if read_key(edit input, selection, record) is some(member)
+    if read_key(edit input, selection, record, emit) is some(member)
         and selection.arrive(member, input, emit) {
       read_field(edit input, edit selection, member, emit)
     } else {
@@ -70,16 +70,30 @@ fn read_record<E>(
 }
 
 // Returns none for a member that isn't wanted.
-fn read_key(edit input: Input, selection: Selection, record: FieldId) -> FieldId? {
+fn read_key<E>(
+  edit input: Input,
+  selection: Selection,
+  record: FieldId,
+  emit: fn(Event) fails E,
+) -> FieldId? {
   // An escape spends at most six bytes on each byte of a name. A key that's cut short loses its
   // closing quote, and so isn't a string.
+  limit = 6 * selection.longest_name + 2
   _ = next_token(edit input)
-  input.keep(6 * selection.longest_name + 2)
+  input.keep(limit)
   pass_string(edit input)
   input.stop_keeping()
   expect_colon(edit input)
 
+  // A used name may be here in another encoding. A key that reaches the limit is too long for that,
+  // and may have been cut inside a character.
   key = input.kept
+  if selection.uses_non_ascii_name_in(record) and key.size < limit and key.utf8() is none {
+    path = selection.schema.fields[record].path
+    emit(selection.misfit(record, "{path} has a key that isn't UTF-8", input))
+    return none
+  }
+
   if key.has('\\') {
     return selection.member(record, try json.unquote(try key.utf8()))
   }

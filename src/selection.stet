@@ -11,8 +11,9 @@ pub type Selection {
   pub readonly longest_name: Size,
   used: SideTable<FieldId, Bool>,
   members: SideTable<FieldId, Map<List<u8>, FieldId>>,
-  is_checked: SideTable<FieldId, Bool>,   // whether it's in an item of a checked list
-  has_arrived: SideTable<FieldId, Bool>,  // in the record that's being read
+  uses_non_ascii_name: SideTable<FieldId, Bool>,  // among a record's own members
+  is_checked: SideTable<FieldId, Bool>,           // whether it's in an item of a checked list
+  has_arrived: SideTable<FieldId, Bool>,          // in the record that's being read
   pub readonly mapping: ProofOnly<Mapping>,
 }
   claim identical(@schema, @mapping.schema) and @used.items.size == @schema.fields.size
@@ -27,11 +28,18 @@ pub fn Selection.new(mapping: Mapping) -> Selection {
     Map.of(declared, id => (copy mapping.schema.fields[id].name.bytes, id))
   })
 
+  used = mapping.used_fields()
+  uses_non_ascii_name = SideTable<FieldId, Bool>.filled_by(
+    members.items,
+    named => named.any((name, member) => used[member] and not name.is_ascii()),
+  )
+
   Selection {
     schema: mapping.schema,
     longest_name: fields.map(field => field.name.size).max() else panic("a schema has a root"),
-    used: mapping.used_fields(),
+    used,
     members,
+    uses_non_ascii_name,
     is_checked: SideTable<FieldId, Bool>.filled_by(
       fields,
       field => is_in_check(mapping, field.scope),
@@ -60,6 +68,10 @@ pub fn Selection.member(self, record: FieldId, name: [u8]) -> FieldId? {
 
   member = try @members[record].get(name)
   if @used[member] { member } else { none }
+}
+
+pub fn Selection.uses_non_ascii_name_in(self, record: FieldId) -> Bool {
+  @uses_non_ascii_name[record]
 }
 
 // Whether the mapping uses a member of this XML record other than its attributes and its text.
