@@ -69,6 +69,25 @@ echo '{"list":"feed","item":2,"id":0,"field":null,"reasons":["free"]}' | diff - 
 # The report may go down a pipe.
 "$PROGRAM" convert m.map feed.json --out other.json --rejects /dev/fd/3 3>&1 | cmp - folder/rejects
 
+# But not to where the output goes, by way of a standard stream.
+code=0
+"$PROGRAM" convert m.map feed.json --rejects f > f 2> err || code=$?
+[ "$code" = 2 ]
+grep -qF -e '--rejects is' err
+code=0
+"$PROGRAM" convert m.map feed.json --out f 2> f || code=$?
+[ "$code" = 2 ]
+grep -qF -e '--out is' f
+code=0
+printed=$("$PROGRAM" convert m.map feed.json --rejects /dev/stdout 2> err) || code=$?
+[ "$code:$printed" = 2: ]
+grep -qF -e '--rejects is' err
+
+# With --out, standard output is free for the report.
+code=0
+printed=$("$PROGRAM" convert m.map feed.json --rejects /dev/stdout --out other.json) || code=$?
+[ "$code:$printed" = "3:$(cat folder/rejects)" ]
+
 # An --out that's a pipe or a descriptor can't be taken back, so a refused feed's lines have to end
 # with one that isn't JSON there too. The counts end on either side of a full buffer.
 echo 'feed json [number] output feed' > m.map
