@@ -34,6 +34,8 @@
 15. `--lines` needs no more memory than `--compact`, however many entries there are.
 16. A used field or a product never quietly vanishes behind a JSON key that isn't UTF-8, streamed or
     with `--whole`.
+17. Where I give `--out` or `--rejects`, the output and the report never overwrite each other or mix
+    in one file or pipe.
 
 ## Other rules
 **Feeds**
@@ -90,6 +92,8 @@
   One that's first given as `null` stays null if it comes again.
 - A check that uses none of an item's fields doesn't make the item's shape matter.
 - `allow` may have a fraction, as in `0.5%`.
+- The output and the report can't share a socket or a file with two names either. They may share a
+  terminal, the null device or another such device, unless both `--out` and `--rejects` name it.
 - The `--rejects` file is saved before the `--out` file, and a report that can't be written leaves
   `--out` as it was. A mistake in the mapping or the command line leaves the old report, and so does
   a run that's stopped by a failed read or write, or is killed.

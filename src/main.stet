@@ -84,19 +84,32 @@ fn is_same_target(first: Path, second: Path) -> Bool {
   io.is_within(a, b) and io.is_within(b, a)
 }
 
-fn check_files(mapping: cli.File, options: Conversion) {
+// A terminal or the null device keeps nothing that one writer could spoil for another.
+fn is_same_file_or_pipe(file: Path, stream: Path) -> Bool {
+  io.is_same_file(file, stream) and io.stat(stream)?.kind != :char_device
+}
+
+fn check_files(mapping: cli.File, options: Conversion, has_checks: Bool) {
   feed = options.feed?.path()
   if options.out is some(out) and is_an_input(out.path(), mapping.path(), feed) {
     fail cli.invalid("feedmap", "--out is one of the inputs")
   }
 
-  rejects = (options.rejects else return).path()
-  if is_an_input(rejects, mapping.path(), feed) {
+  if options.rejects is some(rejects) and is_an_input(rejects.path(), mapping.path(), feed) {
     fail cli.invalid("feedmap", "--rejects is one of the inputs")
   }
 
-  if options.out is some(out) and is_same_target(rejects, out.path()) {
-    fail cli.invalid("feedmap", "--rejects is the --out file")
+  match (options.out, options.rejects) {
+    (some(out), some(rejects)) => if is_same_target(rejects.path(), out.path()) {
+      fail cli.invalid("feedmap", "--rejects is the --out file")
+    }
+    (none, some(rejects)) => if is_same_file_or_pipe(rejects.path(), "/dev/stdout") {
+      fail cli.invalid("feedmap", "--rejects is standard output, where the output goes")
+    }
+    (some(out), none) => if has_checks and is_same_file_or_pipe(out.path(), "/dev/stderr") {
+      fail cli.invalid("feedmap", "--out is standard error, where the report goes")
+    }
+    (none, none) => {}
   }
 }
 
@@ -112,7 +125,7 @@ fn run_conversion(file: cli.File, options: Conversion) -> Bool {
     fail cli.invalid("feedmap", "--lines needs a mapping whose output is a list")
   }
 
-  check_files(file, options)
+  check_files(file, options, has_checks: not mapping.checks.is_empty())
 
   reader = io.reader_or_stdin(options.feed?.path())
   name = copy reader.name
