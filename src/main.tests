@@ -814,3 +814,39 @@ test "a key in UTF-8 is matched, escaped or not, or else passed over" with scena
     }
   })
 }
+
+test "a product behind an entity doesn't vanish" with scenarios {
+  with_tool(() => {
+    expect refusal(
+      `feed xml "c" { p: [{ nome: text }] } output [for x in p: x.nome]`,
+      `<!DOCTYPE c [<!ENTITY e "<p><nome>B</nome></p>">]><c><p><nome>A</nome></p>&e;</c>`,
+    ) == "1:82: feed has an entity in it, and entities aren't expanded"
+  })
+}
+
+test "a field behind an entity sets its item aside" with scenarios {
+  with_tool(() => {
+    source = `
+      feed xml "c" { p: [{ sku: text, nome: text }] }
+      check x in p { id x.sku }
+      output [for x in p: x.nome]
+      `
+    input = `<!DOCTYPE c [<!ENTITY e "<nome>B</nome>">]><c><p><sku>1</sku><nome>A</nome></p>`
+      + `<p><sku>2</sku>&e;</p><p><sku>3</sku><nome>C</nome></p></c>`
+    expect convert_both_ways(source, input) == CommandResult {
+      exit_code: 3,
+      stdout: `["A","C"]` + "\n",
+      stderr: unreadable(2, `"2"`, "p[] has an entity in it, and entities aren't expanded"),
+    }
+  })
+}
+
+test "an entity that can't hide a used element is passed over" with scenarios {
+  with_tool(() => {
+    input =
+      `<!DOCTYPE c [<!ENTITY e "<p><nome>X</nome></p>">]><c><p><nome>A</nome><extra>&e;</extra></p>`
+        + `&amp;&#38;<![CDATA[&e;]]><!-- &e; --><outro>&e;</outro><p><nome>B</nome></p></c>`
+    source = `feed xml "c" { p: [{ nome: text }] } output [for x in p: x.nome]`
+    expect convert_both_ways(source, input) == CommandResult { stdout: `["A","B"]` + "\n" }
+  })
+}
