@@ -297,3 +297,75 @@ test "what's refused in an unused field is refused after a misfit" {
   expect checked_events("<p><name>{"<b>".repeat(998)}")
     == "the feed nests more than 1,000 levels deep"
 }
+
+// No two of these make an entity between them.
+table Stray       | text: Str                    | is_entity: Bool {
+  nothing         | ""                           | false
+  child           | "<e/>"                       | false
+  entity          | "&e;"                        | true
+  odd_name        | "&_é:a-1.b;"                 | true
+  accent_first    | "&é;"                        | true
+  longer_than_amp | "&ampere;"                   | true
+  longer_than_all | "&quotation;"                | true
+  shorter_than_lt | "&l;"                        | true
+  capitals        | "&AMP;"                      | true
+  built_in        | "&amp;e;&lt;&gt;"            | false
+  quotes          | "&quot;&apos;"               | false
+  by_code         | "&#38;e;&#x26;"              | false
+  ampersand       | "&"                          | false
+  unfinished      | "&e"                         | false
+  no_name         | "&;&1;& e;"                  | false
+  brackets        | "]]"                         | false
+  cdata           | "<![CDATA[&e;]]>"            | false
+  comment         | "<!--&e;-->"                 | false
+  instruction     | "<?x &e;?>"                  | false
+  unused          | "<other a='&e;'>&e;</other>" | false
+}
+
+test "an entity is refused exactly if it's after a DOCTYPE, in a record whose elements are used" {
+  set_time_limit(120s)
+  (declared, output, uses_elements) =
+    each(("e: [text]", "[count(r.e)]", true), ("@a: text, e: [text]", "[r.@a]", false))
+
+  (fields, entries, path, outline) = each(
+    (declared, output.replace("r.", "feed."), "feed", "<c>*</c>"),
+    ("r: \{ {declared} }", copy output, "r", "<c><r>*</r></c>"),
+    ("r: [\{ {declared} }]", "[for r in r: {output}]", "r[]", "<c><r/><r>*</r></c>"),
+  )
+
+  (before, after) = each(
+    ("<!DOCTYPE c [<!ENTITY e '<e/>'>]>", ""),
+    ("<?xml?><!DOCTYPE c SYSTEM 'c.dtd'><!---->", ""),
+    ("<!--<!DOCTYPE c>-->", "<!DOCTYPE c>"),
+  )
+
+  parsed = parser.parse("feed xml \"c\" \{ {fields} } output {entries}")
+  for first in Stray.all {
+    for second in Stray.all {
+      // With a child, the record isn't refused for having only text.
+      content = first.text + second.text
+      could_hide = after.is_empty() and uses_elements and (first.is_entity or second.is_entity)
+      expected: Text? = if could_hide {
+        "{path} has an entity in it, and entities aren't expanded"
+      } else {
+        none
+      }
+
+      for children in ["{content}<e/>", "<e/>{content}"] {
+        feed = before + outline.replace("*", children) + after
+        expect (feed, refusal(parsed, feed)) == (feed, expected)
+      }
+    }
+  }
+}
+
+test "an entity is named as the problem if it's all that a record has, however long its name is" {
+  feed = "<!DOCTYPE c><c>&{"e".repeat(each(1, 4, 5, 6, 2000))};</c>"
+  expect refusal(parser.parse(sample), feed)
+    == "feed has an entity in it, and entities aren't expanded"
+}
+
+test "looking for entities lets no damage through" {
+  feed = "<!DOCTYPE c><c>{each("", "&", "&e", "&amp;")}]]><p/></c>"
+  expect refusal(parser.parse(sample), feed) == "this ]]> doesn't end any CDATA"
+}

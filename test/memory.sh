@@ -74,6 +74,8 @@ xml '<!--' text '--><catalogo/>'
 xml '<catalogo' ' ' '/>'
 xml '<catalogo other="' text '"/>'
 xml '<catalogo>' 'text &amp; ' '<other/></catalogo>'
+xml '<!DOCTYPE c><catalogo>' 'text &amp; ' '<other/></catalogo>'
+xml '<!DOCTYPE c><catalogo>&' name '<other/></catalogo>'
 xml '<catalogo><![CDATA[' text ']]><other/></catalogo>'
 xml '<catalogo>' ' ' '</catalogo>'
 xml '<catalogo><![CDATA[' ' ' ']]></catalogo>'
@@ -81,6 +83,7 @@ xml '<catalogo><other>' text '</other></catalogo>'
 xml '<catalogo><other>' '<a b="c">some text</a>' '</other></catalogo>'
 refused_xml '<catalogo>' 'text &amp; ' '</catalogo>'
 refused_xml '<catalogo><![CDATA[' text ']]></catalogo>'
+refused_xml '<!DOCTYPE c><catalogo>&' name ';<other/></catalogo>'
 refused_xml '<catalogo/>' text ''
 refused_xml '<catalogo/>&' name ';'
 refused_xml '<catalogo/><![CDATA[' ' ' ']]>'
