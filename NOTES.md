@@ -32,8 +32,8 @@
 14. A converted feed's `--lines`, joined by commas and put in brackets, are byte for byte the line
     that `--compact` gives.
 15. `--lines` needs no more memory than `--compact`, however many entries there are.
-16. A used field or a product never quietly vanishes behind a JSON key that isn't UTF-8, streamed or
-    with `--whole`.
+16. A used field or a product never quietly vanishes behind a JSON key that isn't UTF-8, or behind an
+    entity, streamed or with `--whole`.
 17. Where I give `--out` or `--rejects`, the output and the report never overwrite each other or mix
     in one file or pipe.
 
@@ -70,8 +70,11 @@
 - An XML element that's declared as a record without `#text`, the root included, refuses the feed if
   it has text and no child element, and the mapping uses an element that's declared inside it. Here
   only spaces, tabs and line breaks are blank, in CDATA or out of it, and an entity or a character
-  reference is text. Text beside a child element, declared or not, is passed over unchecked, and so
-  is the text of a record of which only attributes are used.
+  reference is text. Text beside a child element, declared or not, is passed over unchecked but for
+  the entities below, and so is all the text of a record of which only attributes are used.
+- After a DOCTYPE, an entity that's directly in a record of which an element is used refuses the
+  feed whatever the DOCTYPE says of it, even if it's undefined or only stands for text. An `&` that
+  isn't followed by a name and a `;` is passed over there.
 - XML has to be well formed, even in unused fields, so a raw control character, `--` in a comment,
   `]]>` in text or `<` in an attribute refuses the feed. That's so even where it's harmless, since
   it can't be told from damage that hides products. What's let through is an unused attribute that
@@ -79,8 +82,8 @@
   character, and a declaration or a DOCTYPE that's loosely written or anywhere outside the root.
 - Text outside XML's root element has to be blank, and can't be written as an entity or as CDATA.
 - XML's attributes may come in any order, but are declared before the elements. Namespace prefixes
-  are matched as written. A DOCTYPE is ignored, so its entities are refused in a used field. Of the
-  names in it, only an instruction's is held to the limit of 1,000 bytes.
+  are matched as written. Nothing in a DOCTYPE is acted on. Of the names in it,
+  only an instruction's is held to the limit of 1,000 bytes.
 
 **Checks**
 - An item is judged and reported when it closes, so one in which the feed is refused isn't reported.

@@ -7,8 +7,10 @@ type Encoding = utf8 | windows_1252
 pub type Xml {
   pub input: Input,
   encoding: Encoding = :utf8,
-  quote: u8 = '"',                             // what the latest attribute's value opened with
-  pub readonly has_passed_text: Bool = false,  // whether `next_tag` last passed more than blanks
+  quote: u8 = '"',  // what the latest attribute's value opened with
+  has_doctype: Bool = false,
+  pub readonly has_passed_text: Bool = false,    // whether `next_tag` last passed more than blanks
+  pub readonly has_passed_entity: Bool = false,  // or an entity that the DOCTYPE may define
 }
   // Nothing inside the root element, such as one product, changes how the rest is decoded.
   claim every method except [next_outer_tag] { @encoding == old @encoding }
@@ -41,11 +43,13 @@ const max_name_size = 1000
 
 pub fn Xml.new(take input: Input) -> Xml { Xml { input } }
 
-// Moves to the next tag. If `text` isn't none, the text on the way is added to it.
-pub fn Xml.next_tag(edit self, edit text: Text?) -> Tag {
+// Moves to the next tag. If `text` isn't none, the text on the way is added to it. Otherwise
+// it's passed over, and `has_passed_entity` is only set with `finds_entities`, which is slower.
+pub fn Xml.next_tag(edit self, edit text: Text?, finds_entities: Bool = false) -> Tag {
   @has_passed_text = false
+  @has_passed_entity = false
   loop {
-    if edit text is some(kept) { @add_text(edit kept) } else { @pass_over_text() }
+    if edit text is some(kept) { @add_text(edit kept) } else { @pass_over_text(finds_entities) }
     if not @input.eat('<') { return :end_of_feed }
     match @markup() {
       :tag(tag) => return tag
@@ -68,7 +72,10 @@ pub fn Xml.next_outer_tag(edit self, is_encoding_known: Bool) -> Tag {
       :declaration => if @declaration() is some(declared) and not is_encoding_known {
         @encoding = declared
       }
-      :doctype => @pass_doctype()
+      :doctype => {
+        @pass_doctype()
+        @has_doctype = true
+      }
       :passed => {}
     }
   }
@@ -210,11 +217,27 @@ fn Xml.add_text(edit self, edit text: Text) {
   }
 }
 
-inline fn Xml.pass_over_text(edit self) {
+inline fn Xml.pass_over_text(edit self, finds_entities: Bool) {
   _ = @input.pass_while(blank)
   if @input.peek() is none | some('<') { return }
   @has_passed_text = true
-  @pass_text(passed_text_stops)
+  if not (finds_entities and @has_doctype) { return @pass_text(passed_text_stops) }
+  loop {
+    @pass_text(text_stops)
+    if not @input.eat('&') { return }
+    if @pass_entity_name() { @has_passed_entity = true }
+  }
+}
+
+// Starts after `&`, and returns whether that begins a named entity other than XML's five.
+fn Xml.pass_entity_name(edit self) -> Bool {
+  if @input.peek() is some('0'..='9' | '-' | '.') { return false }
+
+  // The name may have any length, and this much tells it from the longest of the five.
+  @input.keep("quot".size + 1)
+  _ = @input.pass_until(name_stops)
+  @input.stop_keeping()
+  @input.eat(';') and not @input.kept.is_empty() and referenced(@input.kept) is none
 }
 
 // Stops before the next of `stops`, other than the `]` that's among them.

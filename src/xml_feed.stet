@@ -70,7 +70,22 @@ fn read_record<E>(
 
   if is_empty { return }
   var no_text: Text? = none, has_child = false
-  while child_name(edit xml, name, edit no_text) is some(child) {
+  loop {
+    next = child_name(edit xml, name, edit no_text, finds_entities: true)
+
+    // It may stand for elements that are used.
+    if xml.has_passed_entity and selection.uses_element_of(record) {
+      path = selection.schema.fields[record].path
+      emit(
+        selection.misfit(
+          record,
+          "{path} has an entity in it, and entities aren't expanded",
+          xml.input,
+        )
+      )
+    }
+
+    child = next else break
     has_child = true
     if selection.member(record, child) is some(member)
         and (selection.schema.fields[member].form is :list(_)
@@ -169,8 +184,8 @@ fn scalar_of(selection: Selection, field: FieldId) -> Scalar {
 }
 
 // Moves to the parent's next child, or else past the parent's end tag.
-fn child_name(edit xml: Xml, parent: Str, edit text: Text?) -> Text? {
-  match xml.next_tag(edit text) {
+fn child_name(edit xml: Xml, parent: Str, edit text: Text?, finds_entities: Bool = false) -> Text? {
+  match xml.next_tag(edit text, finds_entities) {
     :start(child) => child
     :end(name) if name == parent => none
     :end(name) => fail xml.input.error("expected </{parent}>, and not </{name}>")
