@@ -850,3 +850,24 @@ test "an entity that can't hide a used element is passed over" with scenarios {
     expect convert_both_ways(source, input) == CommandResult { stdout: `["A","B"]` + "\n" }
   })
 }
+
+test "a lookup through a nested list finds every match, in order" with scenarios {
+  with_tool(() => {
+    found = "(for p in produtos for v in p.variantes if v.sku == e.sku: p.nome)"
+    source = `feed json { produtos: [{ nome: text, variantes: [{ sku: text }] }], estoque: [{ sku: text }] }`
+      + " output [for e in estoque: [first{found}, last{found}, count{found}]]"
+    input = `{"produtos":[{"variantes":[{"sku":"a"},{}]},`
+      + `{"nome":"Rede","variantes":[{"sku":"b"},{"sku":"a"},{"sku":"a"}]},{"nome":"Vazio"},`
+      + `{"nome":"Copo","variantes":[{"sku":"c"},{"sku":"a"}]}],`
+      + `"estoque":[{"sku":"c"},{"sku":"a"},{},{"sku":"z"},{"sku":"b"}]}`
+    expect convert_both_ways(source, input, "--lines") == CommandResult {
+      stdout: lines([
+        `["Copo","Copo",1]`,
+        `["Rede","Copo",4]`,
+        "[null,null,0]",
+        "[null,null,0]",
+        `["Rede","Rede",1]`,
+      ]),
+    }
+  })
+}

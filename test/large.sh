@@ -55,6 +55,24 @@ awk 'BEGIN {
 }' | timeout 60 "$PROGRAM" convert stock.map --compact > out
 cmp expected out
 
+# And one that went through the products to find a variant.
+cat > variants.map <<'END'
+feed json { produtos: [{ nome: text, variantes: [{ sku: text }] }], estoque: [{ sku: text }] }
+output [for e in estoque: first(for p in produtos for v in p.variantes if v.sku == e.sku: p.nome)]
+END
+awk 'BEGIN {
+  printf "{\"produtos\":["
+  for (i = 0; i < 50000; i++) printf "%s{\"nome\":\"n%d\",\"variantes\":[{\"sku\":\"s%d\"}]}", i ? "," : "", i, i
+  printf "],\"estoque\":["
+  for (i = 0; i < 50000; i++) {
+    printf "%s{\"sku\":\"s%d\"}", i ? "," : "", i
+    printf "%s\"n%d\"", i ? "," : "[", i > "expected"
+  }
+  print "]}"
+  print "]" > "expected"
+}' | timeout 20 "$PROGRAM" convert variants.map --compact > out
+cmp expected out
+
 # One product in 1,000 has a price that can't be read, and as many have no name.
 awk 'BEGIN {
   printf "{\"produtos\":["
