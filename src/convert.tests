@@ -486,3 +486,73 @@ test "the samples set items aside for each kind of reason, and mostly convert th
     expect (reason, converted.count(it => it.report.contains(reason)) >= 5) == (reason, true)
   }
 }
+
+// Returns a filter for a loop that can see these fields, the innermost item's last.
+fn lookup_filter(edit samples: Samples, scope: [Named]) -> Text {
+  own = samples.place(scope)?.name else panic("an item has fields")
+  others = [
+    "e.a",
+    "e.b",
+    "e.a",
+    "e.b",
+    `"a"`,
+    scope[samples.below(scope.size)].name,
+    "first(for w in wanted if w.a == e.b: w.b)",
+    "last(for w in items if w.a == e.a: w.b)",
+  ]
+
+  other = others[samples.below(others.size)]
+  match samples.below(8) {
+    0 => "{own} != {other}"
+    1 => "{other} == {own}"
+    else => "{own} == {other}"
+  }
+}
+
+// The other samples seldom have keys at several levels, or rows that match them all.
+test "a lookup through nested lists gives the same as testing every row" (seed: u64) {
+  set_time_limit(120s)
+  var samples = Samples.new(seed)
+  (a, b) = (Named { name: "a", node: :text }, Named { name: "b", node: :text })
+  pairs = Node.list(:record([a, b]))
+  middle = Node.list(:record([a, Named { name: "zs", node: pairs }, b]))
+  item = Node.record([a, Named { name: "ys", node: middle }, Named { name: "ts", node: pairs }, b])
+  for _ in 0..10 {
+    var scope = List<Named>(), header = ""
+    for (name, list) in [
+      ("x", "items"),
+      ("t", "x.ts"),
+      ("y", "x.ys"),
+      ("u", "wanted"),
+      ("z", "y.zs"),
+    ] {
+      if name is "t" | "u" | "z" and samples.below(3) > 0 { continue }
+      header += " for {name} in {list}"
+      scope += reachable("{name}.a", :text) + reachable("{name}.b", :text)
+      for _ in 0..samples.below(2) { header += " if {lookup_filter(edit samples, scope)}" }
+    }
+
+    entry = samples.place(scope)?.name else panic("an item has fields")
+    found = [
+      "[{header}: {entry}]",
+      "count({header}: 1)",
+      "first({header}: {entry})",
+      "first({header}: {entry} + x.b)",
+      "first({header}: if {entry} == e.b then x.a else x.b)",
+      "first({header}: x.a ?? first(for w in x.ts: w.a))",
+      "any({header}: {entry} == x.a)",
+      "all({header}: {entry} != x.a)",
+    ]
+
+    var lists = [Named { name: "items", node: :list(item) }, Named { name: "wanted", node: pairs }]
+    if samples.below(2) == 0 { lists.reverse() }
+    sample = sample_of(:record(lists), "[for e in wanted: {found[samples.below(found.size)]}]")
+    feed = Data.record(lists.map(it => {
+      :list(node) = it.node else panic("it's a list")
+      (copy it.name, Data.list(List.filled_by(8, _ => samples.data(node))))
+    }))
+
+    expect (sample.source, feed.json(), streamed(sample.parsed, feed))
+      == (sample.source, feed.json(), attempt(sample.parsed, feed.json(), is_whole: true).output)
+  }
+}
