@@ -14,6 +14,7 @@
 // An item of a checked list is judged at the start of its closing handler, and no loop over the
 // list runs its body before then. Until it's judged, an item only changes its own areas, so
 // emptying those is all that it takes to set it aside.
+import ./holding { KeyStep }
 import ./lifetimes
 import ./mapping { Expr, Loop, Mapping, Place, Shape, Variable }
 import ./program { Area, AreaId, Code, HeldList, Key, Program, Purpose, Reason, Slot, Statement }
@@ -35,6 +36,7 @@ type Compiler {
   mapping: read Mapping,
   program: Program,
   field_areas: Map<FieldId, AreaId> = Map(),
+  total_areas: Map<Variable, AreaId> = Map(),  // for each summary's loop
   columns: SideTable<Variable, List<AreaId>>,  // what each replay has read so far
 }
   claim every area in @program.areas {
@@ -275,12 +277,13 @@ fn Compiler.replay(edit self, each: Loop, site: Site, sink: Sink) -> List<Statem
   for filter in each.filters {
     invariant every sorted in early + late { can_read(@mapping, sorted, site.point) }
 
-    places = outside(@mapping.places_in(filter), Variable(Int(variable) + 1))
-    if @is_known_in(variable, places) { early.push(filter) } else { late.push(filter) }
+    if @is_early(filter, variable, variable) { early.push(filter) } else { late.push(filter) }
   }
 
   var block = List<Statement>()
-  keys = @take_keys(variable, edit late, site, edit block)
+  var keys = @take_keys(variable, edit late, site, edit block)
+  @add_inner_keys(variable, each.body, edit keys, site, edit block)
+  keys.sort_by(key => key.variable)
   body = @filtered(late, each.body, Site { ..site, replays: site.replays + [variable] }, sink)
 
   // `keep` uses no sink, so any will do.
@@ -288,9 +291,15 @@ fn Compiler.replay(edit self, each: Loop, site: Site, sink: Sink) -> List<Statem
   columns = copy @columns[variable]
   reason = @obstacle(each) else @delay(source.variable, site)
   rows = @new_area(:rows(HeldList { variable, columns, reason }), @list_of(source.variable))
-  key_columns = keys.map(key => key.column)
-  @emit(@mapping.schema.closing(source.field), lane, [:keep(rows, columns, key_columns)])
+  @emit(@mapping.schema.closing(source.field), lane, [
+    :keep(rows, columns, @key_path(variable, keys)),
+  ])
   block + [:replay(variable, @slot(source.variable, rows, site), keys, body)]
+}
+
+// Whether an expression in the loop over `inner` can be worked out as the variable's item goes by.
+fn Compiler.is_early(self, expr: Expr, variable: Variable, inner: Variable) -> Bool {
+  @is_known_in(variable, outside(@mapping.places_in(expr), Variable(Int(inner) + 1)))
 }
 
 // Says why a list in the parent's item is replayed at this site, though nothing in its body is
@@ -319,13 +328,8 @@ fn Compiler.take_keys(
 
   var keys = List<Key>(), others = List<Expr>()
   for filter in filters {
-    if filter is :call(:equal, [left, right])
-        and (@key_of(variable, left, right) else @key_of(variable, right, left))
-          is some((field, other)) {
-      keys.push(Key {
-        column: @column(variable, @hold(field)),
-        wanted: @code(other, site, edit block),
-      })
+    if @key_in(filter, variable, variable) is some((own, other)) {
+      keys.push(@key(own, other, site, edit block))
     } else {
       others.push(filter)
     }
@@ -335,15 +339,87 @@ fn Compiler.take_keys(
   keys
 }
 
-// Returns `own` if it's a field of the variable's item, and `other` is the same for every item.
-fn Compiler.key_of(self, variable: Variable, own: Expr, other: Expr) -> (FieldId, Expr)? {
+// Adds keys for the filters that come after later `for`s, as in `for p in products for v in
+// p.variants if v.sku == e.sku`. They find the products, and the filters then find the variants.
+fn Compiler.add_inner_keys(
+  edit self,
+  outer: Variable,
+  body: Shape,
+  edit keys: List<Key>,
+  site: Site,
+  edit block: List<Statement>,
+) {
+  proved require can_write(@mapping, body, site.point)
+
+  :each(each) = body else return
+  for filter in each.filters {
+    (own, other) = @key_in(filter, outer, each.variable) else continue
+
+    // Keys in two lists side by side would need an entry in the index for each pair of items.
+    is_on_path = keys.all(
+      key => @encloses(key.variable, own.variable) or @encloses(own.variable, key.variable)
+    )
+    if is_on_path and not @is_early(filter, own.variable, each.variable) {
+      keys.push(@key(own, other, site, edit block))
+    }
+  }
+
+  @add_inner_keys(outer, each.body, edit keys, site, edit block)
+}
+
+// Takes a filter of the loop over `inner`, which is `outer` or comes after it. Returns the sides of
+// an `==` between a field within `outer`'s item and what's the same throughout those loops.
+fn Compiler.key_in(self, filter: Expr, outer: Variable, inner: Variable) -> (Place, Expr)? {
+  :call(:equal, [left, right]) = filter else return none
+  @key_of(left, right, outer, inner) else @key_of(right, left, outer, inner)
+}
+
+fn Compiler.key_of(
+  self,
+  own: Expr,
+  other: Expr,
+  outer: Variable,
+  inner: Variable,
+) -> (Place, Expr)? {
   :field(key) = own else return none
-  if key.variable != variable
-      or @mapping.places_in(other).any(place => place.variable == variable) {
+  if not @encloses(outer, key.variable)
+      or @mapping.places_in(other).any(place => outer <= place.variable <= inner) {
     return none
   }
 
-  (key.field, other)
+  (key, other)
+}
+
+fn Compiler.key(
+  edit self,
+  own: Place,
+  wanted: Expr,
+  site: Site,
+  edit block: List<Statement>,
+) -> Key {
+  proved require @mapping.mentions(Int(own.field)) and can_read(@mapping, wanted, site.point)
+
+  Key {
+    variable: own.variable,
+    column: @column(own.variable, @hold(own.field)),
+    wanted: @code(wanted, site, edit block),
+  }
+}
+
+// Returns the way from one of the variable's rows to each key in turn. The outermost come first.
+fn Compiler.key_path(self, variable: Variable, keys: [Key]) -> List<KeyStep> {
+  key = keys.first() else return []
+  if key.variable == variable {
+    return [KeyStep.key(key.column)] + @key_path(variable, keys[1..])
+  }
+
+  for column, area in @columns[variable] {
+    if @program.areas[area].purpose is :rows(held) and @encloses(held.variable, key.variable) {
+      return [KeyStep.rows(column)] + @key_path(held.variable, keys)
+    }
+  }
+
+  panic("a replay's rows hold those of the lists inside it")
 }
 
 // Any statements that have to run just before the code are added to `block`.
@@ -400,17 +476,23 @@ fn Compiler.total(
   proved require can_write(@mapping, :each(each), site.point)
 
   places = outside(@mapping.places_in_shape(:each(each)), each.variable)
-  if places.first_where(place => @is_known_in(place.variable, places)) is some(innermost) {
-    list = @list_of(innermost.variable)
-    area = @new_area(:total(summary, each.variable), list)
-    _ = @stream(:each(each), @mapping.schema.opening(list), Lane { sink: :total(area, summary) })
-    return @slot(innermost.variable, area, site)
+  owner = places.first_where(place => @is_known_in(place.variable, places))?.variable
+
+  // One that a key wants is asked for again by that key's filter.
+  if not @total_areas.has(each.variable) {
+    scope = owner.map(it => @list_of(it)) else @mapping.schema.scope_at(site.point)
+    area = @new_area(:total(summary, each.variable), scope)
+    @total_areas[each.variable] = area
+    if owner is none {
+      block.push(:drop(area))
+      block.append(@replay(each, site, :total(area, summary)))
+    } else {
+      _ = @stream(:each(each), @mapping.schema.opening(scope), Lane { sink: :total(area, summary) })
+    }
   }
 
-  area = @new_area(:total(summary, each.variable), @mapping.schema.scope_at(site.point))
-  block.push(:drop(area))
-  block.append(@replay(each, site, :total(area, summary)))
-  :area(area)
+  area = @total_areas[each.variable]
+  @slot(owner else return :area(area), area, site)
 }
 
 // Returns where to find an area of the variable's item. In a replay, that adds it to the rows.

@@ -7,74 +7,102 @@ import ./value { Summary, Value }
 // can share them without a copy.
 pub type Cell = value(Value) | rows(Frozen<Rows>)
 
-// What's been kept of a list's items, a row for each. If the rows have key columns, `by_keys` has
+// A row's keys are found by following a path of these. `key` takes the value in a column, and
+// `rows` goes on in any one of the rows that a column holds, as from a product to its variants.
+pub type KeyStep = key(column: Size) | rows(column: Size)
+
+// What's been kept of a list's items, a row for each. If the rows have a key path, `by_keys` has
 // the positions of those with each combination of keys.
 pub type Rows {
   pub readonly all: List<List<Cell>> = [],
-  pub readonly key_columns: List<Size>,
+  pub readonly key_path: List<KeyStep>,
   by_keys: Map<List<Value>, List<Size>> = Map(),
 }
-  claim every keys: List<Value> {
-    (@by_keys.get(keys) else []) == scan(@all, @key_columns, keys)
-  }
+  claim every keys: List<Value> { (@by_keys.get(keys) else []) == scan(@all, @key_path, keys) }
 
 // Whether this row's key equals `wanted`, as `Operation.equal` is proved to mean it.
 pub spec fn has_key(row: [Cell], column: Size, wanted: Value) -> Bool {
   row.get(column) is some(:value(key)) and key is not :missing and key == wanted
 }
 
-pub spec fn has_keys(row: [Cell], key_columns: [Size], wanted: [Value]) -> Bool {
-  0 < key_columns.size == wanted.size
-    and every index, column in key_columns { has_key(row, column, wanted[index]) }
+pub spec fn has_keys(row: [Cell], path: [KeyStep], wanted: [Value]) -> Bool {
+  step = path.first() else return wanted.is_empty()
+  match step {
+    :key(column) =>
+      wanted.size > 0 and has_key(row, column, wanted[0]) and has_keys(row, path[1..], wanted[1..])
+    :rows(column) => row.get(column) is some(:rows(rows))
+      and any inner in rows.all { has_keys(inner, path[1..], wanted) }
+  }
 }
 
 // Finds rows without an index.
-pub spec fn scan(rows: [List<Cell>], key_columns: [Size], wanted: [Value]) -> [Int] {
+pub spec fn scan(rows: [List<Cell>], path: [KeyStep], wanted: [Value]) -> [Int] {
+  claim every position in result { position < rows.size }
+
   last = rows.last() else return []
-  scan(rows[..rows.size - 1], key_columns, wanted)
-    + if has_keys(last, key_columns, wanted) { [rows.size - 1] } else { [] }
+  scan(rows[..rows.size - 1], path, wanted)
+    + if path.size > 0 and has_keys(last, path, wanted) { [rows.size - 1] } else { [] }
 }
 
 // Returns the positions of the rows whose keys equal `wanted`.
 pub fn Rows.look_up(self, wanted: List<Value>) -> List<Size> {
   // The index finds the same rows as testing each one would, in the same order.
-  claim result == scan(@all, @key_columns, wanted)
+  claim result == scan(@all, @key_path, wanted)
 
   copy (@by_keys.get(wanted) else return [])
 }
 
-spec fn lacks_a_key(row: [Cell], key_columns: [Size]) -> Bool {
-  any column in key_columns { row.get(column) is some(:value(:missing)) }
+spec fn can_be_found(row: [Cell], path: [KeyStep]) -> Bool {
+  path.is_empty() or any wanted: List<Value> { has_keys(row, path, wanted) }
 }
 
-// A missing key equals nothing, so no lookup could find its row.
+// A row that no lookup could find isn't kept, as when one of its keys is missing.
 fn Rows.add(edit self, row: [Cell]) {
-  claim @key_columns == old @key_columns
-  claim if lacks_a_key(row, @key_columns) {
-    identical(@all, old @all)
-  } else {
+  claim @key_path == old @key_path
+  claim if can_be_found(row, @key_path) {
     identical(@all, old @all + [row])
+  } else {
+    identical(@all, old @all)
   }
 
-  if not @key_columns.is_empty() {
-    keys = keys_in(row, @key_columns) else return
-    @by_keys.get_or_insert(keys, []).push(@all.size)
+  if not @key_path.is_empty() {
+    combinations = keys_in(row, @key_path)
+    if combinations.is_empty() { return }
+    for done, keys in combinations {
+      invariant every other: List<Value> {
+        (@by_keys.get(other) else [])
+          == scan(@all, @key_path, other)
+            + if combinations[..done].has(other) { [@all.size] } else { [] }
+      }
+
+      // Two of the rows inside it may have the same keys.
+      edit positions = @by_keys.get_or_insert(keys, [])
+      if positions.last() != @all.size { positions.push(@all.size) }
+    }
   }
 
   @all.push(row)
 }
 
-// Returns none if any is missing.
-fn keys_in(row: [Cell], key_columns: [Size]) -> List<Value>? {
-  var keys = List<Value>()
-  keys.reserve(key_columns.size)
-  for column in key_columns {
-    :value(key) = row[column] else panic("a key is a field")
-    if key is :missing { return none }
-    keys.push(key)
-  }
+// Returns each combination of keys that finds the row.
+fn keys_in(row: [Cell], path: [KeyStep]) -> List<List<Value>> {
+  claim every wanted: List<Value> { result.has(wanted) == has_keys(row, path, wanted) }
 
-  keys
+  step = path.first() else return [[]]
+  match step {
+    :key(column) => {
+      :value(key) = row[column] else panic("a key is a field")
+      if key is :missing { return [] }
+      var combinations = keys_in(row, path[1..])
+      for edit keys in combinations { keys.insert(0, key) }
+      combinations
+    }
+    :rows(column) => {
+      // The column is still empty if no item was kept.
+      :rows(rows) = row[column] else return []
+      rows.all.flat_map(inner => keys_in(inner, path[1..]))
+    }
+  }
 }
 
 pub type Holding {
@@ -161,15 +189,15 @@ spec fn rows_in(cell: Cell) -> [List<Cell>] {
   if cell is :rows(rows) { rows.all } else { [] }
 }
 
-pub fn Holding.keep(edit self, area: Size, row: [Cell], key_columns: [Size] = []) {
+pub fn Holding.keep(edit self, area: Size, row: [Cell], key_path: [KeyStep] = []) {
   require @is_in_use(area)
 
-  // The row goes after those that the area has, unless one of its keys is missing.
+  // The row goes after those that the area has, unless no lookup could find it.
   claim @cells[area] is :rows(rows)
-    and (lacks_a_key(row, rows.key_columns)
+    and (not can_be_found(row, rows.key_path)
       or identical(rows.all, rows_in((old @cells)[area]) + [row]))
   claim differ_only_at(area, old self, self)
 
-  if @cells[area] is :value(_) { @cells[area] = :rows(Frozen.of(Rows { key_columns })) }
+  if @cells[area] is :value(_) { @cells[area] = :rows(Frozen.of(Rows { key_path })) }
   if edit @cells[area] is :rows(frozen) { frozen.edit_value(rows => rows.add(row)) }
 }

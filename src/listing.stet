@@ -127,7 +127,8 @@ fn Listing.add_block(edit self, statements: [Statement], depth: Size) {
         @add_block(no, depth + 1)
       }
       :replay(variable, rows, keys, body) => {
-        tests = keys.map(key => "{@slot(:column(variable, key.column))} == {@operand(key.wanted)}")
+        tests =
+          keys.map(key => "{@slot(:column(key.variable, key.column))} == {@operand(key.wanted)}")
         condition = if keys.is_empty() { "" } else { ", looking up {tests.join(" and ")}" }
         @add_line(depth, "for {@mapping.variables[variable].name} in {@slot(rows)}{condition}")
         @add_block(body, depth + 1)

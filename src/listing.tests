@@ -92,6 +92,16 @@ test "a filter on a key becomes a lookup" {
   ).contains("looking up c.$a == x.$a and c.$b == x.$b\n")
 }
 
+test "a key in a nested list finds the outer rows too" {
+  source = `
+    feed json { ps: [{ vs: [{ sku: text }] }], es: [text] }
+    output [for e in es for p in ps for v in p.vs if v.sku == e: 1]
+    `
+  expect listed(source).contains(
+    "  for p in $ps, looking up v.$sku == value\n    for v in p.$vs, looking up v.$sku == value\n"
+  )
+}
+
 test "a scalar is listed as skipped, or is in what's listed, exactly if it's unused" (seed: u64) {
   var samples = Samples.new(seed)
   for _ in 0..10 {

@@ -151,8 +151,8 @@ fn Machine.run<E>(edit self, statements: [Statement], current: Value, send: fn([
       :write(code) => @writer.put_value(@evaluate(code, current))
       :set(area, code) => @holding.set(Int(area), @evaluate(code, current))
       :add(area, summary, code) => @holding.add(Int(area), summary, @evaluate(code, current))
-      :keep(area, columns, key_columns) =>
-        @holding.keep(Int(area), columns.map(column => @holding.cells[Int(column)]), key_columns)
+      :keep(area, columns, key_path) =>
+        @holding.keep(Int(area), columns.map(column => @holding.cells[Int(column)]), key_path)
       :drop(area) => @holding.set(Int(area), :missing)
       :when(code, yes, no) =>
         @run(if @evaluate(code, current).is_true() { yes } else { no }, current, send)

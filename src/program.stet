@@ -1,4 +1,5 @@
 // What a mapping compiles to: a handler for each point of the feed's timeline, and holding areas.
+import ./holding { KeyStep }
 import ./mapping { Mapping, Variable }
 import ./schema { FieldId, Point }
 import ./value { Operation, Summary, Value }
@@ -48,9 +49,9 @@ pub type Slot = area(AreaId) | column(Variable, Size)
 // `current` is the value that the handler was called with.
 pub type Code = constant(Value) | current | held(Slot) | call(Operation, List<Code>)
 
-// Limits a replay to the rows whose column equals `wanted`. One index serves all of a replay's
-// keys.
-pub data Key { column: Size, wanted: Code }
+// Limits a replay to the rows whose column equals `wanted`. If the variable isn't the replay's own,
+// the column is that of some row inside them. One index serves all of a replay's keys.
+pub data Key { variable: Variable, column: Size, wanted: Code }
 
 // `judge` has a test for each of a check's requirements. Unless they're all true, the item is set
 // aside, and the rest of its closing handler doesn't run.
@@ -59,7 +60,7 @@ pub type Statement =
   | write(Code)
   | set(AreaId, Code)
   | add(AreaId, Summary, Code)
-  | keep(AreaId, columns: List<AreaId>, key_columns: List<Size>)
+  | keep(AreaId, columns: List<AreaId>, key_path: List<KeyStep>)
   | drop(AreaId)
   | when(Code, yes: List<Statement>, no: List<Statement>)
   | replay(Variable, rows: Slot, List<Key>, List<Statement>)
