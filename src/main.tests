@@ -871,3 +871,16 @@ test "a lookup through a nested list finds every match, in order" with scenarios
     }
   })
 }
+
+test "first gives the first match whose entry isn't missing" with scenarios {
+  with_tool(() => {
+    source = `
+      feed json { produtos: [{ marca: text, preco: number }] }
+      output [for p in produtos: first(for q in produtos if q.marca == p.marca: q.preco)]
+      `
+    input =
+      `{"produtos":[{"marca":"a"},{"marca":"b","preco":0},{"marca":"a","preco":7},{"preco":9},`
+        + `{"marca":"a","preco":3},{"marca":"c"},{"marca":"b","preco":4}]}`
+    expect convert_both_ways(source, input) == CommandResult { stdout: "[7,0,7,null,7,null,0]\n" }
+  })
+}

@@ -73,6 +73,22 @@ awk 'BEGIN {
 }' | timeout 20 "$PROGRAM" convert variants.map --compact > out
 cmp expected out
 
+# And a `first` that went on through all of a brand's products.
+cat > brands.map <<'END'
+feed json { produtos: [{ marca: text, preco: number }] }
+output [for p in produtos: first(for q in produtos if q.marca == p.marca: q.preco)]
+END
+awk 'BEGIN {
+  printf "{\"produtos\":["
+  for (i = 0; i < 200000; i++) {
+    printf "%s{\"marca\":\"m%d\",\"preco\":%d}", i ? "," : "", i % 10, i % 997 + 1
+    printf "%s%d", i ? "," : "[", i % 10 + 1 > "expected"
+  }
+  print "]}"
+  print "]" > "expected"
+}' | timeout 20 "$PROGRAM" convert brands.map --compact > out
+cmp expected out
+
 # One product in 1,000 has a price that can't be read, and as many have no name.
 awk 'BEGIN {
   printf "{\"produtos\":["
