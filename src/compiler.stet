@@ -17,13 +17,12 @@
 import ./holding { KeyStep }
 import ./lifetimes
 import ./mapping { Expr, Loop, Mapping, Place, Shape, Variable }
-import ./program { Area, AreaId, Code, HeldList, Key, Program, Purpose, Reason, Slot, Statement }
+import ./program {
+  Area, AreaId, Code, HeldList, Key, Program, Purpose, Reason, Sink, Slot, Statement,
+}
 import ./schema { FieldId, Point }
 import ./value { Summary }
 import ./writer { Token }
-
-// Where a shape's entries go.
-type Sink = output | total(AreaId, Summary)
 
 // The statements for a sink only run while the `guard` area, if there is one, holds true.
 data Lane { sink: Sink, guard: AreaId? = none }
@@ -294,7 +293,7 @@ fn Compiler.replay(edit self, each: Loop, site: Site, sink: Sink) -> List<Statem
   @emit(@mapping.schema.closing(source.field), lane, [
     :keep(rows, columns, @key_path(variable, keys)),
   ])
-  block + [:replay(variable, @slot(source.variable, rows, site), keys, body)]
+  block + [:replay(variable, @slot(source.variable, rows, site), keys, sink, body)]
 }
 
 // Whether an expression in the loop over `inner` can be worked out as the variable's item goes by.

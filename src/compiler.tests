@@ -92,7 +92,7 @@ test "of four fields in any order, exactly those that are overtaken are held" {
 }
 
 fn replay_bodies(statements: [Statement]) -> List<List<Statement>> {
-  statements.filter_map(it => if it is :replay(_, _, _, body) { copy body } else { none })
+  statements.filter_map(it => if it is :replay(_, _, _, _, body) { copy body } else { none })
 }
 
 // Which key narrows the rows down depends on the feed, so the index has to take all of them.

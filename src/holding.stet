@@ -45,11 +45,11 @@ pub spec fn scan(rows: [List<Cell>], path: [KeyStep], wanted: [Value]) -> [Int] 
 }
 
 // Returns the positions of the rows whose keys equal `wanted`.
-pub fn Rows.look_up(self, wanted: List<Value>) -> List<Size> {
+pub fn Rows.look_up(self, wanted: List<Value>) -> [Size] {
   // The index finds the same rows as testing each one would, in the same order.
   claim result == scan(@all, @key_path, wanted)
 
-  copy (@by_keys.get(wanted) else return [])
+  @by_keys.get(wanted) else []
 }
 
 spec fn can_be_found(row: [Cell], path: [KeyStep]) -> Bool {

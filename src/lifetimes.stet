@@ -35,7 +35,7 @@ fn areas_in(statements: [Statement]) -> List<AreaId> {
     :keep(area, columns, _) => columns + [area]
     :drop(area) => [area]
     :when(code, yes, no) => areas_in_code(code) + areas_in(yes) + areas_in(no)
-    :replay(_, rows, keys, body) =>
+    :replay(_, rows, keys, _, body) =>
       areas_in_slot(rows) + keys.flat_map(key => areas_in_code(key.wanted)) + areas_in(body)
     :judge(_, tests) => tests.flat_map(areas_in_code)
   })

@@ -173,7 +173,7 @@ fn reads(statements: [Statement], area: AreaId) -> Bool {
     :write(code) | :set(_, code) | :add(_, _, code) => code_reads(code, area)
     :keep(_, columns, _) => columns.has(area)
     :when(code, yes, no) => code_reads(code, area) or reads(yes, area) or reads(no, area)
-    :replay(_, rows, keys, body) =>
+    :replay(_, rows, keys, _, body) =>
       rows == :area(area) or reads(body, area) or keys.any(key => code_reads(key.wanted, area))
     :judge(_, tests) => tests.any(code => code_reads(code, area))
   })

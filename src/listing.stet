@@ -126,7 +126,7 @@ fn Listing.add_block(edit self, statements: [Statement], depth: Size) {
         if not no.is_empty() { @add_line(depth, "else") }
         @add_block(no, depth + 1)
       }
-      :replay(variable, rows, keys, body) => {
+      :replay(variable, rows, keys, _, body) => {
         tests =
           keys.map(key => "{@slot(:column(key.variable, key.column))} == {@operand(key.wanted)}")
         condition = if keys.is_empty() { "" } else { ", looking up {tests.join(" and ")}" }

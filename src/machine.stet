@@ -2,7 +2,7 @@
 import ./event { Event, OutOfOrder }
 import ./holding { Cell, Holding, Rows }
 import ./mapping { Mapping }
-import ./program { Code, Program, Slot, Statement }
+import ./program { Code, Program, Sink, Slot, Statement }
 import ./schema { FieldId, Point, Schema }
 import ./value { Value }
 import ./writer { Layout, Writer }
@@ -156,16 +156,15 @@ fn Machine.run<E>(edit self, statements: [Statement], current: Value, send: fn([
       :drop(area) => @holding.set(Int(area), :missing)
       :when(code, yes, no) =>
         @run(if @evaluate(code, current).is_true() { yes } else { no }, current, send)
-      :replay(variable, slot, keys, body) => {
+      :replay(variable, slot, keys, sink, body) => {
         // The area is still empty if no item was kept.
         :rows(rows) = copy @cell(slot) else continue
-        positions = if keys.is_empty() {
-          List.filled_by(rows.all.size, at => Size(at))
-        } else {
-          rows.look_up(keys.map(key => @evaluate(key.wanted, current)))
-        }
-
-        for at in positions {
+        wanted = keys.map(key => @evaluate(key.wanted, current))
+        found = rows.look_up(wanted)
+        count = if keys.is_empty() { rows.all.size } else { found.size }
+        for index in 0..count {
+          if @is_settled(sink) { break }
+          at = if keys.is_empty() { index } else { found[index] }
           @replays[Int(variable)] = Replay { rows: copy rows, at }
           @run(body, current, send)
           @writer.flush(send)
@@ -183,6 +182,12 @@ fn Machine.run<E>(edit self, statements: [Statement], current: Value, send: fn([
       }
     }
   }
+}
+
+fn Machine.is_settled(self, sink: Sink) -> Bool {
+  sink is :total(area, summary)
+    and @holding.cells[Int(area)] is :value(total)
+    and summary.is_settled(total)
 }
 
 fn Machine.evaluate(self, code: Code, current: Value) -> Value {

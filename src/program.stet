@@ -53,6 +53,11 @@ pub type Code = constant(Value) | current | held(Slot) | call(Operation, List<Co
 // the column is that of some row inside them. One index serves all of a replay's keys.
 pub data Key { variable: Variable, column: Size, wanted: Code }
 
+// Where a shape's entries go.
+pub type Sink = output | total(AreaId, Summary)
+
+// A `replay` stops once its sink is a total that no more entries could change.
+//
 // `judge` has a test for each of a check's requirements. Unless they're all true, the item is set
 // aside, and the rest of its closing handler doesn't run.
 pub type Statement =
@@ -63,5 +68,5 @@ pub type Statement =
   | keep(AreaId, columns: List<AreaId>, key_path: List<KeyStep>)
   | drop(AreaId)
   | when(Code, yes: List<Statement>, no: List<Statement>)
-  | replay(Variable, rows: Slot, List<Key>, List<Statement>)
+  | replay(Variable, rows: Slot, List<Key>, Sink, List<Statement>)
   | judge(check: Size, tests: List<Code>)

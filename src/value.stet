@@ -2,6 +2,7 @@
 import json
 import unicode
 import ./number { Number }
+import ./totals
 
 pub type Value = missing | flag(Bool) | number(Number) | text(Text)
 
@@ -182,6 +183,20 @@ pub fn Summary.add(self, edit total: Value, take entry: Value) {
         total = entry
       }
     }
+  }
+}
+
+// Whether the rest of the entries can be left out.
+pub fn Summary.is_settled(self, total: Value) -> Bool {
+  claim every entry: Value {
+    if result { totals.added(self, total, entry) == some(total) }
+  }
+
+  match self {
+    :first => total is not :missing
+    :any => total is :flag(true)
+    :all => total is :flag(false)
+    :count | :sum | :min | :max | :last | :join(_) => false
   }
 }
 
