@@ -290,9 +290,9 @@ fn Compiler.replay(edit self, each: Loop, site: Site, sink: Sink) -> List<Statem
   columns = copy @columns[variable]
   reason = @obstacle(each) else @delay(source.variable, site)
   rows = @new_area(:rows(HeldList { variable, columns, reason }), @list_of(source.variable))
-  @emit(@mapping.schema.closing(source.field), lane, [
-    :keep(rows, columns, @key_path(variable, keys)),
-  ])
+  var path = @key_path(variable, keys)
+  if sink is :total(_, :first) and not keys.is_empty() { path = @needed_columns(each) + path }
+  @emit(@mapping.schema.closing(source.field), lane, [:keep(rows, columns, path)])
   block + [:replay(variable, @slot(source.variable, rows, site), keys, sink, body)]
 }
 
@@ -419,6 +419,20 @@ fn Compiler.key_path(self, variable: Variable, keys: [Key]) -> List<KeyStep> {
   }
 
   panic("a replay's rows hold those of the lists inside it")
+}
+
+// Returns steps that leave out the rows whose entries would all be missing. `first` passes over
+// those entries, and would have to again in every lookup.
+fn Compiler.needed_columns(self, each: Loop) -> List<KeyStep> {
+  var steps = List<KeyStep>()
+  for column, area in @columns[each.variable] {
+    if @program.areas[area].purpose is :field(field)
+        and each.body.needs(Place { variable: each.variable, field }) {
+      steps.push(:present(column))
+    }
+  }
+
+  steps
 }
 
 // Any statements that have to run just before the code are added to `block`.

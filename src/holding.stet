@@ -9,7 +9,8 @@ pub type Cell = value(Value) | rows(Frozen<Rows>)
 
 // A row's keys are found by following a path of these. `key` takes the value in a column, and
 // `rows` goes on in any one of the rows that a column holds, as from a product to its variants.
-pub type KeyStep = key(column: Size) | rows(column: Size)
+// `present` takes nothing, but only goes on if the column's value isn't missing.
+pub type KeyStep = key(column: Size) | rows(column: Size) | present(column: Size)
 
 // What's been kept of a list's items, a row for each. If the rows have a key path, `by_keys` has
 // the positions of those with each combination of keys.
@@ -32,6 +33,8 @@ pub spec fn has_keys(row: [Cell], path: [KeyStep], wanted: [Value]) -> Bool {
       wanted.size > 0 and has_key(row, column, wanted[0]) and has_keys(row, path[1..], wanted[1..])
     :rows(column) => row.get(column) is some(:rows(rows))
       and any inner in rows.all { has_keys(inner, path[1..], wanted) }
+    :present(column) =>
+      row.get(column) is not some(:value(:missing)) and has_keys(row, path[1..], wanted)
   }
 }
 
@@ -102,6 +105,7 @@ fn keys_in(row: [Cell], path: [KeyStep]) -> List<List<Value>> {
       :rows(rows) = row[column] else return []
       rows.all.flat_map(inner => keys_in(inner, path[1..]))
     }
+    :present(column) => if row[column] is :value(:missing) { [] } else { keys_in(row, path[1..]) }
   }
 }
 

@@ -78,6 +78,24 @@ fn Loop.depth(self) -> Int {
   @filters.size + max(@filters.map(filter => filter.depth()).max() else 0, @body.depth())
 }
 
+// Whether each entry is sure to be missing if this field is.
+pub fn Shape.needs(self, place: Place) -> Bool {
+  match self {
+    :value(expr) => expr.needs(place)
+    :each(each) => each.body.needs(place)
+    :object(_) | :list(_) | :choice(_, _, _) => false
+  }
+}
+
+fn Expr.needs(self, place: Place) -> Bool {
+  match self {
+    :field(own) => own == place
+    :call(operation, arguments) =>
+      operation.needs_every_argument() and arguments.any(argument => argument.needs(place))
+    :constant(_) | :summary(_, _) => false
+  }
+}
+
 // Returns the list that a variable ranges over.
 pub fn Mapping.source(self, variable: Variable) -> Place {
   Place { variable: @variables[variable].parent, field: @variables[variable].list }

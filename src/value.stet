@@ -78,10 +78,17 @@ fn compare(a: Value, b: Value) -> Int? {
 // Two missing values aren't equal, or a product with no category would match a category with no id.
 fn are_equal(a: Value, b: Value) -> Bool { a is not :missing and a == b }
 
+// Whether the result is missing if any argument is.
+pub fn Operation.needs_every_argument(self) -> Bool {
+  self is :plus | :minus | :times | :divided | :round | :text | :upper | :lower | :trim | :contains
+    | :replace
+}
+
 // Never fails. The arguments have kinds that `result_kind` accepts, though any may be missing.
 pub fn Operation.apply(self, arguments: [Value]) -> Value {
   // A lookup's index relies on this.
   claim if self == :equal and arguments is [a, b] { result == :flag(a is not :missing and a == b) }
+  claim if @needs_every_argument() and arguments.has(:missing) { result is :missing }
 
   match (self, arguments) {
     (:either, [a, b]) => :flag(a.is_true() or b.is_true())
