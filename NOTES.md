@@ -1,10 +1,9 @@
 # Notes
 
 ## Open questions about the spec
-- What should `--lines` leave on standard output when a feed is refused? The ticket leaves the list's
-  brackets out, but whole lines, or no lines, look like the complete output of a smaller feed, which
-  rule 6 forbids. For now the output then ends with a `[` and no line feed, so that its last line is
-  never JSON.
+- Should half a surrogate pair in a JSON key count as "not UTF-8"? Some tools rewrite an ISO-8859-1
+  `preço` as `"pre\udce7o"`. Those bytes are UTF-8, so for now the key is passed over as undeclared,
+  like one with U+FFFD in it, and the price is missing.
 
 ## Rules that must always hold
 1. What I get from streaming is, byte for byte, what I'd get with the whole catalog in memory.
@@ -36,6 +35,8 @@
     entity, streamed or with `--whole`.
 17. Where I give `--out` or `--rejects`, the output and the report never overwrite each other or mix
     in one file or pipe.
+18. A refused feed's `--lines` end with a `[` and no line feed.
+19. A lookup gives the same bytes as going through every item would.
 
 ## Other rules
 **Feeds**
@@ -82,8 +83,8 @@
   character, and a declaration or a DOCTYPE that's loosely written or anywhere outside the root.
 - Text outside XML's root element has to be blank, and can't be written as an entity or as CDATA.
 - XML's attributes may come in any order, but are declared before the elements. Namespace prefixes
-  are matched as written. Nothing in a DOCTYPE is acted on. Of the names in it,
-  only an instruction's is held to the limit of 1,000 bytes.
+  are matched as written. Nothing in a DOCTYPE is acted on. Of the names in it, only an
+  instruction's is held to the limit of 1,000 bytes.
 
 **Checks**
 - An item is judged and reported when it closes, so one in which the feed is refused isn't reported.

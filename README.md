@@ -20,6 +20,17 @@ Two limits hold in used and unused fields alike, and a feed that goes over eithe
 - The name of an XML element, attribute or instruction may have 1,000 bytes, counted as they are in
   the feed, with any prefix. JSON keys have no limit.
 
+There are limits on how a feed is written too:
+- JSON is only read as UTF-8. A used value that isn't UTF-8 refuses the feed. So does a key that
+  isn't, if the mapping uses a field of the same object whose name isn't ASCII, such as `"preço"`.
+- XML's declared encoding is believed. If a feed says that it's ISO-8859-1 but is in UTF-8, with no
+  byte order mark, `Café` becomes `CafÃ©` and `<preço>` is missing.
+- Entities aren't expanded, apart from XML's own five and character references. Any other refuses
+  the feed if it's in a used value. After a DOCTYPE, it also does if it's directly in a record of
+  which an element is used, since it could stand for a product or a field.
+
+In a checked item, such a value, key or entity only sets the item aside.
+
 ## An example
 
 This is examples/shop.map:
@@ -106,11 +117,34 @@ is an attribute, and `#text` is the text of an element that has attributes.
 | `count`, `sum`, `min`, `max`, `first`, `last`, `any`, `all` | Summaries of a list or a loop, as in `count(produtos)` or `sum(for v in p.variantes: v.preco)` |
 | `join(p.tags, ", ")` | A summary that joins texts |
 
+A missing value is written as `null`, and a missing list is empty. NOTES.md has the finer rules.
+
+## Lookups, and what's slow
+
 To look something up, write `first(for c in categorias if c.id == p.categoria: c.nome)`. Filters
 with one of the item's own fields on one side of `==` use an index, as many as are joined by `and`
 or `if`. Any other goes through every item that those leave.
 
-A missing value is written as `null`, and a missing list is empty. NOTES.md has the finer rules.
+The index reaches into an item's own lists, so
+`first(for p in produtos for v in p.variantes if v.sku == e.sku: p.nome)` goes straight to the
+product. With filters on two lists that are side by side in a product, only the first one's narrow
+down the products. `first`, `any` and `all` stop at the item that settles them.
+
+These can still take minutes on a large feed. REVIEWS.md has the inputs for all but the last.
+- `--whole` has no index and never stops early, so it's slow on any large lookup.
+- A search with no index, such as `first(for c in categorias if contains(p.nome, c.nome): c.id)`, is
+  made for every product, even those that a filter drops. It's only quick if the match comes early.
+- Other summaries go through all their matches each time that they're used, as in
+  `p.preco / max(for q in produtos if q.marca == m.id: q.preco)`. That includes `last`.
+- `p.imagem ?? logo` and `has(logo)` copy a long top-level text for every product.
+  `if has(p.imagem) then p.imagem else logo` doesn't.
+- `any(for b in bloqueados: b == p.sku)` has no filter, and so no index. Write
+  `any(for b in bloqueados if b == p.sku: true)`.
+- `for p in produtos for l in lojas if p.destaque` tests the product once for each shop. Put the `if`
+  before the second `for`.
+- One price with thousands of decimal places slows down a whole `sum`.
+- `first` can have to go through many matches whose entry is missing, as when that's `q.a ?? q.b`
+  and they have neither. It skips those that lack a plain `q.a`, or one that's used in arithmetic.
 
 ## Setting bad items aside
 
@@ -140,6 +174,10 @@ Each item that's set aside gets a line on standard error, or else in the `--reje
 asked for. For an unreadable item, `field` and `reasons` give its first problem. The file is replaced
 even if the report is empty or the feed is refused, and it can't be an input or the `--out` file.
 
+If `--out` or `--rejects` is given, the output and the report can't go to the same file or pipe. So
+`--rejects f > f` and `--out f 2> f` are wrong command lines: the feed isn't read, and no file is
+replaced. A mapping with no check only has a report if `--rejects` is given.
+
 So that a bad feed can't wipe a catalog, it's refused if a checked list keeps no item, even because
 it's empty or missing, or if more than the `allow`ed share of its items is set aside.
 
@@ -158,8 +196,12 @@ a condition, or *rows*: the fields that are kept from each item of a list.
 - A running total gives the same `count`, `sum`, `min`, `max`, `first`, `last`, `any`, `all` or
   `join` as `--whole` works out from the same entries. Both add and compare with the same functions.
   That the right entries are added, and the total is read at the right time, is only tested.
-- A lookup's index finds exactly the held rows whose keys are `==` to the wanted values, in their
-  order. Which rows are kept, and which keys are looked up, is only tested.
+- A lookup's index finds exactly the held rows whose keys are `==` to the wanted values, and which
+  have the fields that it's told to require, each once and in their order. A key may be in a row
+  inside them. Which rows are kept, which keys are looked up and which fields are required is only
+  tested.
+- Once a `first`, `any` or `all` counts as settled, no other entry could change it. That a loop stops
+  only then is only tested.
 - The compiler never plans to read a field before its place in the feed, or from another field's
   area. That the handlers follow this plan, and find the right item's value there, is only tested.
 
@@ -213,6 +255,7 @@ XML's attributes and `#text`, comma numbers, nulls, and a list as the root:
 - Streaming gives the same bytes as `--whole`, and XML the same as JSON. The two modes share the
   parser, the readers, the operators and the writer. Those have tests of their own, and a copy of a
   whole feed is compared with the data that it was made from.
+- Lookups through nested lists, with keys at each level, give the same bytes in both modes.
 - In both modes, each of the `--lines` is JSON, and joined they're the `--compact` output. With
   checks, the report is the same too.
 - A product comes out the same as if it were the only one in the feed.
@@ -232,7 +275,12 @@ stray characters at each place. Damage that leaves a feed well formed can't be n
 
 Refusing XML text where a record's elements are used, half a surrogate pair, and a feed that's over
 a limit are only tested too: on each pair of kinds of content in a record, on each run of three
-escapes, and on both sides of each limit.
+escapes, and on both sides of each limit. So is refusing a JSON key that isn't UTF-8, or an entity,
+which is tried on each pair of kinds of content, in each kind of record.
+
+Keeping the output and the report apart is only tested, by test/destinations.sh, which sends them to
+each pair of places by each route. test/lookups.sh times some twenty ways of writing a lookup, on
+80,000 products.
 
 **Measured** by test/memory.sh, which needs GNU time: the built program's peak memory stays within
 4 MB of a tiny feed's, with 40 MB of blanks, comments or unused fields, and with 40 MB of products
