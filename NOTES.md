@@ -1,66 +1,54 @@
 # Notes
 
-## Open questions about the spec
-- Should half a surrogate pair in a JSON key count as "not UTF-8"? Some tools rewrite an ISO-8859-1
-  `preço` as `"pre\udce7o"`. Those bytes are UTF-8, so for now the key is passed over as undeclared,
-  like one with U+FFFD in it, and the price is missing.
-
 ## Rules that must always hold
-1. What I get from streaming is, byte for byte, what I'd get with the whole catalog in memory.
+1. What I get from streaming is, byte for byte, what I'd get with the whole catalog in memory, going
+   through every item for each lookup.
 2. A value from one product never shows up in the next, even when fields are missing.
 3. A field that my mapping never uses is never held.
-4. A field is held only if something it waits for comes later, and only until its last use.
-5. If the compiler gave me no warning, memory doesn't grow with the number of items in the feed.
-6. A feed that's damaged or out of order is refused, and never leaves output that looks complete.
-   Fields that are out of order within a checked item only set that item aside. An XML item that's
-   out of place among the fields around its list refuses a streamed feed, even if it would have been
-   set aside. `--whole` takes it, and judges it like any other.
+4. A field is held only if something it waits for comes later, and only until its last use, whether
+   that's in the output or in a check.
+5. If the compiler gave me no warning, memory doesn't grow with the number of items in the feed. With
+   a warning or without, it doesn't grow with the items set aside, `--lines` needs no more than
+   `--compact`, and whatever a seller puts in the parts that I don't use adds a few megabytes at most.
+6. A feed that's damaged or out of order is refused, and never leaves output that looks complete: its
+   `--lines` end with a `[` and no line feed. Fields that are out of order within a checked item only
+   set that item aside. An XML item that's out of place among the fields around its list refuses a
+   streamed feed, even if it would have been set aside. `--whole` takes it, and judges it like any
+   other.
 7. Prices are exact: nothing is rounded unless I round or divide.
-8. A used value that isn't of the shape that I declared, or isn't valid text, refuses the feed, or
-   sets aside the checked item that it's in. It never quietly becomes missing or something else,
-   apart from what's listed below.
-9. Whatever a seller puts in the parts of a feed that I don't use, memory stays within a few
-   megabytes of what it is without them.
-10. The output is, byte for byte, what I'd get from the feed without the items set aside. Nothing of
-    them reaches an entry, a summary, a lookup or the next item.
-11. Every item of a checked list is either kept or reported once, and `--whole` gives the same report.
-12. Memory doesn't grow with the number of items set aside, and a field that only a check uses is held
-    no longer than the check needs it.
-13. A bad feed never wipes a catalog: it's refused if a checked list keeps no item, or has more than
+8. A used field or a product never quietly becomes missing or something else, streamed or with
+   `--whole`, apart from what's listed below and in README.md's limits. If it isn't of the shape that I
+   declared, isn't valid text, or may be behind an entity or a JSON key that isn't UTF-8, that refuses
+   the feed, or sets aside the checked item that it's in.
+9. The output is, byte for byte, what I'd get from the feed without the items set aside. Nothing of
+   them reaches an entry, a summary, a lookup or the next item.
+10. Every item of a checked list is either kept or reported once, and `--whole` gives the same report.
+11. A bad feed never wipes a catalog: it's refused if a checked list keeps no item, or has more than
     its allowed share set aside.
-14. A converted feed's `--lines`, joined by commas and put in brackets, are byte for byte the line
+12. A converted feed's `--lines`, joined by commas and put in brackets, are byte for byte the line
     that `--compact` gives.
-15. `--lines` needs no more memory than `--compact`, however many entries there are.
-16. A used field or a product never quietly vanishes behind a JSON key that isn't UTF-8, or behind an
-    entity, streamed or with `--whole`.
-17. Where I give `--out` or `--rejects`, the output and the report never overwrite each other or mix
+13. Where I give `--out` or `--rejects`, the output and the report never overwrite each other or mix
     in one file or pipe.
-18. A refused feed's `--lines` end with a `[` and no line feed.
-19. A lookup gives the same bytes as going through every item would.
 
 ## Other rules
 **Feeds**
-- Feeds are JSON or XML, and the output is JSON.
 - Within a checked item, whatever is refused below only because a field is used sets the item aside
   instead. That includes a lone `&` in XML, and a number with too many digits.
-- A feed that breaks its declared order is refused, since going on would mean either a wrong answer
-  or holding everything. `--whole` takes fields in any order, except within a checked item.
 - A field that's undeclared or unused is passed over. Its syntax is checked, but not its type, its
   order, its encoding or its entities. An XML name's encoding is always checked. A JSON key's is
-  checked only in an object of which a field is used whose name isn't ASCII, and only if the key has
-  fewer than six times as many bytes as the longest declared name.
+  never checked if the key has at least six times as many bytes as the longest declared name.
 - A used field that comes twice in one record, or isn't of its declared type, refuses the feed.
 - Even with no warning, a used value is in memory whole while it's read.
-- When a feed is refused, what was already printed stays printed, without the closing bracket. With
-  `--lines` a `[` follows it, even if nothing was printed, and so it does after a failed read of the
-  feed or a failed write of the report. A run that's killed, or that fails before it opens the feed,
-  can't be told from a complete one by its lines alone. An `--out` that's a pipe gets the `[` too,
-  with up to 64 KB of blanks after it.
+- When a feed is refused, what was already printed stays printed, without the closing bracket.
+- The `[` that ends a refused feed's `--lines` comes even if nothing was printed, and also after a
+  failed read of the feed or a failed write of the report. An `--out` that's a pipe gets it too, with
+  up to 64 KB of blanks after it. A run that's killed, or that fails before it opens the feed, can't
+  be told from a complete one by its lines alone.
 - A run with `--out` that's killed leaves the old file, and a hidden partial one beside it.
 - A position in a feed is where the problem was noticed, and its column counts bytes.
 - JSON's `null` is missing, and so is a number or a flag that's empty or blank. An empty text isn't.
 - A used JSON value with an escape from `\ud800` to `\udfff` that isn't part of a high-then-low pair
-  refuses the feed. Keys aren't checked for that.
+  refuses the feed.
 - Any scalar may be quoted or not. A flag is `true`, `false`, `1` or `0`.
 - A `comma_number` such as "19.90" is refused, since its dot can't be separating thousands. An
   unquoted JSON number always has a decimal point.
@@ -73,9 +61,9 @@
   only spaces, tabs and line breaks are blank, in CDATA or out of it, and an entity or a character
   reference is text. Text beside a child element, declared or not, is passed over unchecked but for
   the entities below, and so is all the text of a record of which only attributes are used.
-- After a DOCTYPE, an entity that's directly in a record of which an element is used refuses the
-  feed whatever the DOCTYPE says of it, even if it's undefined or only stands for text. An `&` that
-  isn't followed by a name and a `;` is passed over there.
+- Where an entity directly in a record refuses the feed, it does so whatever the DOCTYPE says of it,
+  even if it's undefined or only stands for text. An `&` that isn't followed by a name and a `;` is
+  passed over there.
 - XML has to be well formed, even in unused fields, so a raw control character, `--` in a comment,
   `]]>` in text or `<` in an attribute refuses the feed. That's so even where it's harmless, since
   it can't be told from damage that hides products. What's let through is an unused attribute that
@@ -88,8 +76,7 @@
 
 **Checks**
 - An item is judged and reported when it closes, so one in which the feed is refused isn't reported.
-  Nothing is written for an item until then. What's held for it is let go at its first unreadable
-  field, but not when a condition fails.
+  What's held for it is let go at its first unreadable field, but not when a condition fails.
 - Whether a list has kept enough is decided at the end of the feed, so the report is complete even
   if the feed is refused for that. The message names the first such list, in the checks' order.
 - An `id` may be inside one of the item's records, and in a list of scalars it may be the item itself.

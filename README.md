@@ -9,7 +9,8 @@ areas for the fields that come too early. Feeds are JSON or XML, and the output 
     tmp/feedmap convert examples/shop.map examples/shop.json     # convert in one pass
     tmp/feedmap convert examples/catalog.map --compact < examples/catalog.xml
 
-`convert --whole` loads the feed first and evaluates the mapping directly, for comparison.
+`convert --whole` loads the feed first and evaluates the mapping directly, for comparison. It takes
+fields in any order, except within a checked item, where streaming refuses a feed that's out of order.
 `--out FILE` saves the output only if all of it converts. The exit code is 1 for a mistake in the
 mapping or the feed, 2 for a wrong command line or a file that can't be read or written, and 3 if
 the output is complete but a check set some items aside.
@@ -23,6 +24,7 @@ Two limits hold in used and unused fields alike, and a feed that goes over eithe
 There are limits on how a feed is written too:
 - JSON is only read as UTF-8. A used value that isn't UTF-8 refuses the feed. So does a key that
   isn't, if the mapping uses a field of the same object whose name isn't ASCII, such as `"preço"`.
+  A key that's written as `"pre\udce7o"`, with half a surrogate pair, is passed over as undeclared.
 - XML's declared encoding is believed. If a feed says that it's ISO-8859-1 but is in UTF-8, with no
   byte order mark, `Café` becomes `CafÃ©` and `<preço>` is missing.
 - Entities aren't expanded, apart from XML's own five and character references. Any other refuses
