@@ -86,6 +86,107 @@ test "compile prints the handlers, and warns on standard error" with scenarios {
   })
 }
 
+test "compile lists what's skipped, what's held and each handler" with scenarios {
+  with_tool(() => {
+    write_file(
+      "m.map",
+      `feed json { produtos: [{ descricao: text, tags: [text], marca: text }] }`
+        + "\noutput [for p in produtos for t in p.tags: p.marca + t]\n",
+    )
+
+    handlers = """
+      skipped fields
+        produtos[].descricao
+
+      holding areas
+        $item  produtos[].tags[], until close produtos[].tags[]
+        $tags  a row ($item) for each produtos[].tags[], until value produtos[].marca
+
+      on open feed
+        write [
+
+      on value produtos[].tags[]
+        hold $item = value
+
+      on close produtos[].tags[]
+        keep ($item) in $tags
+        drop $item
+
+      on value produtos[].marca
+        for t in $tags
+          write value + t.$item
+        drop $tags
+
+      on close feed
+        write ]
+      """
+    expect run_command("compile m.map") == CommandResult {
+      stdout: handlers + "\n",
+      stderr: "m.map:2: warning: memory grows with each produtos[].tags[] in one produtos[]: "
+        + "it holds produtos[].tags[], because produtos[].marca comes later in the feed\n",
+    }
+  })
+}
+
+test "compile prints no handlers for a mapping with a mistake" with scenarios {
+  with_tool(() => {
+    write_file(
+      "m.map",
+      "feed json \{ produtos: [\{ sku: text }] }\noutput [for p in produtos: p.preco]\n",
+    )
+    expect run_command("compile m.map") == CommandResult {
+      exit_code: 1,
+      stderr: "feedmap: m.map:2:30: produtos[] has no field `preco`\n",
+    }
+  })
+}
+
+test "the output is indented by default, with quotients rounded to 12 places" with scenarios {
+  with_tool(() => {
+    source = `
+      feed json { preco: comma_number, parcelas: number, tags: [text] }
+      output {
+        each: preco / parcelas
+        rounded: [round(preco / 8, 2), round(0 - preco / 8, 2), preco / 0]
+        tags: upper(join(tags, "/"))
+        none: []
+      }
+      `
+    write_file("m.map", source)
+    input = `{"preco":"1.001,00","parcelas":3,"tags":["ação",null,"verão"]}`
+    output = `
+      {
+        "each": 333.666666666667,
+        "rounded": [
+          125.13,
+          -125.13,
+          null
+        ],
+        "tags": "AÇÃO/VERÃO",
+        "none": []
+      }
+      `
+    expect run_command("convert m.map", input: input) == CommandResult { stdout: output + "\n" }
+  })
+}
+
+test "a copy of a missing record is an object of nulls" with scenarios {
+  with_tool(() => {
+    source = `
+      feed json { produtos: [{ sku: text, medidas: { peso: number, cores: [text] } }] }
+      output produtos
+      `
+    input = `{"produtos":[{"medidas":{"cores":["azul"],"peso":1.50},"sku":"A"},{"sku":"B"},null]}`
+    write_file("m.map", source)
+    expect run_command("convert m.map --compact --whole", input: input) == CommandResult {
+      stdout: `[{"sku":"A","medidas":{"peso":1.5,"cores":["azul"]}},`
+        + `{"sku":"B","medidas":{"peso":null,"cores":[]}},`
+        + `{"sku":null,"medidas":{"peso":null,"cores":[]}}]`
+        + "\n",
+    }
+  })
+}
+
 const catalog = `
   feed xml "catalogo" {
     produto: [{ sku: text, preco: { valor: number }, foto: { @url: text, legenda: text } }]
@@ -247,6 +348,26 @@ test "an item that fails a condition is reported, and the rest are converted" wi
     expect convert_both_ways(checked_shop, input, "--out out.json")
       == CommandResult { exit_code: 3, stderr: report }
     expect read_file("out.json") == output
+  })
+}
+
+test "an empty XML element, even with xsi:nil, is an empty text that passes has" with scenarios {
+  with_tool(() => {
+    source = `
+      feed xml "c" { p: [{ @sku: text, nome: text }] }
+      check x in p {
+        id x.@sku
+        require has(x.nome) else "no name"
+      }
+      output [for x in p: [x.@sku, x.nome]]
+      `
+    input = `<c xmlns:xsi="http://www.w3.org/2001/XMLSchema-instance"><p sku="A"><nome/></p>`
+      + `<p sku="B"><nome xsi:nil="true"/></p><p sku="C"/></c>`
+    expect convert_both_ways(source, input) == CommandResult {
+      exit_code: 3,
+      stdout: `[["A",""],["B",""]]` + "\n",
+      stderr: lines([`{"list":"p","item":3,"id":"C","field":null,"reasons":["no name"]}`]),
+    }
   })
 }
 
@@ -758,6 +879,15 @@ test "the lines of a refused feed end with one that isn't JSON, and aren't saved
   })
 }
 
+test "a feed that ends after a comma keeps its lines so far, and then has a [" with scenarios {
+  with_tool(() => {
+    source = `feed json { produtos: [{ sku: text }] } output [for p in produtos: p.sku]`
+    refused = convert_both_ways(source, `{"produtos":[{"sku":"A"},{"sku":"B"},`, "--lines")
+    expect (refused.exit_code, refused.stdout) == (1, lines([`"A"`, `"B"`]) + "[")
+    expect refused.stderr.ends_with("but the feed ends\n")
+  })
+}
+
 test "wherever a feed is cut, its lines are right but for the last, which isn't JSON"
     with scenarios {
   with_tool(() => {
@@ -815,6 +945,20 @@ test "a key in UTF-8 is matched, escaped or not, or else passed over" with scena
   })
 }
 
+test "a key with half a surrogate pair is passed over, and U+2028 and U+0085 are written raw"
+    with scenarios {
+  with_tool(() => {
+    source = `
+      feed json { produtos: [{ nome: text, "preço": number }] }
+      output [for p in produtos: [p.nome, p."preço"]]
+      `
+    input =
+      `{"produtos":[{"nome":"a\u2028b\u0085c","pre\udce7o":19.9},{"nome":"d","pre\u00e7o":5}]}`
+    expect convert_both_ways(source, input, "--lines")
+      == CommandResult { stdout: lines(["[\"a\u{2028}b\u{85}c\",null]", `["d",5]`]) }
+  })
+}
+
 test "a product behind an entity doesn't vanish" with scenarios {
   with_tool(() => {
     expect refusal(
@@ -869,6 +1013,26 @@ test "a lookup through a nested list finds every match, in order" with scenarios
         `["Rede","Rede",1]`,
       ]),
     }
+  })
+}
+
+test "a lookup may have keys at two levels, with the inner one written first" with scenarios {
+  with_tool(() => {
+    source = `
+      feed json {
+        produtos: [{ marca: text, variantes: [{ sku: text, preco: number }], frete: number }]
+        estoque: [{ sku: text, marca: text }]
+      }
+      output [for e in estoque:
+        first(for p in produtos for v in p.variantes if v.sku == e.sku and p.marca == e.marca: v.preco + p.frete)]
+      `
+    input = `{"produtos":[{"marca":"Sol","variantes":[{"sku":"a","preco":1}]},`
+      + `{"marca":"Lua","variantes":[{"sku":"a","preco":2},{"sku":"Sol","preco":3}],"frete":10},`
+      + `{"marca":"Sol","variantes":[{"sku":"a"},{"sku":"a","preco":4},{"sku":"a","preco":5}],"frete":20}],`
+      + `"estoque":[{"sku":"a","marca":"Sol"},{"sku":"a","marca":"Lua"},{"sku":"Lua","marca":"Sol"},`
+      + `{"sku":"Sol","marca":"Lua"},{"sku":"a"}]}`
+    expect convert_both_ways(source, input, "--lines")
+      == CommandResult { stdout: lines(["24", "12", "null", "13", "null"]) }
   })
 }
 
