@@ -9,11 +9,14 @@
 // comes before the list. Its body is then spread over the item's handlers in the same way. Any
 // other loop is *replayed*: each item leaves a row of the fields that the body uses, and one later
 // handler runs over the rows. A summary is a loop that adds to a total in place of the output, and
-// so has a cursor of its own.
+// so has a cursor of its own. A replay with a filter such as `c.id == p.category` is a *lookup*,
+// which only runs over the rows that an index finds. The part `lookups` works those out.
 //
 // An item of a checked list is judged at the start of its closing handler, and no loop over the
 // list runs its body before then. Until it's judged, an item only changes its own areas, so
 // emptying those is all that it takes to set it aside.
+part lookups
+
 import ./holding { KeyStep }
 import ./lifetimes
 import ./mapping { Expr, Loop, Mapping, Place, Shape, Variable }
@@ -265,40 +268,45 @@ fn Compiler.filtered(
   block + [:when(code, @filtered(filters[1..], body, site, sink), [])]
 }
 
-// Has each item leave a row, and returns statements that run the loop over those rows. A filter
-// that can be tested as the item goes by is, so rejected items and the filter's fields aren't kept.
+// Returns statements that run the loop over held rows. Each filter is tested as its item goes by,
+// or else is left to the index, or else is tested on each row.
 fn Compiler.replay(edit self, each: Loop, site: Site, sink: Sink) -> List<Statement> {
   proved require can_write(@mapping, :each(each), site.point)
 
   variable = each.variable
-  source = @mapping.source(variable)
-  var early = List<Expr>(), late = List<Expr>()
-  for filter in each.filters {
-    invariant every sorted in early + late { can_read(@mapping, sorted, site.point) }
+  late = each.filters.filter(
+    filter => not @is_early(filter, variable) and @as_key_filter(filter, [variable]) is none
+  )
 
-    if @is_early(filter, variable, variable) { early.push(filter) } else { late.push(filter) }
-  }
-
-  var block = List<Statement>()
-  var keys = @take_keys(variable, edit late, site, edit block)
-  @add_inner_keys(variable, each.body, edit keys, site, edit block)
-  keys.sort_by(key => key.variable)
+  var block = List<Statement>(), keys = List<Key>()
+  @add_keys(each, [], edit keys, site, edit block)
   body = @filtered(late, each.body, Site { ..site, replays: site.replays + [variable] }, sink)
+  lookup = @lookup(each, keys, sink)
+  rows = @hold_rows(each, lookup.path(), site)
+  block + [:replay(variable, rows, lookup.keys(), sink, body)]
+}
+
+// Has each item leave a row of the columns that its replay reads, and returns where the rows are.
+// An item that fails an early filter leaves none, and that filter's fields aren't kept.
+fn Compiler.hold_rows(edit self, each: Loop, key_path: [KeyStep], site: Site) -> Slot {
+  proved require is_in_mapping(@mapping, :each(each))
+
+  variable = each.variable
+  source = @mapping.source(variable)
+  early = each.filters.filter(filter => @is_early(filter, variable))
 
   // `keep` uses no sink, so any will do.
-  lane = Lane { sink, guard: @decide_all(early, source.field) }
+  lane = Lane { sink: :output, guard: @decide_all(early, source.field) }
   columns = copy @columns[variable]
   reason = @obstacle(each) else @delay(source.variable, site)
   rows = @new_area(:rows(HeldList { variable, columns, reason }), @list_of(source.variable))
-  var path = @key_path(variable, keys)
-  if sink is :total(_, :first) and not keys.is_empty() { path = @needed_columns(each) + path }
-  @emit(@mapping.schema.closing(source.field), lane, [:keep(rows, columns, path)])
-  block + [:replay(variable, @slot(source.variable, rows, site), keys, sink, body)]
+  @emit(@mapping.schema.closing(source.field), lane, [:keep(rows, columns, key_path)])
+  @slot(source.variable, rows, site)
 }
 
-// Whether an expression in the loop over `inner` can be worked out as the variable's item goes by.
-fn Compiler.is_early(self, expr: Expr, variable: Variable, inner: Variable) -> Bool {
-  @is_known_in(variable, outside(@mapping.places_in(expr), Variable(Int(inner) + 1)))
+// Whether a filter can be tested as the variable's item goes by.
+fn Compiler.is_early(self, filter: Expr, variable: Variable) -> Bool {
+  @is_known_in(variable, @outer_places(filter))
 }
 
 // Says why a list in the parent's item is replayed at this site, though nothing in its body is
@@ -311,128 +319,6 @@ fn Compiler.delay(self, parent: Variable, site: Site) -> Reason {
   }
 
   :wanted_at(site.point)
-}
-
-// Removes each filter such as `c.id == p.category`, and returns keys that do their job. Without
-// those, each product would go through every category.
-fn Compiler.take_keys(
-  edit self,
-  variable: Variable,
-  edit filters: List<Expr>,
-  site: Site,
-  edit block: List<Statement>,
-) -> List<Key> {
-  proved require every filter in filters { can_read(@mapping, filter, site.point) }
-  claim every filter in filters { can_read(@mapping, filter, site.point) }
-
-  var keys = List<Key>(), others = List<Expr>()
-  for filter in filters {
-    if @key_in(filter, variable, variable) is some((own, other)) {
-      keys.push(@key(own, other, site, edit block))
-    } else {
-      others.push(filter)
-    }
-  }
-
-  filters = others
-  keys
-}
-
-// Adds keys for the filters that come after later `for`s, as in `for p in products for v in
-// p.variants if v.sku == e.sku`. They find the products, and the filters then find the variants.
-fn Compiler.add_inner_keys(
-  edit self,
-  outer: Variable,
-  body: Shape,
-  edit keys: List<Key>,
-  site: Site,
-  edit block: List<Statement>,
-) {
-  proved require can_write(@mapping, body, site.point)
-
-  :each(each) = body else return
-  for filter in each.filters {
-    (own, other) = @key_in(filter, outer, each.variable) else continue
-
-    // Keys in two lists side by side would need an entry in the index for each pair of items.
-    is_on_path = keys.all(
-      key => @encloses(key.variable, own.variable) or @encloses(own.variable, key.variable)
-    )
-    if is_on_path and not @is_early(filter, own.variable, each.variable) {
-      keys.push(@key(own, other, site, edit block))
-    }
-  }
-
-  @add_inner_keys(outer, each.body, edit keys, site, edit block)
-}
-
-// Takes a filter of the loop over `inner`, which is `outer` or comes after it. Returns the sides of
-// an `==` between a field within `outer`'s item and what's the same throughout those loops.
-fn Compiler.key_in(self, filter: Expr, outer: Variable, inner: Variable) -> (Place, Expr)? {
-  :call(:equal, [left, right]) = filter else return none
-  @key_of(left, right, outer, inner) else @key_of(right, left, outer, inner)
-}
-
-fn Compiler.key_of(
-  self,
-  own: Expr,
-  other: Expr,
-  outer: Variable,
-  inner: Variable,
-) -> (Place, Expr)? {
-  :field(key) = own else return none
-  if not @encloses(outer, key.variable)
-      or @mapping.places_in(other).any(place => outer <= place.variable <= inner) {
-    return none
-  }
-
-  (key, other)
-}
-
-fn Compiler.key(
-  edit self,
-  own: Place,
-  wanted: Expr,
-  site: Site,
-  edit block: List<Statement>,
-) -> Key {
-  proved require @mapping.mentions(Int(own.field)) and can_read(@mapping, wanted, site.point)
-
-  Key {
-    variable: own.variable,
-    column: @column(own.variable, @hold(own.field)),
-    wanted: @code(wanted, site, edit block),
-  }
-}
-
-// Returns the way from one of the variable's rows to each key in turn. The outermost come first.
-fn Compiler.key_path(self, variable: Variable, keys: [Key]) -> List<KeyStep> {
-  key = keys.first() else return []
-  if key.variable == variable {
-    return [KeyStep.key(key.column)] + @key_path(variable, keys[1..])
-  }
-
-  for column, area in @columns[variable] {
-    if @program.areas[area].purpose is :rows(held) and @encloses(held.variable, key.variable) {
-      return [KeyStep.rows(column)] + @key_path(held.variable, keys)
-    }
-  }
-
-  panic("a replay's rows hold those of the lists inside it")
-}
-
-// Returns steps that leave out the rows whose entries would all be missing. `first` passes over
-// those entries, and would have to again in every lookup.
-fn Compiler.needed_columns(self, each: Loop) -> List<KeyStep> {
-  var steps = List<KeyStep>()
-  for column, area in @columns[each.variable] {
-    if @program.areas[area].purpose is :field(field)
-        and each.body.needs(Place { variable: each.variable, field }) {
-      steps.push(:present(column))
-    }
-  }
-
-  steps
 }
 
 // Any statements that have to run just before the code are added to `block`.
@@ -488,7 +374,7 @@ fn Compiler.total(
 ) -> Slot {
   proved require can_write(@mapping, :each(each), site.point)
 
-  places = outside(@mapping.places_in_shape(:each(each)), each.variable)
+  places = @outer_places(:summary(summary, each))
   owner = places.first_where(place => @is_known_in(place.variable, places))?.variable
 
   // One that a key wants is asked for again by that key's filter.
@@ -544,6 +430,16 @@ fn Compiler.is_known_in(self, variable: Variable, places: [Place]) -> Bool {
 // Whether `inner`'s item is `outer`'s, or is inside it.
 fn Compiler.encloses(self, outer: Variable, inner: Variable) -> Bool {
   outer == inner or (inner != mapping.feed and @encloses(outer, @mapping.variables[inner].parent))
+}
+
+// Returns the places that an expression uses, other than in the items of its own summaries.
+fn Compiler.outer_places(self, expr: Expr) -> List<Place> {
+  match expr {
+    :constant(_) => []
+    :field(place) => [place]
+    :call(_, arguments) => arguments.flat_map(argument => @outer_places(argument))
+    :summary(_, each) => outside(@mapping.places_in(expr), each.variable)
+  }
 }
 
 // Leaves out the places of `first` and of the variables inside it. Variables are numbered in the
