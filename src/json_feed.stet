@@ -89,8 +89,7 @@ fn read_key<E>(
   // and may have been cut inside a character.
   key = input.kept
   if selection.uses_non_ascii_name_in(record) and key.size < limit and key.utf8() is none {
-    path = selection.schema.fields[record].path
-    emit(selection.misfit(record, "{path} has a key that isn't UTF-8", input))
+    emit(selection.misfit(record, "has a key that isn't UTF-8", input))
     return none
   }
 
@@ -114,16 +113,14 @@ fn read_scalar(edit input: Input, selection: Selection, field: FieldId, scalar: 
   pass_scalar(edit input)
   input.stop_keeping()
 
-  written = input.kept.utf8()
-    else return selection.misfit(field, "{selection.schema.fields[field].path} isn't UTF-8", input)
+  written = input.kept.utf8() else return selection.misfit(field, "isn't UTF-8", input)
   if first == '"' {
     text = json.unquote(written) else panic("pass_string has checked it")
 
     // Half a pair is unquoted as U+FFFD, and looking for that first is quicker.
     has_escapes = text.size < written.size - 2
     if has_escapes and text.contains("\u{FFFD}") and json.has_lone_surrogate(written) {
-      path = selection.schema.fields[field].path
-      return selection.misfit(field, "{path} has half a surrogate pair", input)
+      return selection.misfit(field, "has half a surrogate pair", input)
     }
 
     return selection.read(field, scalar, text, input)
@@ -134,8 +131,7 @@ fn read_scalar(edit input: Input, selection: Selection, field: FieldId, scalar: 
 }
 
 fn pass_wrong_form(edit input: Input, selection: Selection, field: FieldId, form: Str) -> Event {
-  message = input.expectation("{form} for {selection.schema.fields[field].path}")
-  misfit = selection.misfit(field, message, input)
+  misfit = selection.wrong_form(field, form, edit input)
   pass_value(edit input)
   misfit
 }

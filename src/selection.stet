@@ -88,9 +88,20 @@ pub fn Selection.begin_record(edit self, record: FieldId) {
 
 // Refuses the feed, unless the field is in a checked item. There the reader has to emit the result
 // and go on, since the item's id may be still to come.
-pub fn Selection.misfit(self, field: FieldId, message: Str, input: Input) -> Event {
+pub fn Selection.misfit_with_message(self, field: FieldId, message: Str, input: Input) -> Event {
   if not @is_checked[field] { fail input.error(message) }
   :misfit(field, message)
+}
+
+// The message is the field's path and then the complaint, as in "products[].sku comes twice".
+pub fn Selection.misfit(self, field: FieldId, complaint: Str, input: Input) -> Event {
+  @misfit_with_message(field, "{@schema.fields[field].path} {complaint}", input)
+}
+
+// For a field whose value doesn't start as `form` would, as in "expected a list for products".
+pub fn Selection.wrong_form(self, field: FieldId, form: Str, edit input: Input) -> Event {
+  message = input.expectation("{form} for {@schema.fields[field].path}")
+  @misfit_with_message(field, message, input)
 }
 
 // A member that has already come in this record is a misfit, since either one could be the right
@@ -102,7 +113,7 @@ pub fn Selection.arrive<E>(
   emit: fn(Event) fails E,
 ) -> Bool {
   if @has_arrived[member] {
-    emit(@misfit(member, "{@schema.fields[member].path} comes twice", input))
+    emit(@misfit(member, "comes twice", input))
     return @schema.fields[member].form is :record(_)
   }
 
@@ -125,7 +136,7 @@ pub fn Selection.read(
 
   if scalar == :text { return :value(field, :text(text)) }
   if parse_scalar(scalar, text.trim()) is some(value) { return :value(field, value) }
-  @misfit(field, "{@schema.fields[field].path} should be {scalar.expected}", input)
+  @misfit(field, "should be {scalar.expected}", input)
 }
 
 fn parse_scalar(scalar: Scalar, text: Str) -> Value? {

@@ -75,14 +75,7 @@ fn read_record<E>(
 
     // It may stand for elements that are used.
     if xml.has_passed_entity and selection.uses_element_of(record) {
-      path = selection.schema.fields[record].path
-      emit(
-        selection.misfit(
-          record,
-          "{path} has an entity in it, and entities aren't expanded",
-          xml.input,
-        )
-      )
+      emit(selection.misfit(record, "has an entity in it, and entities aren't expanded", xml.input))
     }
 
     child = next else break
@@ -97,10 +90,7 @@ fn read_record<E>(
   }
 
   if not has_child and xml.has_passed_text and selection.uses_element_of(record) {
-    path = selection.schema.fields[record].path
-    emit(
-      selection.misfit(record, "{path} should have elements, but <{name}> has only text", xml.input)
-    )
+    emit(selection.misfit(record, "should have elements, but <{name}> has only text", xml.input))
   }
 }
 
@@ -137,7 +127,7 @@ fn read_attribute(edit xml: Xml, selection: Selection, field: FieldId) -> Event 
   proved require selection.is_used(field)
 
   text = xml.attribute_value() catch BadText(bad) {
-    misfit = selection.misfit(field, bad.message, xml.input)
+    misfit = selection.misfit_with_message(field, bad.message, xml.input)
     xml.pass_rest_of_value()
     return misfit
   }
@@ -157,15 +147,13 @@ fn read_text(
 
   var text: Text? = ""
   inner = (if is_empty { none } else { child_name(edit xml, name, edit text) }) catch BadText(bad) {
-    misfit = selection.misfit(field, bad.message, xml.input)
+    misfit = selection.misfit_with_message(field, bad.message, xml.input)
     pass_content(edit xml, name)
     return misfit
   }
 
   if inner is some(child) {
-    path = selection.schema.fields[field].path
-    misfit =
-      selection.misfit(field, "{path} should be plain text, but has <{child}> in it", xml.input)
+    misfit = selection.misfit(field, "should be plain text, but has <{child}> in it", xml.input)
     pass_element(edit xml, child)
     pass_content(edit xml, name)
     return misfit
