@@ -12,6 +12,7 @@ pub type Selection {
   used: SideTable<FieldId, Bool>,
   members: SideTable<FieldId, Map<List<u8>, FieldId>>,
   uses_non_ascii_name: SideTable<FieldId, Bool>,  // among a record's own members
+  uses_element: SideTable<FieldId, Bool>,         // likewise, in XML
   is_checked: SideTable<FieldId, Bool>,           // whether it's in an item of a checked list
   has_arrived: SideTable<FieldId, Bool>,          // in the record that's being read
   pub readonly mapping: ProofOnly<Mapping>,
@@ -34,12 +35,18 @@ pub fn Selection.new(mapping: Mapping) -> Selection {
     named => named.any((name, member) => used[member] and not name.is_ascii()),
   )
 
+  uses_element = SideTable<FieldId, Bool>.filled_by(
+    members.items,
+    named => named.any((name, member) => used[member] and is_element_name(name)),
+  )
+
   Selection {
     schema: mapping.schema,
     longest_name: fields.map(field => field.name.size).max() else panic("a schema has a root"),
     used,
     members,
     uses_non_ascii_name,
+    uses_element,
     is_checked: SideTable<FieldId, Bool>.filled_by(
       fields,
       field => is_in_check(mapping, field.scope),
@@ -48,6 +55,8 @@ pub fn Selection.new(mapping: Mapping) -> Selection {
     mapping: proof_only(mapping),
   }
 }
+
+fn is_element_name(name: [u8]) -> Bool { not name.starts_with("@") and name != "#text".bytes }
 
 fn is_in_check(mapping: Mapping, scope: FieldId) -> Bool {
   scope != schema.document
@@ -75,11 +84,7 @@ pub fn Selection.uses_non_ascii_name_in(self, record: FieldId) -> Bool {
 }
 
 // Whether the mapping uses a member of this XML record other than its attributes and its text.
-pub fn Selection.uses_element_of(self, record: FieldId) -> Bool {
-  @members[record].any((name, member) => {
-    @used[member] and not name.starts_with("@") and name != "#text".bytes
-  })
-}
+pub fn Selection.uses_element_of(self, record: FieldId) -> Bool { @uses_element[record] }
 
 // Call this before the root, and before each item of a list. `arrive` does it for a member.
 pub fn Selection.begin_record(edit self, record: FieldId) {

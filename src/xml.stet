@@ -9,24 +9,34 @@ pub type Xml {
   encoding: Encoding = :utf8,
   quote: u8 = '"',  // what the latest attribute's value opened with
   has_doctype: Bool = false,
-  pub readonly has_passed_text: Bool = false,    // whether `next_tag` last passed more than blanks
-  pub readonly has_passed_entity: Bool = false,  // or an entity that the DOCTYPE may define
 }
   // Nothing inside the root element, such as one product, changes how the rest is decoded.
   claim every method except [next_outer_tag] { @encoding == old @encoding }
 
 // Text that was asked for can't be decoded, which wouldn't have mattered had it been passed over.
-// So it's possible to go on, by `next_tag` or by `pass_rest_of_value`.
+// So it's possible to go on, by `pass_to_tag` or by `pass_rest_of_value`.
 pub data BadText { message: Text }
 
 // After `start`, call `next_attribute` until the tag ends.
 pub type Tag = start(Text) | end(Text) | end_of_feed
+
+// What's between two tags: nothing but blanks, some text, or text with an entity that the DOCTYPE
+// may define.
+pub type Gap = blanks | text | entity
+
+fn Gap.joined(self, other: Gap) -> Gap {
+  if self is :entity or other is :blanks { self } else { other }
+}
 
 // After `name`, call `attribute_value` or `pass_attribute_value`.
 pub type Attribute = name(Text) | end_of_tag(is_empty: Bool)
 
 // What follows a `<`. The rest of CDATA, a declaration or a DOCTYPE has still to be read.
 type Markup = tag(Tag) | character_data | declaration | doctype | passed
+
+// The markup that's allowed in an element. CDATA has been opened, and its text has still to be
+// read.
+type InnerMarkup = tag(Tag) | character_data | passed
 
 const blank = ascii_set(" \t\r\n")
 
@@ -43,21 +53,55 @@ const max_name_size = 1000
 
 pub fn Xml.new(take input: Input) -> Xml { Xml { input } }
 
-// Moves to the next tag. If `text` isn't none, the text on the way is added to it. Otherwise
-// it's passed over, and `has_passed_entity` is only set with `finds_entities`, which is slower.
-pub fn Xml.next_tag(edit self, edit text: Text?, finds_entities: Bool = false) -> Tag {
-  @has_passed_text = false
-  @has_passed_entity = false
+// Moves to the next tag, and also returns the text on the way.
+pub fn Xml.read_to_tag(edit self) -> (Text, Tag) {
+  var text = ""
   loop {
-    if edit text is some(kept) { @add_text(edit kept) } else { @pass_over_text(finds_entities) }
-    if not @input.eat('<') { return :end_of_feed }
-    match @markup() {
-      :tag(tag) => return tag
-      :character_data => @character_data(edit text)
-      :declaration => fail @input.error("an XML declaration can't be inside an element")
-      :doctype => fail @input.error("a DOCTYPE can't be inside an element")
+    @add_text(edit text)
+    match @inner_markup() {
+      :tag(tag) => return (text, tag)
+      :character_data => text.add(@character_data())
       :passed => {}
     }
+  }
+}
+
+pub fn Xml.pass_to_tag(edit self) -> Tag {
+  loop {
+    @pass_text(passed_text_stops)
+    match @inner_markup() {
+      :tag(tag) => return tag
+      :character_data => @pass_through("]]>")
+      :passed => {}
+    }
+  }
+}
+
+// Like `pass_to_tag`, but says what it passed, which is slower.
+pub inline fn Xml.survey_to_tag(edit self) -> (Gap, Tag) {
+  var gap = Gap.blanks
+  loop {
+    gap = gap.joined(@survey_text())
+    match @inner_markup() {
+      :tag(tag) => return (gap, tag)
+      :character_data => gap = gap.joined(@survey_character_data())
+      :passed => {}
+    }
+  }
+}
+
+// Starts at the end of some text in an element.
+inline fn Xml.inner_markup(edit self) -> InnerMarkup {
+  if not @input.eat('<') { return :tag(:end_of_feed) }
+  match @markup() {
+    :tag(tag) => :tag(tag)
+    :character_data => {
+      @expect("CDATA[")
+      :character_data
+    }
+    :declaration => fail @input.error("an XML declaration can't be inside an element")
+    :doctype => fail @input.error("a DOCTYPE can't be inside an element")
+    :passed => :passed
   }
 }
 
@@ -217,15 +261,19 @@ fn Xml.add_text(edit self, edit text: Text) {
   }
 }
 
-inline fn Xml.pass_over_text(edit self, finds_entities: Bool) {
+inline fn Xml.survey_text(edit self) -> Gap {
   _ = @input.pass_while(blank)
-  if @input.peek() is none | some('<') { return }
-  @has_passed_text = true
-  if not (finds_entities and @has_doctype) { return @pass_text(passed_text_stops) }
+  if @input.peek() is none | some('<') { return :blanks }
+  if not @has_doctype {
+    @pass_text(passed_text_stops)
+    return :text
+  }
+
+  var gap = Gap.text
   loop {
     @pass_text(text_stops)
-    if not @input.eat('&') { return }
-    if @pass_entity_name() { @has_passed_entity = true }
+    if not @input.eat('&') { return gap }
+    if @pass_entity_name() { gap = :entity }
   }
 }
 
@@ -299,22 +347,21 @@ fn referenced(name: [u8]) -> Char? {
   }
 }
 
-// Starts after `<![`.
-fn Xml.character_data(edit self, edit text: Text?) {
-  @expect("CDATA[")
-  if edit text is some(kept) {
-    @input.keep()
-    @pass_through("]]>")
-    @input.stop_keeping()
-    kept.add(@decode(@input.kept[..@input.kept.size - "]]>".size]))
-  } else {
-    // It's blank if its end is what follows the first blanks.
-    _ = @input.pass_while(blank)
-    @input.keep("]]>".size)
-    @pass_through("]]>")
-    @input.stop_keeping()
-    if not @input.kept.starts_with("]]>") { @has_passed_text = true }
-  }
+// Starts after `<![CDATA[`.
+fn Xml.character_data(edit self) -> Text {
+  @input.keep()
+  @pass_through("]]>")
+  @input.stop_keeping()
+  @decode(@input.kept[..@input.kept.size - "]]>".size])
+}
+
+// CDATA is blank if its end is what follows its first blanks.
+fn Xml.survey_character_data(edit self) -> Gap {
+  _ = @input.pass_while(blank)
+  @input.keep("]]>".size)
+  @pass_through("]]>")
+  @input.stop_keeping()
+  if @input.kept.starts_with("]]>") { :blanks } else { :text }
 }
 
 // Starts after `<?xml`, and returns the encoding that's declared, if there is one.

@@ -14,9 +14,9 @@ fn rewrite(edit xml: Xml) -> Text {
       :end_of_feed => return shown
     }
 
-    var text: Text? = ""
-    tag = xml.next_tag(edit text)
-    shown.add(text else "")
+    (text, next) = xml.read_to_tag()
+    shown.add(text)
+    tag = next
   }
 }
 

@@ -3,7 +3,7 @@
 import ./event { Event }
 import ./schema { FieldId, Scalar }
 import ./selection { Selection }
-import ./xml { BadText, Xml }
+import ./xml { BadText, Gap, Tag, Xml }
 
 pub fn read<E>(edit xml: Xml, edit selection: Selection, root_name: Str, emit: fn(Event) fails E) {
   read_document(edit xml, edit selection, root_name, emit) catch BadText(bad) {
@@ -69,17 +69,28 @@ fn read_record<E>(
   }
 
   if is_empty { return }
-  var no_text: Text? = none, has_child = false
-  loop {
-    next = child_name(edit xml, name, edit no_text, finds_entities: true)
+  if not selection.uses_element_of(record) { return pass_content(edit xml, name) }
+  read_children(edit xml, edit selection, record, name, emit)
+}
 
-    // It may stand for elements that are used.
-    if xml.has_passed_entity and selection.uses_element_of(record) {
-      emit(selection.misfit(record, "has an entity in it, and entities aren't expanded", xml.input))
+// Starts after the start tag of a record of which some element is used.
+fn read_children<E>(
+  edit xml: Xml,
+  edit selection: Selection,
+  record: FieldId,
+  name: Str,
+  emit: fn(Event) fails E,
+) {
+  var has_child = false
+  loop {
+    (gap, tag) = xml.survey_to_tag()
+    next = child_name(edit xml, name, tag)
+    if next is not none { has_child = true }
+    if gap_complaint(gap, name, has_child) is some(complaint) {
+      emit(selection.misfit(record, complaint, xml.input))
     }
 
-    child = next else break
-    has_child = true
+    child = next else return
     if selection.member(record, child) is some(member)
         and (selection.schema.fields[member].form is :list(_)
           or selection.arrive(member, xml.input, emit)) {
@@ -88,9 +99,15 @@ fn read_record<E>(
       pass_element(edit xml, child)
     }
   }
+}
 
-  if not has_child and xml.has_passed_text and selection.uses_element_of(record) {
-    emit(selection.misfit(record, "should have elements, but <{name}> has only text", xml.input))
+// Says how the gap may be in the place of a record's elements. An entity may stand for some, and
+// text with no child beside it was sent instead of them.
+inline fn gap_complaint(gap: Gap, name: Str, has_child: Bool) -> Text? {
+  match gap {
+    :entity => "has an entity in it, and entities aren't expanded"
+    :text if not has_child => "should have elements, but <{name}> has only text"
+    :text | :blanks => none
   }
 }
 
@@ -145,22 +162,24 @@ fn read_text(
 ) -> Event {
   proved require selection.is_used(field)
 
-  var text: Text? = ""
-  inner = (if is_empty { none } else { child_name(edit xml, name, edit text) }) catch BadText(bad) {
+  if is_empty {
+    return selection.read(field, scalar_of(selection, field), "", xml.input)
+  }
+
+  (text, tag) = xml.read_to_tag() catch BadText(bad) {
     misfit = selection.misfit_with_message(field, bad.message, xml.input)
     pass_content(edit xml, name)
     return misfit
   }
 
-  if inner is some(child) {
+  if child_name(edit xml, name, tag) is some(child) {
     misfit = selection.misfit(field, "should be plain text, but has <{child}> in it", xml.input)
     pass_element(edit xml, child)
     pass_content(edit xml, name)
     return misfit
   }
 
-  some(kept) = text else panic("next_tag only adds to it")
-  selection.read(field, scalar_of(selection, field), kept.trim(), xml.input)
+  selection.read(field, scalar_of(selection, field), text.trim(), xml.input)
 }
 
 fn scalar_of(selection: Selection, field: FieldId) -> Scalar {
@@ -171,9 +190,9 @@ fn scalar_of(selection: Selection, field: FieldId) -> Scalar {
   scalar
 }
 
-// Moves to the parent's next child, or else past the parent's end tag.
-fn child_name(edit xml: Xml, parent: Str, edit text: Text?, finds_entities: Bool = false) -> Text? {
-  match xml.next_tag(edit text, finds_entities) {
+// Takes the tag that's just been reached in the parent. Returns none if it's the parent's end tag.
+inline fn child_name(edit xml: Xml, parent: Str, take tag: Tag) -> Text? {
+  match take tag {
     :start(child) => child
     :end(name) if name == parent => none
     :end(name) => fail xml.input.error("expected </{parent}>, and not </{name}>")
@@ -188,11 +207,12 @@ fn pass_element(edit xml: Xml, name: Str) {
 // Passes the rest of an element's content, and its end tag. The feed chooses the depth here, so
 // this doesn't recurse.
 fn pass_content(edit xml: Xml, name: Str) {
-  var open: List<Text> = [name], no_text: Text? = none
-  while open.last() is some(parent) {
-    match child_name(edit xml, parent, edit no_text) {
-      some(child) => if not pass_attributes(edit xml) { open.push(child) }
-      none => _ = open.pop()
+  var inside = List<Text>()
+  loop {
+    tag = xml.pass_to_tag()
+    match child_name(edit xml, inside.last() else name, tag) {
+      some(child) => if not pass_attributes(edit xml) { inside.push(child) }
+      none => if inside.pop() is none { return }
     }
   }
 }
