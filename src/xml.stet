@@ -199,14 +199,20 @@ pub fn Xml.attribute_value(edit self) -> Text {
   var value = ""
   loop {
     value.add(@run(value_stops).replace("\n", " ").replace("\t", " "))
-    match @input.peek() {
-      some('&') => value.push_char(@reference())
-      some(other) if other != '<' and @input.eat(other) => {
-        if other == @quote { return value }
-        value.push_char(Char(other))
-      }
-      else => fail @input.expected("a closing quote")
+    value.push_char(@value_character() else return value)
+  }
+}
+
+// Reads a reference or one byte of a value in quotes. Returns none once it has passed the closing
+// quote.
+inline fn Xml.value_character(edit self) -> Char? {
+  match @input.peek() {
+    some('&') => @reference()
+    some(other) if other != '<' and @input.eat(other) => {
+      if other == @quote { return none }
+      Char(other)
     }
+    else => fail @input.expected("a closing quote")
   }
 }
 
@@ -305,16 +311,19 @@ inline fn Xml.run(edit self, stops: AsciiSet) -> Text {
   @decode(@input.kept)
 }
 
+// A longer reference isn't refused for its size, but its message only quotes what was kept.
+const max_kept_of_reference = 1000
+
 fn Xml.reference(edit self) -> Char {
   _ = @input.eat('&')
 
   // Only leading zeros can make a valid reference long, and they mustn't crowd out its other
   // digits.
-  @input.keep(max_name_size)
+  @input.keep(max_kept_of_reference)
   if @input.eat('#') {
     _ = @input.eat('x')
     _ = @input.pass_while("0")
-    @input.keep_more(max_name_size)
+    @input.keep_more(max_kept_of_reference)
   }
 
   _ = @input.pass_while(reference_bytes)
@@ -384,19 +393,13 @@ fn Xml.declaration(edit self) -> Encoding? {
   declared
 }
 
-// Reads a value as `attribute_value` does, but gives up on one that's longer than any encoding's
-// name.
+// No encoding has a name this long, so there's no need to keep more of one.
+const max_encoding_size = 1000
+
 fn Xml.encoding_name(edit self) -> Text {
   @open_quote()
   var name = ""
-  while name.size <= max_name_size and not @input.eat(@quote) {
-    match @input.peek() {
-      some('&') => name.push_char(@reference())
-      some(other) if other != '<' and @input.eat(other) => name.push_char(Char(other))
-      else => fail @input.expected("a closing quote")
-    }
-  }
-
+  while name.size <= max_encoding_size and @value_character() is some(next) { name.push_char(next) }
   name
 }
 
