@@ -91,25 +91,6 @@ test "of four fields in any order, exactly those that are overtaken are held" {
   }
 }
 
-fn replay_bodies(statements: [Statement]) -> List<List<Statement>> {
-  statements.filter_map(it => if it is :replay(_, _, _, _, body) { copy body } else { none })
-}
-
-// Which key narrows the rows down depends on the feed, so the index has to take all of them.
-test "a lookup tests no rows one by one, however many keys it has and however they're written" {
-  keys = ["c.id == p.category", "p.name == c.name", `c.note == p.sku + "!"`, "p.brand == c.id"]
-  for code in 0..64 {
-    drawn = [1, 4, 16].map(place => keys[code / place % 4])
-    for count in 1..=3 {
-      for separator in [" if ", " and "] {
-        output = "[for p in products for c in categories if {drawn[..count].join(separator)}: 1]"
-        bodies = compile(parser.parse("{catalog} output {output}")).handlers.flat_map(replay_bodies)
-        expect (output, bodies is [[:write(_)]]) == (output, true)
-      }
-    }
-  }
-}
-
 fn requiring(condition: Str) -> Text { "check p in products \{ require {condition} else \"\" }" }
 
 test "a field that only a check uses is held no longer than its condition needs it" {

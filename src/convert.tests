@@ -9,9 +9,9 @@ import ./schema { Field, FieldId }
 import ./warnings
 import ./samples { Data, Named, Node, SampleCheck, Samples, declaration, reachable, secret }
 
-data Outcome { output: Text, is_refused: Bool, report: Text = "", message: Text = "" }
+pub data Outcome { output: Text, is_refused: Bool, report: Text = "", message: Text = "" }
 
-fn attempt(
+pub fn attempt(
   parsed: Mapping,
   feed: Str,
   is_whole: Bool = false,
@@ -34,15 +34,15 @@ fn attempt(
   Outcome { output: output.utf8_lossy(), is_refused, report: report.utf8_lossy(), message }
 }
 
-fn streamed(parsed: Mapping, feed: Data) -> Text {
+pub fn streamed(parsed: Mapping, feed: Data) -> Text {
   outcome = attempt(parsed, feed.json())
   expect not outcome.is_refused
   outcome.output
 }
 
-data Sample { root: Node, source: Text, parsed: Mapping }
+pub data Sample { root: Node, source: Text, parsed: Mapping }
 
-fn sample_of(root: Node, output: Str) -> Sample {
+pub fn sample_of(root: Node, output: Str) -> Sample {
   source = "feed json {declaration(root)} output {output}"
   Sample { root, source, parsed: parser.parse(source) }
 }
@@ -161,28 +161,6 @@ test "a copy of the feed has all of its data, and null for what's missing" (seed
   }
 
   expect outcome == Outcome { output: copied(sample.root, feed).json() + "\n", is_refused: false }
-}
-
-test "a lookup finds every equal key in order, and a missing key finds nothing" {
-  source = `
-    feed json { cs: [{ id: number, name: text }], ps: [{ c: number }] }
-    output [for p in ps: [for c in cs if c.id == p.c: c.name]]
-    `
-  categories =
-    `[{"id": 1, "name": "a"}, {"name": "b"}, {"id": 2, "name": "c"}, {"id": 1.0, "name": "d"}]`
-  feed = "\{\"cs\": {categories}, \"ps\": {`[{"c": 1}, {}, {"c": 3}, {"c": 2}]`}}"
-  expect attempt(parser.parse(source), feed, is_whole: each(false, true)).output
-    == `[["a","d"],[],[],["c"]]` + "\n"
-}
-
-test "a lookup by several keys gives the same as testing every row" (seed: u64) {
-  var samples = Samples.new(seed)
-  item = Node.record([Named { name: "a", node: :text }, Named { name: "b", node: :flag }])
-  root = Node.record([Named { name: "xs", node: :list(item) }])
-  filters = each("y.a == x.a and x.b == y.b", "y.b == x.b if y.b == has(x.a) if y.a != x.a")
-  parsed = sample_of(root, "[for x in xs: [for y in xs if {filters}: y]]").parsed
-  feed = Data.record([("xs", :list(List.filled_by(12, _ => samples.data(item))))])
-  expect streamed(parsed, feed) == attempt(parsed, feed.json(), is_whole: true).output
 }
 
 test "a product comes out the same as if it were the only one in the feed" (seed: u64) {
@@ -484,75 +462,5 @@ test "the samples set items aside for each kind of reason, and mostly convert th
   shape = if is_xml { "should be plain text" } else { "expected" }
   for reason in ["r0", "r1", "comes twice", "is declared before", "should be a number", shape] {
     expect (reason, converted.count(it => it.report.contains(reason)) >= 5) == (reason, true)
-  }
-}
-
-// Returns a filter for a loop that can see these fields, the innermost item's last.
-fn lookup_filter(edit samples: Samples, scope: [Named]) -> Text {
-  own = samples.place(scope)?.name else panic("an item has fields")
-  others = [
-    "e.a",
-    "e.b",
-    "e.a",
-    "e.b",
-    `"a"`,
-    scope[samples.below(scope.size)].name,
-    "first(for w in wanted if w.a == e.b: w.b)",
-    "last(for w in items if w.a == e.a: w.b)",
-  ]
-
-  other = others[samples.below(others.size)]
-  match samples.below(8) {
-    0 => "{own} != {other}"
-    1 => "{other} == {own}"
-    else => "{own} == {other}"
-  }
-}
-
-// The other samples seldom have keys at several levels, or rows that match them all.
-test "a lookup through nested lists gives the same as testing every row" (seed: u64) {
-  set_time_limit(120s)
-  var samples = Samples.new(seed)
-  (a, b) = (Named { name: "a", node: :text }, Named { name: "b", node: :text })
-  pairs = Node.list(:record([a, b]))
-  middle = Node.list(:record([a, Named { name: "zs", node: pairs }, b]))
-  item = Node.record([a, Named { name: "ys", node: middle }, Named { name: "ts", node: pairs }, b])
-  for _ in 0..10 {
-    var scope = List<Named>(), header = ""
-    for (name, list) in [
-      ("x", "items"),
-      ("t", "x.ts"),
-      ("y", "x.ys"),
-      ("u", "wanted"),
-      ("z", "y.zs"),
-    ] {
-      if name is "t" | "u" | "z" and samples.below(3) > 0 { continue }
-      header += " for {name} in {list}"
-      scope += reachable("{name}.a", :text) + reachable("{name}.b", :text)
-      for _ in 0..samples.below(2) { header += " if {lookup_filter(edit samples, scope)}" }
-    }
-
-    entry = samples.place(scope)?.name else panic("an item has fields")
-    found = [
-      "[{header}: {entry}]",
-      "count({header}: 1)",
-      "first({header}: {entry})",
-      "first({header}: {entry} + x.b)",
-      "first({header}: if {entry} == e.b then x.a else x.b)",
-      "first({header}: x.a ?? first(for w in x.ts: w.a))",
-      "any({header}: {entry} == x.a)",
-      "all({header}: {entry} != x.a)",
-    ]
-
-    var lists = [Named { name: "items", node: :list(item) }, Named { name: "wanted", node: pairs }]
-    if samples.below(2) == 0 { lists.reverse() }
-    sample = sample_of(:record(lists), "[for e in wanted: {found[samples.below(found.size)]}]")
-    feed = Data.record(lists.map(it => {
-      :list(node) = it.node else panic("it's a list")
-      (copy it.name, Data.list(List.filled_by(8, _ => samples.data(node))))
-    }))
-
-    expect (sample.source, feed.json(), streamed(sample.parsed, feed))
-      == (sample.source, feed.json(), attempt(sample.parsed, feed.json(), is_whole: true).output)
   }
 }

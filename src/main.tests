@@ -12,7 +12,7 @@ const feed = `{"products": [{"sku": "a\u00e9", "price": "1.000,50", "x": [1]}, {
 const converted =
   `[{"id":"aé","price":1000.5,"currency":"BRL"},{"id":null,"price":2,"currency":"BRL"}]`
 
-fn with_tool(scene: fn()) {
+pub fn with_tool(scene: fn()) {
   scenarios.run(main, autostart: false, files: [("shop.map", shop), ("feed.json", feed)], scene)
 }
 
@@ -194,7 +194,7 @@ const catalog = `
   output [for p in produto: { sku: p.sku, price: p.preco.valor, image: p.foto.@url }]
   `
 
-fn convert_both_ways(source: Str, input: Str, options: Str = "") -> CommandResult {
+pub fn convert_both_ways(source: Str, input: Str, options: Str = "") -> CommandResult {
   write_file("m.map", source)
   streamed = run_command("convert m.map --compact {options}", input: input)
   whole = run_command("convert m.map --compact --whole {options}", input: input)
@@ -328,7 +328,7 @@ fn shop_feed(products: [Text]) -> Text {
   "\{\"loja\":\"L\",\"produtos\":[\n{products.join(",\n")}\n]}\n"
 }
 
-fn lines(texts: [Text]) -> Text { texts.join("\n") + "\n" }
+pub fn lines(texts: [Text]) -> Text { texts.join("\n") + "\n" }
 
 test "an item that fails a condition is reported, and the rest are converted" with scenarios {
   with_tool(() => {
@@ -913,6 +913,7 @@ test "the lines don't look complete if the report can't be saved" with scenarios
 }
 
 const priced = `feed json { produtos: [{ sku: text, "preço": number }] }`
+
 const prices = `output [for p in produtos: { sku: p.sku, price: p."preço" }]`
 
 test "a price under a key that's saved as ISO-8859-1 doesn't vanish" with scenarios {
@@ -992,59 +993,5 @@ test "an entity that can't hide a used element is passed over" with scenarios {
         + `&amp;&#38;<![CDATA[&e;]]><!-- &e; --><outro>&e;</outro><p><nome>B</nome></p></c>`
     source = `feed xml "c" { p: [{ nome: text }] } output [for x in p: x.nome]`
     expect convert_both_ways(source, input) == CommandResult { stdout: `["A","B"]` + "\n" }
-  })
-}
-
-test "a lookup through a nested list finds every match, in order" with scenarios {
-  with_tool(() => {
-    found = "(for p in produtos for v in p.variantes if v.sku == e.sku: p.nome)"
-    source = `feed json { produtos: [{ nome: text, variantes: [{ sku: text }] }], estoque: [{ sku: text }] }`
-      + " output [for e in estoque: [first{found}, last{found}, count{found}]]"
-    input = `{"produtos":[{"variantes":[{"sku":"a"},{}]},`
-      + `{"nome":"Rede","variantes":[{"sku":"b"},{"sku":"a"},{"sku":"a"}]},{"nome":"Vazio"},`
-      + `{"nome":"Copo","variantes":[{"sku":"c"},{"sku":"a"}]}],`
-      + `"estoque":[{"sku":"c"},{"sku":"a"},{},{"sku":"z"},{"sku":"b"}]}`
-    expect convert_both_ways(source, input, "--lines") == CommandResult {
-      stdout: lines([
-        `["Copo","Copo",1]`,
-        `["Rede","Copo",4]`,
-        "[null,null,0]",
-        "[null,null,0]",
-        `["Rede","Rede",1]`,
-      ]),
-    }
-  })
-}
-
-test "a lookup may have keys at two levels, with the inner one written first" with scenarios {
-  with_tool(() => {
-    source = `
-      feed json {
-        produtos: [{ marca: text, variantes: [{ sku: text, preco: number }], frete: number }]
-        estoque: [{ sku: text, marca: text }]
-      }
-      output [for e in estoque:
-        first(for p in produtos for v in p.variantes if v.sku == e.sku and p.marca == e.marca: v.preco + p.frete)]
-      `
-    input = `{"produtos":[{"marca":"Sol","variantes":[{"sku":"a","preco":1}]},`
-      + `{"marca":"Lua","variantes":[{"sku":"a","preco":2},{"sku":"Sol","preco":3}],"frete":10},`
-      + `{"marca":"Sol","variantes":[{"sku":"a"},{"sku":"a","preco":4},{"sku":"a","preco":5}],"frete":20}],`
-      + `"estoque":[{"sku":"a","marca":"Sol"},{"sku":"a","marca":"Lua"},{"sku":"Lua","marca":"Sol"},`
-      + `{"sku":"Sol","marca":"Lua"},{"sku":"a"}]}`
-    expect convert_both_ways(source, input, "--lines")
-      == CommandResult { stdout: lines(["24", "12", "null", "13", "null"]) }
-  })
-}
-
-test "first gives the first match whose entry isn't missing" with scenarios {
-  with_tool(() => {
-    source = `
-      feed json { produtos: [{ marca: text, preco: number }] }
-      output [for p in produtos: first(for q in produtos if q.marca == p.marca: q.preco)]
-      `
-    input =
-      `{"produtos":[{"marca":"a"},{"marca":"b","preco":0},{"marca":"a","preco":7},{"preco":9},`
-        + `{"marca":"a","preco":3},{"marca":"c"},{"marca":"b","preco":4}]}`
-    expect convert_both_ways(source, input) == CommandResult { stdout: "[7,0,7,null,7,null,0]\n" }
   })
 }
