@@ -7,7 +7,7 @@ import ./input { FeedError, Source }
 import ./parser
 import ./schema { Field, FieldId }
 import ./warnings
-import ./samples { Data, Named, Node, SampleCheck, Samples, declaration, reachable, secret }
+import ./samples { Data, Named, Node, Samples, declaration, reachable, secret }
 
 pub data Outcome { output: Text, is_refused: Bool, report: Text = "", message: Text = "" }
 
@@ -107,7 +107,7 @@ test "the same data gives the same output as XML" (seed: u64) {
 }
 
 // Each line has to be JSON by itself, or a list could be cut at any of its commas.
-fn joined(lines: Str) -> Text {
+pub fn joined(lines: Str) -> Text {
   var entries = lines.split('\n').list()
   expect entries.pop() == ""
   for entry in entries {
@@ -316,151 +316,4 @@ test "a read that fails isn't taken for the end of the feed"
   var output = ""
   expect streaming(parsed, :compact, bytes => output.add(bytes.utf8_lossy()), _ => {}) fails
   expect output == `["x"`
-}
-
-// Says what checks should do, using only mappings that have none.
-data Model { root: Node, is_xml: Bool }
-
-fn Model.parse(self, rest: Str) -> Mapping {
-  parser.parse("feed {if @is_xml { `xml "root"` } else { "json" }} {declaration(@root)} {rest}")
-}
-
-fn Model.run(
-  self,
-  parsed: Mapping,
-  feed: Data,
-  is_whole: Bool = false,
-  layout: Layout = :compact,
-) -> Outcome {
-  attempt(parsed, if @is_xml { feed.xml("root") } else { feed.json() }, is_whole, layout)
-}
-
-// Maps a feed that has nothing but this item.
-fn Model.run_alone(self, parsed: Mapping, check: SampleCheck, item: Data) -> Outcome {
-  @run(parsed, :record([(check.list, :list([item]))]))
-}
-
-// Leaves only the first value that's at this path.
-fn Model.first_at(self, path: [Text], data: Data) -> Data? {
-  name = path.first() else return data
-  :record(members) = data else return none
-
-  // `Data.xml` writes attributes backward.
-  in_feed = if @is_xml and name.starts_with("@") { members.reversed() } else { copy members }
-  for (key, member) in in_feed {
-    if key == name and @first_at(path[1..], member) is some(found) {
-      return Data.record([(key, found)])
-    }
-  }
-
-  none
-}
-
-fn Model.id(self, check: SampleCheck, item: Data) -> Text {
-  id = check.id else return "null"
-  alone = @first_at(id.split('.').map(name => copy name)[1..], item) else return "null"
-  outcome = @run_alone(@parse("output [for p in {check.list}: {id}]"), check, alone)
-  if outcome.is_refused { "null" } else { outcome.output[1..outcome.output.size - 2] }
-}
-
-// Returns the end of the item's line, if it's set aside. `using_all` uses the same fields as the
-// mapping with the checks.
-fn Model.fault(self, using_all: Mapping, check: SampleCheck, item: Data) -> Text? {
-  outcome = @run_alone(using_all, check, item)
-  if outcome.is_refused {
-    field = outcome.message.words().first_where(word => word.starts_with(check.list))
-      else panic("it names one")
-    return "\"field\":\"{field}\",\"reasons\":[\"{outcome.message}\"]"
-  }
-
-  var reasons = List<Text>()
-  for index, condition in check.conditions {
-    passing = @parse("output [for p in {check.list} if {condition}: 1]")
-    if @run_alone(passing, check, item).output != "[1]\n" { reasons.push("\"r{index}\"") }
-  }
-
-  if reasons.is_empty() { none } else { "\"field\":null,\"reasons\":[{reasons.join(",")}]" }
-}
-
-// Converts a feed with two checked lists among other fields, and returns what came of it.
-fn compare_checks_with_model(edit samples: Samples, is_xml: Bool) -> Outcome {
-  lists = ["xs", "ys"].map(
-    name => (name, if samples.below(6) == 0 { Node.number } else { samples.record(1) })
-  )
-  around = List.filled_by(3, _ => samples.members(0)[..1].map(it => it))
-  members = around[0]
-    + [Named { name: "xs", node: :list(lists[0].1) }]
-    + around[1]
-    + [Named { name: "ys", node: :list(lists[1].1) }]
-    + around[2]
-  model = Model { root: :record(members), is_xml }
-  output = samples.output(model.root)
-  checks = lists.map(((name, item)) => samples.check(name, item))
-  named = checks.map(it => "for p in {it.list}: [{([it.id else "1"] + it.conditions).join(", ")}]")
-  using_all = model.parse("output [{output}, {named.join(", ")}]")
-
-  var feed = samples.member_data(around[0]), report = "", keeps_enough = true
-  var without = copy feed
-  for at, check in checks {
-    items = List.filled_by(6, _ => samples.spoiled(lists[at].1, samples.data(lists[at].1)))
-    var kept = List<Data>()
-    for index, item in items {
-      if model.fault(using_all, check, item) is some(fault) {
-        report += "\{\"list\":\"{check.list}\",\"item\":{index + 1},\"id\":{model.id(check, item)},{fault}}\n"
-      } else {
-        kept.push(item)
-      }
-    }
-
-    if kept.is_empty() { keeps_enough = false }
-    after = samples.member_data(around[at + 1])
-    feed += [(check.list, Data.list(items))] + after
-    without += [(check.list, Data.list(kept))] + after
-  }
-
-  source = "{checks.map(check => check.text()).join(" ")} output {output}"
-  case = "{declaration(model.root)} {source} {Data.record(feed).json()}"
-  expected = model.run(model.parse("output {output}"), :record(without)).output
-  parsed = model.parse(source)
-  for is_whole in [true, false] {
-    outcome = model.run(parsed, :record(feed), is_whole)
-    expect (case, outcome.report, outcome.is_refused) == (case, report, not keeps_enough)
-    if keeps_enough {
-      expect (case, outcome.output) == (case, expected)
-    } else {
-      expect json.find_error(outcome.output, false) is not none
-    }
-
-    if parsed.output is :list(_) {
-      cut = model.run(parsed, :record(feed), is_whole, :lines)
-      expect (case, cut.report, cut.message) == (case, report, outcome.message)
-      if keeps_enough { expect (case, joined(cut.output)) == (case, expected) }
-    }
-  }
-
-  Outcome { output: expected, is_refused: not keeps_enough, report }
-}
-
-test "the output is that of the feed without the items set aside, and each is reported once" (
-  seed: u64,
-) {
-  set_time_limit(120s)
-  for is_xml in [false, true] {
-    var samples = Samples.new(seed, fits_xml: is_xml)
-    for _ in 0..2 { _ = compare_checks_with_model(edit samples, is_xml) }
-  }
-}
-
-test "the samples set items aside for each kind of reason, and mostly convert the rest" {
-  set_time_limit(120s)
-  is_xml = each(false, true)
-  var samples = Samples.new(1, fits_xml: is_xml)
-  converted = List
-    .filled_by(100, _ => compare_checks_with_model(edit samples, is_xml))
-    .filter(it => not it.is_refused)
-  expect converted.size >= 50
-  shape = if is_xml { "should be plain text" } else { "expected" }
-  for reason in ["r0", "r1", "comes twice", "is declared before", "should be a number", shape] {
-    expect (reason, converted.count(it => it.report.contains(reason)) >= 5) == (reason, true)
-  }
 }
