@@ -2,7 +2,8 @@
 // cases come first, and then a model that's tried on random feeds.
 import json
 import server/scenarios { CommandResult, run_command, read_file, write_file }
-import ./convert { Outcome, attempt, joined }
+import ./convert { Outcome, attempt }
+import ./json_lines { joined }
 import ./main { convert_both_ways, lines, refusal, unreadable, with_tool }
 import ./mapping { Mapping }
 import ./parser

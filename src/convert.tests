@@ -47,7 +47,7 @@ pub fn sample_of(root: Node, output: Str) -> Sample {
   Sample { root, source, parsed: parser.parse(source) }
 }
 
-fn any_sample(edit samples: Samples) -> Sample {
+pub fn any_sample(edit samples: Samples) -> Sample {
   root = samples.root()
   sample_of(root, samples.output(root))
 }
@@ -104,32 +104,6 @@ test "the same data gives the same output as XML" (seed: u64) {
   feed = samples.data(sample.root)
   expect attempt(sample.for_xml(), feed.xml("root"), is_whole: each(false, true))
     == Outcome { output: streamed(sample.parsed, feed), is_refused: false }
-}
-
-// Each line has to be JSON by itself, or a list could be cut at any of its commas.
-pub fn joined(lines: Str) -> Text {
-  var entries = lines.split('\n').list()
-  expect entries.pop() == ""
-  for entry in entries {
-    expect (entry, json.find_error(entry, false) is none) == (entry, true)
-  }
-
-  "[{entries.join(",")}]\n"
-}
-
-test "the lines, joined by commas and put in brackets, are the compact output" (seed: u64) {
-  set_time_limit(120s)
-  var samples = Samples.new(seed)
-  for _ in 0..10 {
-    sample = any_sample(edit samples)
-    if sample.parsed.output is not :list(_) { continue }
-    feed = samples.data(sample.root)
-    for is_whole in [false, true] {
-      outcome = attempt(sample.parsed, feed.json(), is_whole, :lines)
-      expect (sample.source, feed.json(), outcome.is_refused, joined(outcome.output))
-        == (sample.source, feed.json(), false, streamed(sample.parsed, feed))
-    }
-  }
 }
 
 // What a copy of this data should be, worked out without the parser, the readers or the writer.
