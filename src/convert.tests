@@ -1,4 +1,6 @@
-// The rules in NOTES.md, tried on random declarations, mappings and feeds.
+// The rules in NOTES.md, tried on random declarations, mappings and feeds. Those of checks,
+// `--lines` and lookups are in checks.tests, json_lines.tests and lookups.tests, which share the
+// first helpers.
 import io
 import json
 import ./helpers { Chunks }

@@ -104,7 +104,7 @@ table Piece    | text: Str {
   space        | ` `
 }
 
-test "it accepts the same short texts as the standard library's parser" {
+test "the reader accepts the same short texts as the standard library's parser" {
   parsed = parser.parse(sample)
   var wanted = Selection.new(parsed)
   for code in 0..Piece.all.size.pow(4) {

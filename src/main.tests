@@ -1,4 +1,5 @@
-// These tests run the real main on a simulated machine.
+// These tests run the real main on a simulated machine. The helpers at the top do the same for
+// checks.tests, formats.tests, json_lines.tests and lookups.tests, which each have one subject.
 import json
 import server/scenarios { CommandResult, run_command, read_file, write_file }
 
@@ -25,7 +26,7 @@ pub fn convert_both_ways(source: Str, input: Str, options: Str = "") -> CommandR
   streamed
 }
 
-// Returns the position and the message.
+// Expects the feed to be refused, and returns the position and the message.
 pub fn refusal(source: Str, input: Str) -> Text {
   expect json.find_error(convert_both_ways(source, input).stdout, false) is not none
   refused = convert_both_ways(source, input, "--out out.json")
@@ -50,121 +51,6 @@ test "a feed is converted from a file or from standard input" with scenarios {
     expect run_command("convert shop.map feed.json --compact --whole") == expected
     expect run_command("convert shop.map --compact", input: feed) == expected
     expect run_command("convert shop.map -", input: "\{}") == CommandResult { stdout: "[]\n" }
-  })
-}
-
-test "--out is replaced only by a complete output, and is never an input" with scenarios {
-  with_tool(() => {
-    expect run_command("convert shop.map feed.json --compact --out out.json") == CommandResult {}
-    expect run_command("convert shop.map --out out.json", input: feed[..60]).exit_code == 1
-    expect read_file("out.json") == "{converted}\n"
-
-    expect run_command("convert shop.map feed.json --out {each("feed.json", "shop.map")}").exit_code
-      == 2
-    expect read_file("feed.json") == feed and read_file("shop.map") == shop
-  })
-}
-
-test "each kind of failure has its message and exit code" with scenarios {
-  with_tool(() => {
-    write_file("bad.map", "feed json \{}\noutput [sku]")
-    expect run_command("convert bad.map")
-      == CommandResult { exit_code: 1, stderr: "feedmap: bad.map:2:9: feed has no field `sku`\n" }
-
-    write_file("bad.json", `{"products": 1}`)
-    expect run_command("convert shop.map bad.json").stderr
-      == "feedmap: bad.json:1:14: expected a list for products\n"
-    expect run_command("convert shop.map x")
-      == CommandResult { exit_code: 2, stderr: "feedmap: \"x\": no such file or folder\n" }
-    expect run_command("--help").stdout.contains("usage")
-  })
-}
-
-test "a feed that's out of order is refused, unless it's loaded whole" with scenarios {
-  with_tool(() => {
-    write_file("early.json", `{"currency": "BRL", "products": [{"price": 1}]}`)
-    expect run_command("convert shop.map early.json --compact") == CommandResult {
-      exit_code: 1,
-      stdout: "[",
-      stderr: "feedmap: early.json:1:34: products is declared before currency, but comes after it\n",
-    }
-
-    expect run_command("convert shop.map early.json --compact --whole").stdout
-      == `[{"id":null,"price":1,"currency":"BRL"}]` + "\n"
-  })
-}
-
-test "compile prints every warning" with scenarios {
-  with_tool(() => {
-    write_file("two.map", "feed json \{ a: [text], b: [text], c: text }\noutput [c, a,\nb]")
-    expect run_command("compile two.map").stderr.lines().map(line => copy line.cut(' ').0)
-      == ["two.map:2:", "two.map:3:"]
-  })
-}
-
-test "compile prints the handlers, and warns on standard error" with scenarios {
-  with_tool(() => {
-    compiled = run_command("compile shop.map")
-    expect compiled.exit_code == 0
-    expect compiled.stdout.contains("on value products[].sku\n  hold $sku = value\n")
-    expect compiled.stderr
-      == "shop.map:2: warning: memory grows with each products[] in the whole feed: "
-        + "it holds products[].sku, products[].price, because currency comes later in the feed\n"
-  })
-}
-
-test "compile lists what's skipped, what's held and each handler" with scenarios {
-  with_tool(() => {
-    write_file(
-      "m.map",
-      `feed json { produtos: [{ descricao: text, tags: [text], marca: text }] }`
-        + "\noutput [for p in produtos for t in p.tags: p.marca + t]\n",
-    )
-
-    handlers = """
-      skipped fields
-        produtos[].descricao
-
-      holding areas
-        $item  produtos[].tags[], until close produtos[].tags[]
-        $tags  a row ($item) for each produtos[].tags[], until value produtos[].marca
-
-      on open feed
-        write [
-
-      on value produtos[].tags[]
-        hold $item = value
-
-      on close produtos[].tags[]
-        keep ($item) in $tags
-        drop $item
-
-      on value produtos[].marca
-        for t in $tags
-          write value + t.$item
-        drop $tags
-
-      on close feed
-        write ]
-      """
-    expect run_command("compile m.map") == CommandResult {
-      stdout: handlers + "\n",
-      stderr: "m.map:2: warning: memory grows with each produtos[].tags[] in one produtos[]: "
-        + "it holds produtos[].tags[], because produtos[].marca comes later in the feed\n",
-    }
-  })
-}
-
-test "compile prints no handlers for a mapping with a mistake" with scenarios {
-  with_tool(() => {
-    write_file(
-      "m.map",
-      "feed json \{ produtos: [\{ sku: text }] }\noutput [for p in produtos: p.preco]\n",
-    )
-    expect run_command("compile m.map") == CommandResult {
-      exit_code: 1,
-      stderr: "feedmap: m.map:2:30: produtos[] has no field `preco`\n",
-    }
   })
 }
 
@@ -214,99 +100,44 @@ test "a copy of a missing record is an object of nulls" with scenarios {
   })
 }
 
-const catalog = `
-  feed xml "catalogo" {
-    produto: [{ sku: text, preco: { valor: number }, foto: { @url: text, legenda: text } }]
-  }
-  output [for p in produto: { sku: p.sku, price: p.preco.valor, image: p.foto.@url }]
-  `
-
-test "XML text where a record is declared is refused" with scenarios {
+test "a feed that's out of order is refused, unless it's loaded whole" with scenarios {
   with_tool(() => {
-    expect refusal(
-      catalog,
-      "<catalogo><produto><sku>A</sku><preco><valor>5</valor></preco></produto>"
-        + "<produto><sku>B</sku><preco>12</preco></produto></catalogo>\n",
-    ) == "1:111: produto[].preco should have elements, but <preco> has only text"
-
-    text = each("Service unavailable", "<![CDATA[Service unavailable]]>")
-    expect refusal(catalog, "<catalogo>{text}\n</catalogo>\n")
-      == "2:12: feed should have elements, but <catalogo> has only text"
-  })
-}
-
-test "a record's text is passed over if it's blank, or beside what's used" with scenarios {
-  with_tool(() => {
-    input = """
-      <catalogo>
-      <produto><sku>A</sku><preco>R$&nbsp;<valor>3.50</valor></preco><foto url="a.jpg">Rede</foto></produto>
-      <produto><sku>B</sku><preco> <!-- sem preco -->\t<![CDATA[ ]]>
-      </preco></produto>
-      <produto><sku>C</sku><preco>a combinar<obs/></preco></produto>
-      </catalogo>
-      """
-    expect convert_both_ways(catalog, input) == CommandResult {
-      stdout: `[{"sku":"A","price":3.5,"image":"a.jpg"},{"sku":"B","price":null,"image":null},`
-        + `{"sku":"C","price":null,"image":null}]`
-        + "\n",
+    write_file("early.json", `{"currency": "BRL", "products": [{"price": 1}]}`)
+    expect run_command("convert shop.map early.json --compact") == CommandResult {
+      exit_code: 1,
+      stdout: "[",
+      stderr: "feedmap: early.json:1:34: products is declared before currency, but comes after it\n",
     }
+
+    expect run_command("convert shop.map early.json --compact --whole").stdout
+      == `[{"id":null,"price":1,"currency":"BRL"}]` + "\n"
   })
 }
 
-const lookup = `
-  feed json {
-    categorias: [{ id: text, nome: text }]
-    produtos: [{ sku: text, nota: text, categoria: text }]
-  }
-  output [for p in produtos: {
-    sku: p.sku
-    category: first(for c in categorias if c.id == p.categoria: c.nome)
-  }]
-  `
-
-test "half a surrogate pair in a used value is refused" with scenarios {
+test "each kind of failure has its message and exit code" with scenarios {
   with_tool(() => {
-    input = `{"categorias":[{"id":"x\ud83d","nome":"Toys"},{"id":"x\ud83c","nome":"Food"}],`
-      + `"produtos":[{"sku":"A","categoria":"x\ud83c"}]}`
-    expect refusal(lookup, input) == "1:31: categorias[].id has half a surrogate pair"
+    write_file("bad.map", "feed json \{}\noutput [sku]")
+    expect run_command("convert bad.map")
+      == CommandResult { exit_code: 1, stderr: "feedmap: bad.map:2:9: feed has no field `sku`\n" }
+
+    write_file("bad.json", `{"products": 1}`)
+    expect run_command("convert shop.map bad.json").stderr
+      == "feedmap: bad.json:1:14: expected a list for products\n"
+    expect run_command("convert shop.map x")
+      == CommandResult { exit_code: 2, stderr: "feedmap: \"x\": no such file or folder\n" }
+    expect run_command("--help").stdout.contains("usage")
   })
 }
 
-test "whole pairs and U+FFFD are read, and keys and unused fields aren't checked" with scenarios {
+test "--out is replaced only by a complete output, and is never an input" with scenarios {
   with_tool(() => {
-    input = `{"categorias":[{"id":"\ufffd","nome":"Other"},{"id":"\ud83d\ude00","nome":"Toys"}],`
-      + `"produtos":[{"sku":"A\\ud83d","nota":"cut \ud83d","\udc00":1,"categoria":"😀"},`
-      + `{"sku":"B","categoria":"\ufffd"}]}`
-    expect convert_both_ways(lookup, input) == CommandResult {
-      stdout: `[{"sku":"A\\ud83d","category":"Toys"},{"sku":"B","category":"Other"}]` + "\n",
-    }
-  })
-}
+    expect run_command("convert shop.map feed.json --compact --out out.json") == CommandResult {}
+    expect run_command("convert shop.map --out out.json", input: feed[..60]).exit_code == 1
+    expect read_file("out.json") == "{converted}\n"
 
-test "a feed may nest 1,000 levels deep, and have names of 1,000 bytes" with scenarios {
-  with_tool(() => {
-    innermost = "<{"n".repeat(1000)} {"m".repeat(1000)}=\"1\"/>"
-    nested = "<a>".repeat(997) + innermost + "</a>".repeat(997)
-    expect convert_both_ways(
-      catalog,
-      "<catalogo><produto><sku>A</sku>{nested}</produto></catalogo>",
-    ) == CommandResult { stdout: `[{"sku":"A","price":null,"image":null}]` + "\n" }
-  })
-}
-
-test "an unused field that nests too deeply is refused" with scenarios {
-  with_tool(() => {
-    nested = "[".repeat(998) + "]".repeat(998)
-    expect refusal(lookup, `{"produtos":[{"sku":"A","extra":` + nested + "}]}")
-      == "1:1031: the feed nests more than 1,000 levels deep"
-  })
-}
-
-test "an unused name that's too long is refused" with scenarios {
-  with_tool(() => {
-    extra = "<extra {"é".repeat(500)}a=\"1\"/>"
-    expect refusal(catalog, "<catalogo><produto><sku>A</sku>{extra}</produto></catalogo>")
-      == "1:1040: a name has more than 1,000 bytes"
+    expect run_command("convert shop.map feed.json --out {each("feed.json", "shop.map")}").exit_code
+      == 2
+    expect read_file("feed.json") == feed and read_file("shop.map") == shop
   })
 }
 
@@ -328,86 +159,76 @@ test "--rejects is never an input, or the --out file" with scenarios {
   })
 }
 
-const priced = `feed json { produtos: [{ sku: text, "preço": number }] }`
-
-const prices = `output [for p in produtos: { sku: p.sku, price: p."preço" }]`
-
-test "a price under a key that's saved as ISO-8859-1 doesn't vanish" with scenarios {
+test "compile lists what's skipped, what's held and each handler" with scenarios {
   with_tool(() => {
-    input = `{"produtos":[{"preço":19.9,"sku":"A"},{"sku":"B","pre\u00e7o":5}]}`
-    write_file("latin.json", input.bytes.replace("ç", [0xE7]))
-    message = "produtos[] has a key that isn't UTF-8"
-    expect convert_both_ways("{priced} {prices}", "", "latin.json --out out.json")
-      == CommandResult { exit_code: 1, stderr: "feedmap: latin.json:1:23: {message}\n" }
+    write_file(
+      "m.map",
+      `feed json { produtos: [{ descricao: text, tags: [text], marca: text }] }`
+        + "\noutput [for p in produtos for t in p.tags: p.marca + t]\n",
+    )
 
-    checked = "{priced} check p in produtos \{ id p.sku allow 50% } {prices}"
-    expect convert_both_ways(checked, "", "latin.json") == CommandResult {
-      exit_code: 3,
-      stdout: `[{"sku":"B","price":5}]` + "\n",
-      stderr: unreadable(1, `"A"`, message),
-    }
+    handlers = """
+      skipped fields
+        produtos[].descricao
 
-    expect convert_both_ways(checked.replace("50%", "0%"), "", "latin.json").exit_code == 1
-  })
-}
+      holding areas
+        $item  produtos[].tags[], until close produtos[].tags[]
+        $tags  a row ($item) for each produtos[].tags[], until value produtos[].marca
 
-test "a key in UTF-8 is matched, escaped or not, or else passed over" with scenarios {
-  with_tool(() => {
-    input = `{"produtos":[{"sku":"A","descrição":"x","preço":19.90},{"sku":"B","pre\u00e7o":5},`
-      + "\{\"sku\":\"C\",\"pre\u{FFFD}o\":7}]}\n"
-    source = "{priced} check p in produtos \{ id p.sku allow 0% } {prices}"
-    expect convert_both_ways(source, input) == CommandResult {
-      stdout: `[{"sku":"A","price":19.9},{"sku":"B","price":5},{"sku":"C","price":null}]` + "\n",
-    }
-  })
-}
+      on open feed
+        write [
 
-test "a key with half a surrogate pair is passed over, and U+2028 and U+0085 are written raw"
-    with scenarios {
-  with_tool(() => {
-    source = `
-      feed json { produtos: [{ nome: text, "preço": number }] }
-      output [for p in produtos: [p.nome, p."preço"]]
-      `
-    input =
-      `{"produtos":[{"nome":"a\u2028b\u0085c","pre\udce7o":19.9},{"nome":"d","pre\u00e7o":5}]}`
-    expect convert_both_ways(source, input, "--lines")
-      == CommandResult { stdout: lines(["[\"a\u{2028}b\u{85}c\",null]", `["d",5]`]) }
-  })
-}
+      on value produtos[].tags[]
+        hold $item = value
 
-test "a product behind an entity doesn't vanish" with scenarios {
-  with_tool(() => {
-    expect refusal(
-      `feed xml "c" { p: [{ nome: text }] } output [for x in p: x.nome]`,
-      `<!DOCTYPE c [<!ENTITY e "<p><nome>B</nome></p>">]><c><p><nome>A</nome></p>&e;</c>`,
-    ) == "1:82: feed has an entity in it, and entities aren't expanded"
-  })
-}
+      on close produtos[].tags[]
+        keep ($item) in $tags
+        drop $item
 
-test "a field behind an entity sets its item aside" with scenarios {
-  with_tool(() => {
-    source = `
-      feed xml "c" { p: [{ sku: text, nome: text }] }
-      check x in p { id x.sku }
-      output [for x in p: x.nome]
-      `
-    input = `<!DOCTYPE c [<!ENTITY e "<nome>B</nome>">]><c><p><sku>1</sku><nome>A</nome></p>`
-      + `<p><sku>2</sku>&e;</p><p><sku>3</sku><nome>C</nome></p></c>`
-    expect convert_both_ways(source, input) == CommandResult {
-      exit_code: 3,
-      stdout: `["A","C"]` + "\n",
-      stderr: unreadable(2, `"2"`, "p[] has an entity in it, and entities aren't expanded"),
+      on value produtos[].marca
+        for t in $tags
+          write value + t.$item
+        drop $tags
+
+      on close feed
+        write ]
+      """
+    expect run_command("compile m.map") == CommandResult {
+      stdout: handlers + "\n",
+      stderr: "m.map:2: warning: memory grows with each produtos[].tags[] in one produtos[]: "
+        + "it holds produtos[].tags[], because produtos[].marca comes later in the feed\n",
     }
   })
 }
 
-test "an entity that can't hide a used element is passed over" with scenarios {
+test "compile prints the handlers, and warns on standard error" with scenarios {
   with_tool(() => {
-    input =
-      `<!DOCTYPE c [<!ENTITY e "<p><nome>X</nome></p>">]><c><p><nome>A</nome><extra>&e;</extra></p>`
-        + `&amp;&#38;<![CDATA[&e;]]><!-- &e; --><outro>&e;</outro><p><nome>B</nome></p></c>`
-    source = `feed xml "c" { p: [{ nome: text }] } output [for x in p: x.nome]`
-    expect convert_both_ways(source, input) == CommandResult { stdout: `["A","B"]` + "\n" }
+    compiled = run_command("compile shop.map")
+    expect compiled.exit_code == 0
+    expect compiled.stdout.contains("on value products[].sku\n  hold $sku = value\n")
+    expect compiled.stderr
+      == "shop.map:2: warning: memory grows with each products[] in the whole feed: "
+        + "it holds products[].sku, products[].price, because currency comes later in the feed\n"
+  })
+}
+
+test "compile prints every warning" with scenarios {
+  with_tool(() => {
+    write_file("two.map", "feed json \{ a: [text], b: [text], c: text }\noutput [c, a,\nb]")
+    expect run_command("compile two.map").stderr.lines().map(line => copy line.cut(' ').0)
+      == ["two.map:2:", "two.map:3:"]
+  })
+}
+
+test "compile prints no handlers for a mapping with a mistake" with scenarios {
+  with_tool(() => {
+    write_file(
+      "m.map",
+      "feed json \{ produtos: [\{ sku: text }] }\noutput [for p in produtos: p.preco]\n",
+    )
+    expect run_command("compile m.map") == CommandResult {
+      exit_code: 1,
+      stderr: "feedmap: m.map:2:30: produtos[] has no field `preco`\n",
+    }
   })
 }

@@ -66,7 +66,7 @@ test "a mapping that nests absurdly deep is refused" {
   expect output_of(each("[", "(", "-", "not ", "1 + ").repeat(5000)) fails TooDeep {}
 }
 
-test "so is one that gets as deep by its filters, or by chains inside chains" {
+test "a mapping that gets too deep by its filters, or by chains inside chains, is refused" {
   expect output_of("[for i in items{" if i.price > 0".repeat(3000)}: 1]") fails TooDeep {}
   expect output_of("[{"(".repeat(20)}1{"{" + 1".repeat(150)})".repeat(20)}]") fails TooDeep {}
 }

@@ -47,7 +47,7 @@ test "a list that waits for its item to be judged draws a warning, and its total
   ]
 }
 
-test "so does a list that a check has to hold" {
+test "a list that a check has to hold draws a warning" {
   expect warned("[]", `check p in ps { require any(for t in p.tags: t == p.brand) else "" }`) == [
     "1: each ps[].tags[] in one ps[]: it holds ps[].tags[], because ps[].brand comes later in the feed",
   ]

@@ -278,7 +278,7 @@ test "text that can't be decoded is a misfit in a checked item, and the rest is 
     == "[{message}] size.w=1"
 }
 
-test "so is the wrong kind of content" {
+test "the wrong kind of content is a misfit in a checked item, and the rest is still read" {
   expect checked_events("<p><name><![CDATA[*]]>&x;</name><size>1</size></p>")
     == "[this isn't UTF-8, and no other encoding is declared] "
       + "[size should have elements, but <size> has only text]"
