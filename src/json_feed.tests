@@ -1,6 +1,4 @@
-import ./helpers { Chunks, show_event }
-import ./input { FeedError }
-import ./mapping { Mapping }
+import ./helpers { read_feed }
 import ./parser
 
 const sample = `
@@ -8,25 +6,11 @@ const sample = `
   output [a, n, br, ok, xs]
   `
 
-fn events_in_chunks(feed: [u8], chunk_size: Size) -> Text {
-  parsed = parser.parse(sample)
-  var source = Input.new(), wanted = Selection.new(parsed), shown = List<Text>()
-  with input.Source = Chunks { bytes: feed, chunk_size } {
-    read(
-      edit source,
-      edit wanted,
-      event => shown.push(show_event(parsed.schema, event)),
-    ) catch FeedError(e) {
-      return "{e.line}:{e.column}: {e.message}"
-    }
-  }
-
-  shown.join(" ")
-}
-
+// The answer mustn't depend on where the chunks end.
 fn events(feed: [u8]) -> Text {
-  shown = events_in_chunks(feed, 1000)
-  for chunk_size in 1..4 { expect events_in_chunks(feed, chunk_size) == shown }
+  parsed = parser.parse(sample)
+  shown = read_feed(parsed, feed, 1000).text()
+  for chunk_size in 1..4 { expect read_feed(parsed, feed, chunk_size).text() == shown }
   shown
 }
 
@@ -39,12 +23,7 @@ test "used fields become events, and null is missing" {
 
 test "the longest name is found even if all of it is escaped" {
   parsed = parser.parse(`feed json { ab: text } output [ab]`)
-  var source = Input.new(), wanted = Selection.new(parsed), values = 0
-  with input.Source = Chunks { bytes: `{"\u0061\u0062": 1}`.bytes, chunk_size: 3 } {
-    read(edit source, edit wanted, event => if event is :value(_, _) { values += 1 })
-  }
-
-  expect values == 1
+  expect read_feed(parsed, `{"\u0061\u0062": 1}`, 3).text() == `( ab="1" )`
 }
 
 test "a value may be quoted or not" {
@@ -62,12 +41,9 @@ test "other fields are passed over, whatever they hold" {
 
 test "nothing is kept of a field that's passed over" {
   long = "x".repeat(1000)
-  var source = Input.new(), wanted = Selection.new(parser.parse(sample))
-  with input.Source = Chunks { bytes: "\{\"{long}\": \"{long}\"}".bytes, chunk_size: 16 } {
-    read(edit source, edit wanted, _ => {})
-  }
-
-  expect source.kept.size <= 6 * "unused".size + 2
+  reading = read_feed(parser.parse(sample), "\{\"{long}\": \"{long}\"}", 16)
+  expect reading.text() == "( )"
+  expect reading.reader is :json(source) and source.kept.size <= 6 * "unused".size + 2
 }
 
 test "a feed that doesn't fit its declaration is refused" {
@@ -106,15 +82,10 @@ table Piece    | text: Str {
 
 test "the reader accepts the same short texts as the standard library's parser" {
   parsed = parser.parse(sample)
-  var wanted = Selection.new(parsed)
   for code in 0..Piece.all.size.pow(4) {
     value = [1, 16, 256, 4096].map(place => Piece.all[code / place % 16].text).join("")
     feed = "\{\"other\": [{value}]}"
-    var source = Input.new(), is_accepted = true
-    with input.Source = Chunks { bytes: feed.bytes, chunk_size: 100 } {
-      read(edit source, edit wanted, _ => {}) catch FeedError(_) { is_accepted = false }
-    }
-
+    is_accepted = read_feed(parsed, feed, 100).refusal is none
     expect (feed, is_accepted) == (feed, json.find_error(feed, false) is none)
   }
 }
@@ -147,7 +118,7 @@ test "a used text is read exactly if it's valid, and is otherwise refused" {
   parts = [each(Spelling.all), each(Spelling.all), each(Spelling.all)]
   (text, units) = (parts.map(part => part.text).join(""), parts.flat_map(part => copy part.units))
   feed = "\{\"{text}\": 1, \"unused\": \"{text}\", \"a\": \"{text}\"}"
-  expect events_in_chunks(feed, 5)
+  expect read_feed(parser.parse(sample), feed).text()
     == if is_utf16(units) {
       "( a={json.quote(Text.from_utf16(units))} )"
     } else {
@@ -173,27 +144,13 @@ test "a feed is refused exactly if it nests more than 1,000 levels deep" {
   (levels, innermost) = (each(1000, 1001), each("[]", "\{}", "[1]"))
   count = levels - outer_levels - 1
   feed = before + opener.repeat(count) + innermost + closer.repeat(count) + after
-  shown = events_in_chunks(feed, 100)
+  shown = read_feed(parser.parse(sample), feed, 100).text()
   if levels <= 1000 {
     expect shown.starts_with("(")
   } else {
     column = before.size + opener.size * count + 2
     expect shown == "1:{column}: the feed nests more than 1,000 levels deep"
   }
-}
-
-// Returns the message if the feed is refused, or that of the first misfit in brackets.
-fn first_problem(parsed: Mapping, feed: [u8]) -> Text? {
-  var source = Input.new(), wanted = Selection.new(parsed), problems = List<Text>()
-  with input.Source = Chunks { bytes: feed, chunk_size: 5 } {
-    read(edit source, edit wanted, event => {
-      if event is :misfit(_, _) { problems.push(show_event(parsed.schema, event)) }
-    }) catch FeedError(e) {
-      return e.message
-    }
-  }
-
-  problems.first()
 }
 
 // No two of these make a character between them.
@@ -234,18 +191,16 @@ test "a key that isn't UTF-8 is refused exactly if a used name in its object isn
   for first in KeyPart.all {
     for second in KeyPart.all {
       object = concat(["\{\"", first.bytes, second.bytes, "\":1}"])
-      expected: Text? = if could_hide and not (first.is_utf8 and second.is_utf8) {
-        if checks.is_empty() { copy message } else { "[{message}]" }
-      } else {
-        none
-      }
-
-      expect (first, second, first_problem(parsed, outline.bytes.replace("*", object)))
-        == (first, second, expected)
+      is_problem = could_hide and not (first.is_utf8 and second.is_utf8)
+      refusal: Text? = if is_problem and checks.is_empty() { copy message } else { none }
+      misfit: Text? = if is_problem and not checks.is_empty() { "[{message}]" } else { none }
+      reading = read_feed(parsed, outline.bytes.replace("*", object))
+      expect (first, second, reading.refusal?.message, reading.first_misfit())
+        == (first, second, refusal, misfit)
 
       // The keys of an undeclared object inside it hide nothing.
-      inside = concat([`{"other":`, object, "}"])
-      expect first_problem(parsed, outline.bytes.replace("*", inside)) is none
+      inside = read_feed(parsed, outline.bytes.replace("*", concat([`{"other":`, object, "}"])))
+      expect inside.refusal is none and inside.first_misfit() is none
     }
   }
 }
@@ -253,5 +208,5 @@ test "a key that isn't UTF-8 is refused exactly if a used name in its object isn
 test "a long key in UTF-8 is passed over, wherever the reader stops keeping it" {
   parsed = parser.parse(`feed json { "é": text } output feed`)
   key = "a".repeat(each(0..20)) + each("ç", "€", "😀", `ç\"`).repeat(4)
-  expect first_problem(parsed, "\{\"{key}\":1}") is none
+  expect read_feed(parsed, "\{\"{key}\":1}").text() == "( )"
 }

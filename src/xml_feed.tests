@@ -1,6 +1,4 @@
-import ./helpers { Chunks, show_event }
-import ./input { FeedError, Input, Source }
-import ./mapping { Mapping }
+import ./helpers { Reading, read_feed }
 import ./parser
 import ./xml_grammar
 
@@ -9,21 +7,10 @@ const sample = `
   output [for p in p: [p.@a, p.@b, p.name, p.price]]
   `
 
+// An event's path is shown without its `p[].`.
 fn events(feed: Str) -> Text {
-  parsed = parser.parse(sample)
-  var source = Xml.new(Input.new()), wanted = Selection.new(parsed), shown = List<Text>()
-  with Source = Chunks { bytes: feed.bytes, chunk_size: 3 } {
-    read(
-      edit source,
-      edit wanted,
-      "c",
-      event => shown.push(show_event(parsed.schema, event)),
-    ) catch FeedError(e) {
-      return "{e.column}: {e.message}"
-    }
-  }
-
-  shown.join(" ").replace("p[].", "")
+  reading = read_feed(parser.parse(sample), feed, 3)
+  Reading { ..reading, events: reading.events.map(event => event.replace("p[].", "")) }.text()
 }
 
 test "a repeated element is a list, and attributes are reported in the declared order" {
@@ -45,14 +32,14 @@ test "other elements are passed over, whatever they hold" {
 }
 
 test "a feed that doesn't fit its declaration is refused" {
-  expect events("<d/>") == "3: expected <c>"
-  expect events("<c/><c/>") == "7: expected the end of the feed"
-  expect events("<c/>x") == "6: there's text outside the root element"
-  expect events("<c><q><r></q></c>") == "14: expected </r>, and not </q>"
-  expect events("<c><p>") == "7: expected </p>, but the feed ends"
-  expect events("<c><p><name/><name/>") == "19: p[].name comes twice"
-  expect events("<c><p a='' a=''>") == "14: p[].@a comes twice"
-  expect events("<c><p><name>a<b>") == "16: p[].name should be plain text, but has <b> in it"
+  expect events("<d/>") == "1:3: expected <c>"
+  expect events("<c/><c/>") == "1:7: expected the end of the feed"
+  expect events("<c/>x") == "1:6: there's text outside the root element"
+  expect events("<c><q><r></q></c>") == "1:14: expected </r>, and not </q>"
+  expect events("<c><p>") == "1:7: expected </p>, but the feed ends"
+  expect events("<c><p><name/><name/>") == "1:19: p[].name comes twice"
+  expect events("<c><p a='' a=''>") == "1:14: p[].@a comes twice"
+  expect events("<c><p><name>a<b>") == "1:16: p[].name should be plain text, but has <b> in it"
 }
 
 test "only blank text may be outside the root element" {
@@ -66,7 +53,7 @@ const latin_1 = `<?xml version="1.0" encoding="ISO-8859-1"?>`
 
 test "a declaration inside a product can't change how the next one is read" {
   expect events("<c><p><unused>{latin_1}</unused></p><p><name>ç</name></p></c>")
-    == "20: an XML declaration can't be inside an element"
+    == "1:20: an XML declaration can't be inside an element"
 }
 
 // An editor that saves a feed as UTF-8 adds the mark, and leaves the declaration as it was.
@@ -77,13 +64,14 @@ test "a byte order mark outranks the declared encoding" {
 test "damage that would join two products, or hide one, is refused" {
   // A crash has left zeros from the middle of one product to the middle of another.
   expect events("<c><p a='1'><unused>x\u{0}\u{0}\u{0}y</unused><price>9</price></p></c>")
-    == "22: the feed has a control character"
+    == "1:22: the feed has a control character"
 
   // A quote, the end of a comment, and the start of some CDATA have been lost.
   expect events("<c><p a='1' x='></p><p x=y'><name>2</name></p></c>")
-    == "17: expected a closing quote"
-  expect events("<c><!-- <p a='1'/> <!-- --><p a='2'/></c>") == "24: a comment can't have -- in it"
-  expect events("<c><p><name>me]]></name></p></c>") == "17: this ]]> doesn't end any CDATA"
+    == "1:17: expected a closing quote"
+  expect events("<c><!-- <p a='1'/> <!-- --><p a='2'/></c>")
+    == "1:24: a comment can't have -- in it"
+  expect events("<c><p><name>me]]></name></p></c>") == "1:17: this ]]> doesn't end any CDATA"
 }
 
 // Each kind of markup comes twice, so that one which has lost its end can run on to the other's.
@@ -93,12 +81,7 @@ const every_markup = `<p a="1" x='>'><!--a-b--><name>n]<![CDATA[<]]></name><?i j
 fn is_accepted(output: Str, content: Str, checks: Str = "") -> Bool {
   parsed =
     parser.parse("feed xml \"c\" \{ p: [\{ @a: text, name: text }] } {checks} output {output}")
-  var source = Xml.new(Input.new()), wanted = Selection.new(parsed)
-  with Source = Chunks { bytes: "<c>{content}</c>".bytes, chunk_size: 7 } {
-    read(edit source, edit wanted, "c", _ => {}) catch FeedError(_) { return false }
-  }
-
-  true
+  read_feed(parsed, "<c>{content}</c>", 7).refusal is none
 }
 
 // Where the fields are used, a feed can also be refused for not fitting its declaration, unless
@@ -147,16 +130,6 @@ table Content    | text: Str             | is_text: Bool | is_child: Bool {
   other_child    | "<other>x</other>"    | false         | true
 }
 
-// Returns the message, if the feed is refused.
-fn refusal(parsed: Mapping, feed: [u8]) -> Text? {
-  var source = Xml.new(Input.new()), wanted = Selection.new(parsed)
-  with Source = Chunks { bytes: feed, chunk_size: 5 } {
-    read(edit source, edit wanted, "c", _ => {}) catch FeedError(e) { return e.message }
-  }
-
-  none
-}
-
 test "a record is refused exactly if its elements are used, and it has only text" {
   set_time_limit(120s)
   (declared, output, uses_elements) = each(
@@ -187,7 +160,7 @@ test "a record is refused exactly if its elements are used, and it has only text
         none
       }
 
-      expect (feed, refusal(parsed, feed)) == (feed, expected)
+      expect (feed, read_feed(parsed, feed).refusal?.message) == (feed, expected)
     }
   }
 }
@@ -205,7 +178,7 @@ test "a feed is refused exactly if it nests more than 1,000 levels deep" {
   count = levels - outer_levels - 1
   feed = before + "<q>".repeat(count) + innermost + "</q>".repeat(count) + after
   expected: Text? = if levels > 1000 { "the feed nests more than 1,000 levels deep" } else { none }
-  expect refusal(parser.parse(sample), feed) == expected
+  expect read_feed(parser.parse(sample), feed).refusal?.message == expected
 }
 
 // Each has a `*` where the name goes.
@@ -230,14 +203,14 @@ test "a name is refused exactly if it has more than 1,000 bytes in the feed" {
   name = concat([prefix, List.filled(499, copy letter).join("")])
   feed = concat([declaration, each(named_places).bytes.replace("*", name)])
   expected: Text? = if size > 1000 { "a name has more than 1,000 bytes" } else { none }
-  expect name.size == size and refusal(parser.parse(sample), feed) == expected
+  expect name.size == size and read_feed(parser.parse(sample), feed).refusal?.message == expected
 }
 
 test "a name that's too long is refused even if the mapping uses it" {
   name = "n".repeat(1001)
   parsed = parser.parse("feed xml \"c\" \{ @{name}: text, {name}: text } output feed")
-  expect refusal(parsed, each("<c {name}=''/>", "<c><{name}/></c>", "<c></{name}>"))
-    == "a name has more than 1,000 bytes"
+  feed = each("<c {name}=''/>", "<c><{name}/></c>", "<c></{name}>")
+  expect read_feed(parsed, feed).refusal?.message == "a name has more than 1,000 bytes"
 }
 
 const checked = `
@@ -247,20 +220,14 @@ const checked = `
   `
 
 // A `*` stands for a byte that isn't UTF-8.
-fn checked_events(item: Str) -> Text {
-  parsed = parser.parse(checked)
-  var source = Xml.new(Input.new()), wanted = Selection.new(parsed), shown = List<Text>()
-  with Source = Chunks { bytes: "<c>{item}</c>".bytes.replace("*", [0xFF]), chunk_size: 3 } {
-    read(
-      edit source,
-      edit wanted,
-      "c",
-      event => shown.push(show_event(parsed.schema, event)),
-    ) catch FeedError(e) {
-      return e.message
-    }
-  }
+fn read_item(item: Str) -> Reading {
+  read_feed(parser.parse(checked), "<c>{item}</c>".bytes.replace("*", [0xFF]), 3)
+}
 
+// Leaves out the events that open and close the feed and the item.
+fn item_events(item: Str) -> Text {
+  Reading { events: shown, refusal, .. } = read_item(item)
+  expect refusal is none
   shown[2..shown.size - 2].join(" ").replace("p[].", "")
 }
 
@@ -272,29 +239,29 @@ test "text that can't be decoded is a misfit in a checked item, and the rest is 
     ("*&x;", "this isn't UTF-8, and no other encoding is declared"),
   )
 
-  expect checked_events("<p a='{text}\">' b='1'/>") == "[{message}] @b=1"
-  expect checked_events("<p a=\"'{text}\" b='1'/>") == "[{message}] @b=1"
-  expect checked_events("<p><name>{text}<name/></name><size><w>1</w></size></p>")
+  expect item_events("<p a='{text}\">' b='1'/>") == "[{message}] @b=1"
+  expect item_events("<p a=\"'{text}\" b='1'/>") == "[{message}] @b=1"
+  expect item_events("<p><name>{text}<name/></name><size><w>1</w></size></p>")
     == "[{message}] size.w=1"
 }
 
 test "the wrong kind of content is a misfit in a checked item, and the rest is still read" {
-  expect checked_events("<p><name><![CDATA[*]]>&x;</name><size>1</size></p>")
+  expect item_events("<p><name><![CDATA[*]]>&x;</name><size>1</size></p>")
     == "[this isn't UTF-8, and no other encoding is declared] "
       + "[size should have elements, but <size> has only text]"
-  expect checked_events("<p><name>a<b><b/></b>&x;<i/></name><size><w>1</w></size></p>")
+  expect item_events("<p><name>a<b><b/></b>&x;<i/></name><size><w>1</w></size></p>")
     == "[name should be plain text, but has <b> in it] size.w=1"
 }
 
 test "what's refused in an unused field is refused after a misfit" {
-  expect checked_events("<p><name>{each("", "&x;")}<*/></name></p>")
+  expect read_item("<p><name>{each("", "&x;")}<*/></name></p>").refusal?.message
     == "this isn't UTF-8, and no other encoding is declared"
-  expect checked_events("<p><name>&x]]></name></p>") == "this ]]> doesn't end any CDATA"
-  expect checked_events("<p><name><b></name></p>") == "expected </b>, and not </name>"
-  expect checked_events("<p a='&x;<'/>") == "expected a closing quote"
-  expect checked_events("<p><name><b/><{"n".repeat(1001)}/></name></p>")
+  expect read_item("<p><name>&x]]></name></p>").refusal?.message == "this ]]> doesn't end any CDATA"
+  expect read_item("<p><name><b></name></p>").refusal?.message == "expected </b>, and not </name>"
+  expect read_item("<p a='&x;<'/>").refusal?.message == "expected a closing quote"
+  expect read_item("<p><name><b/><{"n".repeat(1001)}/></name></p>").refusal?.message
     == "a name has more than 1,000 bytes"
-  expect checked_events("<p><name>{"<b>".repeat(998)}")
+  expect read_item("<p><name>{"<b>".repeat(998)}").refusal?.message
     == "the feed nests more than 1,000 levels deep"
 }
 
@@ -353,7 +320,7 @@ test "an entity is refused exactly if it's after a DOCTYPE, in a record whose el
 
       for children in ["{content}<e/>", "<e/>{content}"] {
         feed = before + outline.replace("*", children) + after
-        expect (feed, refusal(parsed, feed)) == (feed, expected)
+        expect (feed, read_feed(parsed, feed).refusal?.message) == (feed, expected)
       }
     }
   }
@@ -361,11 +328,11 @@ test "an entity is refused exactly if it's after a DOCTYPE, in a record whose el
 
 test "an entity is named as the problem if it's all that a record has, however long its name is" {
   feed = "<!DOCTYPE c><c>&{"e".repeat(each(1, 4, 5, 6, 2000))};</c>"
-  expect refusal(parser.parse(sample), feed)
+  expect read_feed(parser.parse(sample), feed).refusal?.message
     == "feed has an entity in it, and entities aren't expanded"
 }
 
 test "looking for entities lets no damage through" {
   feed = "<!DOCTYPE c><c>{each("", "&", "&e", "&amp;")}]]><p/></c>"
-  expect refusal(parser.parse(sample), feed) == "this ]]> doesn't end any CDATA"
+  expect read_feed(parser.parse(sample), feed).refusal?.message == "this ]]> doesn't end any CDATA"
 }
