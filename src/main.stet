@@ -35,8 +35,12 @@ Conversion is cli.Cli {
   feed as "FEED", out as "-o --out FILE", rejects as "--rejects FILE"
 }
 
-// How much `io.save_or_print` gathers before it writes to a pipe.
-const out_buffer_bytes = 65_536
+fn Conversion.layout(self) -> Layout {
+  if @lines { :lines } else if @compact { :compact } else { :indented }
+}
+
+// How far a feed got. A refusal is a result and not a failure, so that its report is still saved.
+type Outcome = all_kept | some_set_aside | refused(FeedError)
 
 // A message for the user, about the mapping or the feed.
 data Refusal { message: Text }
@@ -69,13 +73,8 @@ fn run_compiler(file: cli.File) {
   }
 }
 
-// A report has to stay JSON, and a line that's lost has to be noticed, so `print_error` won't do.
-fn write_stderr(bytes: [u8]) {
-  if Stderr.write(bytes) is :failed(reason) { fail io.Error { path: "standard error", reason } }
-}
-
-// Returns whether any item was set aside.
-fn run_conversion(file: cli.File, options: Conversion) -> Bool {
+// Returns the exit code. The report is saved first, and the output only if the feed isn't refused.
+fn run_conversion(file: cli.File, options: Conversion) -> u8 {
   mapping = load(file)
   if options.lines and mapping.output is not :list(_) {
     fail cli.invalid("feedmap", "--lines needs a mapping whose output is a list")
@@ -85,64 +84,75 @@ fn run_conversion(file: cli.File, options: Conversion) -> Bool {
 
   reader = io.reader_or_stdin(options.feed?.path())
   name = copy reader.name
-  var has_rejects = false
   with Source = Feed { reader } {
-    io.save_or_print(options.out?.path(), send => {
-      has_rejects = convert_and_report(mapping, options, send) catch e {
-        if options.lines { mark_unfinished(options, send) }
-        fail e
+    with_output(options, send => {
+      match with_report(options, report => map_feed(mapping, options, send, report)) {
+        :all_kept => 0
+        :some_set_aside => 3
+        :refused(at) => fail Refusal { message: "{name}:{at.line}:{at.column}: {at.message}" }
       }
-    }) catch FeedError(at) {
-      fail Refusal { message: "{name}:{at.line}:{at.column}: {at.message}" }
-    }
+    })
+  }
+}
+
+fn map_feed(
+  mapping: Mapping,
+  options: Conversion,
+  send: fn([u8]) fails io.Error,
+  report: fn([u8]) fails io.Error,
+) -> Outcome {
+  has_rejects = (if options.whole {
+    convert.in_memory(mapping, options.layout(), send, report)
+  } else {
+    convert.streaming(mapping, options.layout(), send, report)
+  }) catch FeedError(e) {
+    return :refused(e)
   }
 
-  has_rejects
+  if has_rejects { :some_set_aside } else { :all_kept }
 }
+
+// Gives `fill` a function that writes to `--out`, or else to standard output.
+fn with_output<T: Owned, E>(
+  options: Conversion,
+  fill: fn(fn([u8]) fails io.Error) -> T fails E,
+) -> T {
+  save_or_print(options.out?.path(), send => fill(send) catch e {
+    if options.lines { mark_unfinished(options, send) }
+    fail e
+  })
+}
+
+// Gives `fill` a function that writes to `--rejects`, or else to standard error.
+fn with_report<T: Owned, E>(
+  options: Conversion,
+  fill: fn(fn([u8]) fails io.Error) -> T fails E,
+) -> T {
+  file = options.rejects else return fill(write_stderr)
+  save_or_print(file.path(), fill)
+}
+
+// Like `io.save_or_print`, but returns what `fill` does.
+fn save_or_print<T, E>(out: Path?, fill: fn(fn([u8]) fails io.Error) -> T fails E) -> T {
+  var filled: T? = none
+  io.save_or_print(out, send => filled = fill(send))
+  filled else panic("a save only succeeds once `fill` has returned")
+}
+
+// A report has to stay JSON, and a line that's lost has to be noticed, so `print_error` won't do.
+fn write_stderr(bytes: [u8]) {
+  if Stderr.write(bytes) is :failed(reason) { fail io.Error { path: "standard error", reason } }
+}
+
+// How much `io.save_or_print` gathers before it writes to a pipe. If this is too small, test/run.sh
+// notices, where it sends a refused feed's lines to `--out /dev/fd/3`.
+const out_buffer_bytes = 65_536
 
 // Whole lines, or none, would pass for the output of a smaller feed, but no JSON ends with `[`.
 fn mark_unfinished(options: Conversion, send: fn([u8]) fails io.Error) {
   // An `--out` that's a pipe loses what's still buffered, so blanks push the mark through.
   blanks = if options.out is none { 0 } else { out_buffer_bytes }
   send("[" + " ".repeat(blanks)) catch _ {}  // The run has already failed, and that's reported.
-}
-
-// The report is saved even if the feed is refused, and before the output is.
-fn convert_and_report(
-  mapping: Mapping,
-  options: Conversion,
-  send: fn([u8]) fails io.Error,
-) -> Bool {
-  file = options.rejects else return convert_feed(mapping, options, send, write_stderr)
-  var has_rejects = false, refusal: FeedError? = none
-  io.save_or_print(file.path(), report => {
-    {
-      has_rejects = convert_feed(mapping, options, send, report)
-    } catch FeedError(e) {
-      refusal = e
-    }
-  })
-
-  if refusal is some(e) { fail e }
-  has_rejects
-}
-
-fn convert_feed(
-  mapping: Mapping,
-  options: Conversion,
-  send: fn([u8]) fails io.Error,
-  report: fn([u8]) fails io.Error,
-) -> Bool {
-  layout: Layout = if options.lines {
-    :lines
-  } else if options.compact {
-    :compact
-  } else {
-    :indented
-  }
-
-  if options.whole { return convert.in_memory(mapping, layout, send, report) }
-  convert.streaming(mapping, layout, send, report)
 }
 
 fn main() -> u8 {
@@ -159,9 +169,10 @@ fn main() -> u8 {
 
 fn run(command: Command) -> u8 {
   match command {
-    :compile(file) => run_compiler(file)
-    :convert(file, options) => if run_conversion(file, options) { return 3 }
+    :compile(file) => {
+      run_compiler(file)
+      0
+    }
+    :convert(file, options) => run_conversion(file, options)
   }
-
-  0
 }
