@@ -46,8 +46,15 @@ try() {
 
   : > a
   : > b
-  ln -f a old_a
-  ln -f b old_b
+
+  # Second names show whether a file was replaced. A run that should save gets none, since a
+  # development build would remark on them on standard error.
+  rm -f old_a old_b
+  if [ "$wanted" = 2 ]; then
+    ln a old_a
+    ln b old_b
+  fi
+
   {
     code=0
     "$PROGRAM" convert "$mapping" --compact ${out:+--out $out} ${rejects:+--rejects $rejects} \
@@ -66,10 +73,11 @@ try() {
 
   [ "$unread" = '[1, 0]' ] || fail "the feed was read"
   [ a -ef old_a ] && [ b -ef old_b ] || fail "a file was replaced"
+  if [ -n "$rejects" ]; then blamed=--rejects; else blamed=--out; fi
   place_of "$stderr"
   for other in a b pipe; do
     if [ "$other" = "$place" ]; then
-      grep -qE -e "${rejects:+--rejects}${rejects:+${out:+|}}${out:+--out}" "$place" || fail "no option is named"
+      grep -qF -e "$blamed is" "$place" || fail "the message doesn't blame $blamed"
     else
       holds "$other" ''
     fi

@@ -20,75 +20,6 @@ awk 'BEGIN {
 }' | "$PROGRAM" convert "$examples/shop.map" --compact > out
 cmp expected out
 
-# A lookup that scanned the categories would take minutes here.
-awk 'BEGIN {
-  printf "<catalogo><categorias>"
-  for (i = 0; i < 50000; i++) printf "<categoria id=\"%d\">C%d</categoria>", i, i
-  printf "</categorias>"
-  printf "{\"seller\":null,\"products\":[" > "expected"
-  for (i = 0; i < 200000; i++) {
-    printf "<produto sku=\"S%d\"><categoria>%d</categoria><ativo>1</ativo></produto>\n", i, i % 50000
-    printf "%s{\"sku\":\"S%d\",\"name\":null,\"category\":\"C%d\",", i ? "," : "", i, i % 50000 > "expected"
-    printf "\"price\":{\"amount\":null,\"currency\":\"BRL\"},\"stock\":0}" > "expected"
-  }
-  print "</catalogo>"
-  print "],\"received\":200000}" > "expected"
-}' | "$PROGRAM" convert "$examples/catalog.map" --compact > out
-cmp expected out
-
-# So would one that found the rows for a state, and then scanned those for the sku.
-cat > stock.map <<'END'
-feed json { stock: [{ uf: text, sku: number, count: number }], ps: [{ uf: text, sku: number }] }
-output [for p in ps: first(for s in stock if s.uf == p.uf and s.sku == p.sku: s.count)]
-END
-awk 'BEGIN {
-  printf "{\"stock\":["
-  for (i = 0; i < 200000; i++) printf "{\"uf\":\"%s\",\"sku\":%d,\"count\":%d},", i % 2 ? "SP" : "RJ", i / 2, i
-  printf "{}],\"ps\":["
-  printf "[" > "expected"
-  for (i = 0; i < 100000; i++) {
-    printf "{\"uf\":\"SP\",\"sku\":%d},", i
-    printf "%d,", 2 * i + 1 > "expected"
-  }
-  print "{}]}"
-  print "null]" > "expected"
-}' | timeout 60 "$PROGRAM" convert stock.map --compact > out
-cmp expected out
-
-# And one that went through the products to find a variant.
-cat > variants.map <<'END'
-feed json { produtos: [{ nome: text, variantes: [{ sku: text }] }], estoque: [{ sku: text }] }
-output [for e in estoque: first(for p in produtos for v in p.variantes if v.sku == e.sku: p.nome)]
-END
-awk 'BEGIN {
-  printf "{\"produtos\":["
-  for (i = 0; i < 50000; i++) printf "%s{\"nome\":\"n%d\",\"variantes\":[{\"sku\":\"s%d\"}]}", i ? "," : "", i, i
-  printf "],\"estoque\":["
-  for (i = 0; i < 50000; i++) {
-    printf "%s{\"sku\":\"s%d\"}", i ? "," : "", i
-    printf "%s\"n%d\"", i ? "," : "[", i > "expected"
-  }
-  print "]}"
-  print "]" > "expected"
-}' | timeout 20 "$PROGRAM" convert variants.map --compact > out
-cmp expected out
-
-# And a `first` that went on through all of a brand's products.
-cat > brands.map <<'END'
-feed json { produtos: [{ marca: text, preco: number }] }
-output [for p in produtos: first(for q in produtos if q.marca == p.marca: q.preco)]
-END
-awk 'BEGIN {
-  printf "{\"produtos\":["
-  for (i = 0; i < 200000; i++) {
-    printf "%s{\"marca\":\"m%d\",\"preco\":%d}", i ? "," : "", i % 10, i % 997 + 1
-    printf "%s%d", i ? "," : "[", i % 10 + 1 > "expected"
-  }
-  print "]}"
-  print "]" > "expected"
-}' | timeout 20 "$PROGRAM" convert brands.map --compact > out
-cmp expected out
-
 # One product in 1,000 has a price that can't be read, and as many have no name.
 awk 'BEGIN {
   printf "{\"produtos\":["

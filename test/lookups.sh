@@ -2,6 +2,14 @@
 # However a lookup is written, its time mustn't depend on how many items it doesn't need. Each one
 # here takes about a second, or minutes if it scans.
 set -eu
+examples=$(dirname "$0")/../examples
+
+# Takes a file with the expected output, and the arguments of `convert`.
+gives_in_time() {
+  wanted=$1
+  shift
+  timeout 20 "$PROGRAM" convert "$@" > out && cmp "$wanted" out
+}
 
 # Product i has the id i, a variant with the sku i, and in that a size with the code i. So does
 # stock entry i. Half of them all are red, and an alias leads from each `old` code to its sku. Only
@@ -37,7 +45,7 @@ arrange() {
 # Takes what follows `for e in stock`, and any checks.
 finds() {
   echo "feed json { $declared } ${2:-} output [for e in stock $1]" > m.map
-  if ! timeout 20 "$PROGRAM" convert m.map feed --lines > out || ! cmp "$expected" out; then
+  if ! gives_in_time "$expected" m.map feed --lines; then
     echo "too slow, or wrong: for e in stock $1" >&2
     exit 1
   fi
@@ -81,3 +89,72 @@ for order in 'aliases products stock' 'stock products aliases'; do
   finds ": first($same_color: round(p.rare + 0 * e.sku, 2))"
   finds ": first($variants if v.color == e.color: p.rare)"
 done
+
+# Each of many XML products has one of many categories.
+awk 'BEGIN {
+  printf "<catalogo><categorias>"
+  for (i = 0; i < 50000; i++) printf "<categoria id=\"%d\">C%d</categoria>", i, i
+  printf "</categorias>"
+  printf "{\"seller\":null,\"products\":[" > "expected"
+  for (i = 0; i < 200000; i++) {
+    printf "<produto sku=\"S%d\"><categoria>%d</categoria><ativo>1</ativo></produto>\n", i, i % 50000
+    printf "%s{\"sku\":\"S%d\",\"name\":null,\"category\":\"C%d\",", i ? "," : "", i, i % 50000 > "expected"
+    printf "\"price\":{\"amount\":null,\"currency\":\"BRL\"},\"stock\":0}" > "expected"
+  }
+  print "</catalogo>"
+  print "],\"received\":200000}" > "expected"
+}' > feed
+gives_in_time expected "$examples/catalog.map" feed --compact
+
+# Half of the rows are for the wanted state, so that key alone isn't enough.
+cat > stock.map <<'END'
+feed json { stock: [{ uf: text, sku: number, count: number }], ps: [{ uf: text, sku: number }] }
+output [for p in ps: first(for s in stock if s.uf == p.uf and s.sku == p.sku: s.count)]
+END
+awk 'BEGIN {
+  printf "{\"stock\":["
+  for (i = 0; i < 200000; i++) printf "{\"uf\":\"%s\",\"sku\":%d,\"count\":%d},", i % 2 ? "SP" : "RJ", i / 2, i
+  printf "{}],\"ps\":["
+  printf "[" > "expected"
+  for (i = 0; i < 100000; i++) {
+    printf "{\"uf\":\"SP\",\"sku\":%d},", i
+    printf "%d,", 2 * i + 1 > "expected"
+  }
+  print "{}]}"
+  print "null]" > "expected"
+}' > feed
+gives_in_time expected stock.map feed --compact
+
+# Each stock entry is for a variant of a different product.
+cat > variants.map <<'END'
+feed json { produtos: [{ nome: text, variantes: [{ sku: text }] }], estoque: [{ sku: text }] }
+output [for e in estoque: first(for p in produtos for v in p.variantes if v.sku == e.sku: p.nome)]
+END
+awk 'BEGIN {
+  printf "{\"produtos\":["
+  for (i = 0; i < 50000; i++) printf "%s{\"nome\":\"n%d\",\"variantes\":[{\"sku\":\"s%d\"}]}", i ? "," : "", i, i
+  printf "],\"estoque\":["
+  for (i = 0; i < 50000; i++) {
+    printf "%s{\"sku\":\"s%d\"}", i ? "," : "", i
+    printf "%s\"n%d\"", i ? "," : "[", i > "expected"
+  }
+  print "]}"
+  print "]" > "expected"
+}' > feed
+gives_in_time expected variants.map feed --compact
+
+# A list is looked up in itself, and the first of a brand's many products is the answer.
+cat > brands.map <<'END'
+feed json { produtos: [{ marca: text, preco: number }] }
+output [for p in produtos: first(for q in produtos if q.marca == p.marca: q.preco)]
+END
+awk 'BEGIN {
+  printf "{\"produtos\":["
+  for (i = 0; i < 200000; i++) {
+    printf "%s{\"marca\":\"m%d\",\"preco\":%d}", i ? "," : "", i % 10, i % 997 + 1
+    printf "%s%d", i ? "," : "[", i % 10 + 1 > "expected"
+  }
+  print "]}"
+  print "]" > "expected"
+}' > feed
+gives_in_time expected brands.map feed --compact

@@ -1,7 +1,18 @@
 #!/bin/sh
 # Tests the output and exit codes of the built program, $PROGRAM. It runs in an empty folder.
+# destinations.sh tries each way of sending the output and the report to the same place.
 set -eu
 examples=$(dirname "$0")/../examples
+
+# Takes the exit code that the program should have, and its arguments. A caller may redirect
+# standard error, so a wrong code is reported on a copy of it.
+exec 4>&2
+exits_with() {
+  wanted=$1 code=0
+  shift
+  "$PROGRAM" "$@" || code=$?
+  [ "$code" = "$wanted" ] || { echo "$*: exit code $code, and not $wanted" >&4; exit 1; }
+}
 
 check() {
   "$PROGRAM" convert "$examples/$1" "$examples/$2" --compact > streamed
@@ -17,17 +28,13 @@ check catalog.map catalog.xml '{"seller":"Armazém Nordeste","products":[{"sku":
 grep -qF 'on value produtos[].marca' out
 grep -qF 'shop.map:13: warning: memory grows' err
 
-code=0
-head -c 300 "$examples/shop.json" | "$PROGRAM" convert "$examples/shop.map" > out 2> err || code=$?
-[ "$code" = 1 ]
+head -c 300 "$examples/shop.json" | exits_with 1 convert "$examples/shop.map" > out 2> err
 grep -qF 'the feed ends' err
 
 # A simulated standard input is never a file, so this can't be tried in src/main.tests.
 cp "$examples/shop.json" feed.json
-code=0
-"$PROGRAM" convert "$examples/shop.map" --out feed.json < feed.json 2> err || code=$?
+exits_with 2 convert "$examples/shop.map" --out feed.json < feed.json 2> err
 cmp "$examples/shop.json" feed.json
-[ "$code" = 2 ]
 grep -qF 'is one of the inputs' err
 
 # Another file may still be replaced.
@@ -44,9 +51,7 @@ ln -s folder linked
 ln -s new.json dangling
 for files in feed.json 'linked/new.json --out folder/new.json' 'dangling --out new.json' \
   'new.json --out dangling' 'folder/../new.json --out new.json'; do
-  code=0
-  "$PROGRAM" convert m.map --rejects $files < feed.json > out 2> err || code=$?
-  [ "$code" = 2 ]
+  exits_with 2 convert m.map --rejects $files < feed.json > out 2> err
   grep -qF -e '--rejects is' err
 done
 [ ! -e new.json ]
@@ -54,39 +59,13 @@ done
 
 # An item mustn't be set aside without a word, so a report that's lost stops the run.
 if [ -c /dev/full ]; then
-  code=0
-  "$PROGRAM" convert m.map feed.json --out new.json 2> /dev/full || code=$?
-  [ "$code" = 2 ]
+  exits_with 2 convert m.map feed.json --out new.json 2> /dev/full
   [ ! -e new.json ]
 fi
 
-code=0
-"$PROGRAM" convert m.map feed.json --compact --out new.json --rejects folder/rejects || code=$?
-[ "$code" = 3 ]
+exits_with 3 convert m.map feed.json --compact --out new.json --rejects folder/rejects
 echo '[1]' | diff - new.json
 echo '{"list":"feed","item":2,"id":0,"field":null,"reasons":["free"]}' | diff - folder/rejects
-
-# The report may go down a pipe.
-"$PROGRAM" convert m.map feed.json --out other.json --rejects /dev/fd/3 3>&1 | cmp - folder/rejects
-
-# But not to where the output goes, by way of a standard stream.
-code=0
-"$PROGRAM" convert m.map feed.json --rejects f > f 2> err || code=$?
-[ "$code" = 2 ]
-grep -qF -e '--rejects is' err
-code=0
-"$PROGRAM" convert m.map feed.json --out f 2> f || code=$?
-[ "$code" = 2 ]
-grep -qF -e '--out is' f
-code=0
-printed=$("$PROGRAM" convert m.map feed.json --rejects /dev/stdout 2> err) || code=$?
-[ "$code:$printed" = 2: ]
-grep -qF -e '--rejects is' err
-
-# With --out, standard output is free for the report.
-code=0
-printed=$("$PROGRAM" convert m.map feed.json --rejects /dev/stdout --out other.json) || code=$?
-[ "$code:$printed" = "3:$(cat folder/rejects)" ]
 
 # An --out that's a pipe or a descriptor can't be taken back, so a refused feed's lines have to end
 # with one that isn't JSON there too. The counts end on either side of a full buffer.
@@ -95,14 +74,10 @@ for count in 0 2 12773 12774 100000; do
   { echo '['; seq -s , "$count"; } > feed.json
   { seq "$count"; printf '['; } > expected
   "$PROGRAM" convert m.map feed.json --lines --out /dev/fd/3 3>&1 2> err | tr -d ' ' | cmp expected -
-  code=0
-  "$PROGRAM" convert m.map feed.json --lines --out /dev/fd/3 3> out 2> err || code=$?
-  [ "$code" = 1 ]
+  exits_with 1 convert m.map feed.json --lines --out /dev/fd/3 3> out 2> err
   tr -d ' ' < out | cmp expected -
 done
 
 # So do the lines of a feed that can't be read.
-code=0
-"$PROGRAM" convert m.map --lines < folder > out 2> err || code=$?
-[ "$code" = 2 ]
+exits_with 2 convert m.map --lines < folder > out 2> err
 printf '[' | cmp - out
