@@ -92,6 +92,9 @@ lines, so `--out` saves an empty file. `--compact` beside it changes nothing, an
 the report and the exit codes are as they are without it. If the output is an object, `--lines` is a
 wrong command line.
 
+Split the lines only at line feeds. U+0085 and U+2028 are written raw, and some readers take those
+for line breaks too.
+
 Lines that have been printed can't be taken back. So if the feed is refused, a `[` with no line feed
 follows them, and the last line isn't JSON. An import that mustn't act on part of a feed should wait
 for the exit code, or use `--out FILE`.
@@ -119,7 +122,9 @@ is an attribute, and `#text` is the text of an element that has attributes.
 | `count`, `sum`, `min`, `max`, `first`, `last`, `any`, `all` | Summaries of a list or a loop, as in `count(produtos)` or `sum(for v in p.variantes: v.preco)` |
 | `join(p.tags, ", ")` | A summary that joins texts |
 
-A missing value is written as `null`, and a missing list is empty. NOTES.md has the finer rules.
+A missing text, number or flag is written as `null`, a missing list is empty, and a copy of a missing
+record is an object of nulls. In XML, `<nome/>` and an element with `xsi:nil` aren't missing texts:
+they give an empty text, which `has` passes. NOTES.md has the finer rules.
 
 ## Lookups, and what's slow
 
@@ -132,7 +137,7 @@ The index reaches into an item's own lists, so
 product. With filters on two lists that are side by side in a product, only the first one's narrow
 down the products. `first`, `any` and `all` stop at the item that settles them.
 
-These can still take minutes on a large feed. REVIEWS.md has the inputs for all but the last.
+These can still take minutes on a large feed.
 - `--whole` has no index and never stops early, so it's slow on any large lookup.
 - A search with no index, such as `first(for c in categorias if contains(p.nome, c.nome): c.id)`, is
   made for every product, even those that a filter drops. It's only quick if the match comes early.
@@ -181,7 +186,9 @@ If `--out` or `--rejects` is given, the output and the report can't go to the sa
 replaced. A mapping with no check only has a report if `--rejects` is given.
 
 So that a bad feed can't wipe a catalog, it's refused if a checked list keeps no item, even because
-it's empty or missing, or if more than the `allow`ed share of its items is set aside.
+it's empty or missing, or if more than the `allow`ed share of its items is set aside. Without a check,
+an error page such as `{"error":"rate limit"}` converts as an empty catalog. Even with one, only a
+`require` catches a field that the seller has renamed, or an item that's `null`.
 
 What the output needs of an item is held until the item closes and is judged. `compile` warns if
 that includes one of the item's own lists.
