@@ -1,41 +1,36 @@
 # feedmap
 
-You declare the order of a seller's fields, and write the output as if the whole catalog were in
-memory. `feedmap` compiles that into handlers for opening, value and closing events, with holding
-areas for the fields that come too early. Feeds are JSON or XML, and the output is JSON.
+`feedmap` converts a seller's catalog into the JSON that a marketplace wants. It's for integrators
+whose sellers send enormous JSON or XML feeds, each arranged in its own way, and too large to load.
 
-    stet build -o tmp/feedmap
-    tmp/feedmap compile examples/shop.map                        # the handlers, and any warnings
-    tmp/feedmap convert examples/shop.map examples/shop.json     # convert in one pass
-    tmp/feedmap convert examples/catalog.map --compact < examples/catalog.xml
+You write a *mapping*, which declares the order of the seller's fields, and describes the output as
+if the whole catalog were in memory. `feedmap` then converts the feed in one pass, and holds on to a
+field only if it comes too early.
 
-`convert --whole` loads the feed first and evaluates the mapping directly, for comparison. It takes
-fields in any order, except within a checked item, where streaming refuses a feed that's out of order.
-`--out FILE` saves the output only if all of it converts. The exit code is 1 for a mistake in the
-mapping or the feed, 2 for a wrong command line or a file that can't be read or written, and 3 if
-the output is complete but a check set some items aside.
+## A first example
 
-Two limits hold in used and unused fields alike, and a feed that goes over either is refused:
-- A feed may nest 1,000 levels deep. The root is level 1, and each XML element, even an empty one,
-  is a level, as is each JSON object or list.
-- The name of an XML element, attribute or instruction may have 1,000 bytes, counted as they are in
-  the feed, with any prefix. JSON keys have no limit.
+Build the command, and convert the small feed in examples/shop.json:
 
-There are limits on how a feed is written too:
-- JSON is only read as UTF-8. A used value that isn't UTF-8 refuses the feed. So does a key that
-  isn't, if the mapping uses a field of the same object whose name isn't ASCII, such as `"preço"`.
-  A key that's written as `"pre\udce7o"`, with half a surrogate pair, is passed over as undeclared.
-- XML's declared encoding is believed. If a feed says that it's ISO-8859-1 but is in UTF-8, with no
-  byte order mark, `Café` becomes `CafÃ©` and `<preço>` is missing.
-- Entities aren't expanded, apart from XML's own five and character references. Any other refuses
-  the feed if it's in a used value. After a DOCTYPE, it also does if it's directly in a record of
-  which an element is used, since it could stand for a product or a field.
+    $ stet build -o tmp/feedmap
+    $ tmp/feedmap convert examples/shop.map examples/shop.json
+    {
+      "offers": [
+        {
+          "title": "Serra Alta Café Torrado",
+          "sku": "CT-250",
+          "cents": 2490
+        },
+        {
+          "title": "Máquina de Espresso",
+          "sku": "ME-220",
+          "cents": 129900
+        }
+      ],
+      "seller": "Casa do Café"
+    }
 
-In a checked item, such a value, key or entity only sets the item aside.
-
-## An example
-
-This is examples/shop.map:
+The feed has a shop with two products, and the mapping makes an offer of each variant that has a
+price above zero. This is examples/shop.map:
 
     feed json {
       loja: text
@@ -56,7 +51,9 @@ This is examples/shop.map:
       seller: loja
     }
 
-Each offer needs the brand, which comes after the variants. So `compile` prints, among the rest:
+To see what has to be held, run `tmp/feedmap compile examples/shop.map`. It prints the *handlers*
+that run as each part of the feed opens, arrives or closes. Here each offer needs the brand, which
+comes after the variants, so these are among them:
 
     on close produtos[].variantes[]
       if $test
@@ -78,26 +75,19 @@ memory, where `--whole` takes 2.4 GB.
 In a listing, `$name` is a holding area, and `keep` adds a row to one. The handler of a missing field
 runs too, with `value` missing, as soon as the feed has gone past its place. Commas are implied.
 
-## One entry to a line
+## Converting a feed
 
-If the mapping's output is a list, `convert --lines` writes JSON Lines. Each entry of that list is
-written as `--compact` would write it, and is followed by a line feed. So
-`output [for p in produtos: { name: p.nome }]` gives:
+`feedmap convert MAPPING FEED` prints the output, and reads standard input if there's no `FEED`.
+examples/catalog.map and examples/catalog.xml are a mapping and a feed in XML.
 
-    {"name":"Café Torrado"}
-    {"name":"Máquina de Espresso"}
+- `--compact` writes the output on one line, and `--lines` writes one entry to a line.
+- `--out FILE` saves the output, but only if all of it converts.
+- `--rejects FILE` saves the report of the items that a check sets aside.
+- `--whole` loads the feed first and evaluates the mapping directly, for comparison. It takes fields
+  in any order, except within a checked item. Without it, a feed that's out of order is refused.
 
-Only the outermost list is cut into lines, and an entry may be of any kind. An empty list gives no
-lines, so `--out` saves an empty file. `--compact` beside it changes nothing, and the other options,
-the report and the exit codes are as they are without it. If the output is an object, `--lines` is a
-wrong command line.
-
-Split the lines only at line feeds. U+0085 and U+2028 are written raw, and some readers take those
-for line breaks too.
-
-Lines that have been printed can't be taken back. So if the feed is refused, a `[` with no line feed
-follows them, and the last line isn't JSON. An import that mustn't act on part of a feed should wait
-for the exit code, or use `--out FILE`.
+The exit code is 1 for a mistake in the mapping or the feed, 2 for a wrong command line or a file that
+can't be read or written, and 3 if the output is complete but a check set some items aside.
 
 ## The mapping language
 
@@ -126,6 +116,71 @@ A missing text, number or flag is written as `null`, a missing list is empty, an
 record is an object of nulls. In XML, `<nome/>` and an element with `xsi:nil` aren't missing texts:
 they give an empty text, which `has` passes. NOTES.md has the finer rules.
 
+## Setting bad items aside
+
+Between its feed and its output, a mapping may have checks. This one is from examples/checked.map:
+
+    check p in produtos {
+      id p.sku
+      require has(p.nome) else "no name"
+      require all(for v in p.variantes: v.preco > 0) else "free"
+      allow 50%
+    }
+
+Each line is optional, they come in this order, and only `require` repeats. The list can't be inside
+another, and has one check at most. `id` names a scalar field of the item, and a condition can't use
+a field outside the item. Whatever a check names counts as used.
+
+An item is set aside if a condition is false or missing, or if it's unreadable: a used field has the
+wrong type or shape, isn't valid text, or comes twice or out of order, even with `--whole`. The
+output is then what it would be without that item. Broken syntax, a cut feed, the two limits below and
+a bad value outside the checked items still refuse the feed.
+
+Each item that's set aside gets a line on standard error, or else in the `--rejects FILE`. The
+second product in examples/checked.json has no name and is free, so this exits with 3:
+
+    $ tmp/feedmap convert examples/checked.map examples/checked.json --compact --rejects tmp/rejects
+    [{"sku":"A","name":"Rede de Algodão","variants":1},{"sku":"C","name":"Copo","variants":2}]
+    $ cat tmp/rejects
+    {"list":"produtos","item":2,"id":"B","field":null,"reasons":["no name","free"]}
+
+`item` counts from 1 over all of the list's items, and `id` is null if it's missing, unreadable or not
+asked for. For an unreadable item, `field` and `reasons` give its first problem. The file is replaced
+even if the report is empty or the feed is refused, and it can't be an input or the `--out` file.
+
+If `--out` or `--rejects` is given, the output and the report can't go to the same file or pipe. So
+`--rejects f > f` and `--out f 2> f` are wrong command lines: the feed isn't read, and no file is
+replaced. A mapping with no check only has a report if `--rejects` is given.
+
+So that a bad feed can't wipe a catalog, it's refused if a checked list keeps no item, even because
+it's empty or missing, or if more than the `allow`ed share of its items is set aside. Without a check,
+an error page such as `{"error":"rate limit"}` converts as an empty catalog. Even with one, only a
+`require` catches a field that the seller has renamed, or an item that's `null`.
+
+What the output needs of an item is held until the item closes and is judged. `compile` warns if
+that includes one of the item's own lists.
+
+## One entry to a line
+
+If the mapping's output is a list, `convert --lines` writes JSON Lines. Each entry of that list is
+written as `--compact` would write it, and is followed by a line feed:
+
+    $ tmp/feedmap convert examples/checked.map examples/checked.json --lines --rejects tmp/rejects
+    {"sku":"A","name":"Rede de Algodão","variants":1}
+    {"sku":"C","name":"Copo","variants":2}
+
+Only the outermost list is cut into lines, and an entry may be of any kind. An empty list gives no
+lines, so `--out` saves an empty file. `--compact` beside it changes nothing, and the other options,
+the report and the exit codes are as they are without it. If the output is an object, `--lines` is a
+wrong command line.
+
+Split the lines only at line feeds. U+0085 and U+2028 are written raw, and some readers take those
+for line breaks too.
+
+Lines that have been printed can't be taken back. So if the feed is refused, a `[` with no line feed
+follows them, and the last line isn't JSON. An import that mustn't act on part of a feed should wait
+for the exit code, or use `--out FILE`.
+
 ## Lookups, and what's slow
 
 To look something up, write `first(for c in categorias if c.id == p.categoria: c.nome)`. Filters
@@ -153,45 +208,25 @@ These can still take minutes on a large feed.
 - `first` can have to go through many matches whose entry is missing, as when that's `q.a ?? q.b`
   and they have neither. It skips those that lack a plain `q.a`, or one that's used in arithmetic.
 
-## Setting bad items aside
+## Limits
 
-Between its feed and its output, a mapping may have checks. This one is from examples/checked.map:
+Two limits hold in used and unused fields alike, and a feed that goes over either is refused:
+- A feed may nest 1,000 levels deep. The root is level 1, and each XML element, even an empty one,
+  is a level, as is each JSON object or list.
+- The name of an XML element, attribute or instruction may have 1,000 bytes, counted as they are in
+  the feed, with any prefix. JSON keys have no limit.
 
-    check p in produtos {
-      id p.sku
-      require has(p.nome) else "no name"
-      require all(for v in p.variantes: v.preco > 0) else "free"
-      allow 50%
-    }
+There are limits on how a feed is written too:
+- JSON is only read as UTF-8. A used value that isn't UTF-8 refuses the feed. So does a key that
+  isn't, if the mapping uses a field of the same object whose name isn't ASCII, such as `"preço"`.
+  A key that's written as `"pre\udce7o"`, with half a surrogate pair, is passed over as undeclared.
+- XML's declared encoding is believed. If a feed says that it's ISO-8859-1 but is in UTF-8, with no
+  byte order mark, `Café` becomes `CafÃ©` and `<preço>` is missing.
+- Entities aren't expanded, apart from XML's own five and character references. Any other refuses
+  the feed if it's in a used value. After a DOCTYPE, it also does if it's directly in a record of
+  which an element is used, since it could stand for a product or a field.
 
-Each line is optional, they come in this order, and only `require` repeats. The list can't be inside
-another, and has one check at most. `id` names a scalar field of the item, and a condition can't use
-a field outside the item. Whatever a check names counts as used.
-
-An item is set aside if a condition is false or missing, or if it's unreadable: a used field has the
-wrong type or shape, isn't valid text, or comes twice or out of order, even with `--whole`. The
-output is then what it would be without that item. Broken syntax, a cut feed, the two limits and a
-bad value outside the checked items still refuse the feed.
-
-Each item that's set aside gets a line on standard error, or else in the `--rejects FILE`:
-
-    {"list":"produtos","item":2,"id":"B","field":null,"reasons":["no name","free"]}
-
-`item` counts from 1 over all of the list's items, and `id` is null if it's missing, unreadable or not
-asked for. For an unreadable item, `field` and `reasons` give its first problem. The file is replaced
-even if the report is empty or the feed is refused, and it can't be an input or the `--out` file.
-
-If `--out` or `--rejects` is given, the output and the report can't go to the same file or pipe. So
-`--rejects f > f` and `--out f 2> f` are wrong command lines: the feed isn't read, and no file is
-replaced. A mapping with no check only has a report if `--rejects` is given.
-
-So that a bad feed can't wipe a catalog, it's refused if a checked list keeps no item, even because
-it's empty or missing, or if more than the `allow`ed share of its items is set aside. Without a check,
-an error page such as `{"error":"rate limit"}` converts as an empty catalog. Even with one, only a
-`require` catches a field that the seller has renamed, or an item that's `null`.
-
-What the output needs of an item is held until the item closes and is judged. `compile` warns if
-that includes one of the item's own lists.
+In a checked item, such a value, key or entity only sets the item aside.
 
 ## What's proved, and what's tested
 

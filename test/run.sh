@@ -24,6 +24,11 @@ check() {
 check shop.map shop.json '{"offers":[{"title":"Serra Alta Café Torrado","sku":"CT-250","cents":2490},{"title":"Máquina de Espresso","sku":"ME-220","cents":129900}],"seller":"Casa do Café"}'
 check catalog.map catalog.xml '{"seller":"Armazém Nordeste","products":[{"sku":"RD-01","name":"Rede de Algodão","category":"Casa & Jardim","price":{"amount":35.5,"currency":"USD"},"stock":15},{"sku":"CJ-02","name":"Castanha de Caju","category":null,"price":{"amount":42,"currency":"BRL"},"stock":0}],"received":3}'
 
+# README.md shows this report.
+exits_with 3 convert "$examples/checked.map" "$examples/checked.json" --compact > out 2> err
+echo '[{"sku":"A","name":"Rede de Algodão","variants":1},{"sku":"C","name":"Copo","variants":2}]' | diff - out
+echo '{"list":"produtos","item":2,"id":"B","field":null,"reasons":["no name","free"]}' | diff - err
+
 "$PROGRAM" compile "$examples/shop.map" > out 2> err
 grep -qF 'on value produtos[].marca' out
 grep -qF 'shop.map:13: warning: memory grows' err
