@@ -113,8 +113,8 @@ is an attribute, and `#text` is the text of an element that has attributes.
 | `join(p.tags, ", ")` | A summary that joins texts |
 
 A missing text, number or flag is written as `null`, a missing list is empty, and a copy of a missing
-record is an object of nulls. In XML, `<nome/>` and an element with `xsi:nil` aren't missing texts:
-they give an empty text, which `has` passes. NOTES.md has the finer rules.
+record is an object of nulls. In XML, `<nome/>` isn't a missing text, even with `xsi:nil="true"`: it
+gives an empty text, which `has` passes. NOTES.md has the finer rules.
 
 ## Setting bad items aside
 
@@ -230,104 +230,46 @@ In a checked item, such a value, key or entity only sets the item aside.
 
 ## What's proved, and what's tested
 
-None of the five rules below is proved from feed to output. Each is tested, and has the proved parts
-that are listed under it. That a mapping's text and a feed's bytes are read rightly is only tested.
+None of the five rules below is proved from feed to output. Each is tested, and parts of each are
+proved. That a mapping's text and a feed's bytes are read rightly is only tested.
 
-An *area* is a holding area, as `compile` prints it. It holds a field, a running total, the result of
-a condition, or *rows*: the fields that are kept from each item of a list.
+1. **Streaming gives the same bytes as `--whole`.** It's proved that a running total equals the
+   summary that `--whole` makes of the same entries, though both add and compare with the same
+   functions, and that a settled `first`, `any` or `all` can't change. An index is proved to find
+   exactly the held rows that match its keys and have its required fields, in order. The compiler is
+   proved never to plan to read a field too early, or from another field's holding area. Choosing the
+   entries, rows, keys and required fields is only tested, and so is that the handlers read the right
+   item's values, and read, add and stop at the right times.
+2. **Nothing leaks from one product into the next.** It's proved of streaming that the holding areas
+   for fields and rows belong to the right list, and that a list's areas are empty from when one item
+   closes until the next opens. That the areas for totals and conditions belong to the right list is
+   only tested. It's checked at run time that nothing is stored for a list that has no item open.
+3. **Nothing of an item that's set aside reaches the output.** It's proved that the rest of an
+   unreadable item is marked to be skipped, and that discarding it empties the areas of every list
+   and leaves the output alone. An item that's judged or reported is proved to be counted once, and a
+   feed to pass exactly if those counts meet its checks. Finding the bad items, what the report says,
+   acting on these decisions, and that an item changes nothing before it's judged are only tested.
+4. **Unused fields are never held.** It's proved that a field which the mapping doesn't mention gets
+   no holding area, and is never given to the function that makes a value of a feed's text. That its
+   bytes don't stay in memory is only measured.
+5. **The lines, joined by commas and put in brackets, are the `--compact` line.** That's proved of
+   the code that writes JSON, given the same list both ways. Where an entry ends, that it has no line
+   feed inside it, and that the command gives the same list both ways are only tested.
 
-**Streaming gives the same bytes as `--whole`.** It's proved that:
-- A running total gives the same `count`, `sum`, `min`, `max`, `first`, `last`, `any`, `all` or
-  `join` as `--whole` works out from the same entries. Both add and compare with the same functions.
-  That the right entries are added, and the total is read at the right time, is only tested.
-- A lookup's index finds exactly the held rows whose keys are `==` to the wanted values, and which
-  have the fields that it's told to require, each once and in their order. A key may be in a row
-  inside them. Which rows are kept, which keys are looked up and which fields are required is only
-  tested.
-- Once a `first`, `any` or `all` counts as settled, no other entry could change it. That a loop stops
-  only then is only tested.
-- The compiler never plans to read a field before its place in the feed, or from another field's
-  area. That the handlers follow this plan, and find the right item's value there, is only tested.
+It's also proved that adding, negating, multiplying and ordering numbers is exact, and that there are
+as many warnings as there are areas for rows or joined texts. The rest of arithmetic, which operator
+does what, and the printing and wording of the warnings are only tested.
 
-**Nothing leaks from one product into the next.** It's proved, of streaming, that:
-- A field's area belongs to the innermost list that the field is declared in. An area of rows belongs
-  to the list around the one that's held, or else to the whole feed.
-- Whatever the handlers do, a list's areas are emptied when an item closes, and are still empty when
-  the next one opens.
-- A loop over held rows keeps none of them once it has ended.
-- Emptying one list's areas, or storing in one area, changes no other area.
+Everything else is only tested, in these ways:
+- Random mappings and feeds compare streaming with `--whole`, XML with JSON, lookups with going
+  through every item, and checks with a model. They also check that each area is dropped by the last
+  handler that can read it, and that the output of a refused feed isn't JSON. The two modes share the
+  parser, the readers, the operators and the writer, so those have tests of their own.
+- The readers are compared with each format's grammar on short samples, and tried on both sides of
+  each limit. Damage that leaves a feed well formed can't be noticed.
+- The scripts in test/ run large feeds through the built program, time some twenty ways of writing a
+  lookup, and send the output and the report to each pair of places.
+- test/memory.sh, which needs GNU time, measures that 40 MB of unused fields, products, output or
+  items set aside take at most 4 MB more memory than a tiny feed does.
 
-That the areas for totals and conditions belong to the right list is only tested. It's checked at run
-time that nothing is stored in an area unless its list has an item open, and that an item never opens
-before the last has closed.
-
-**Nothing of an item that's set aside reaches the output.** It's proved that:
-- Once an item is found unreadable, the rest of it is marked to be skipped, and it gets a line for
-  the report when it closes.
-- Discarding an unreadable item empties the areas of every list. It changes neither the whole feed's
-  areas nor the output.
-- An item that's judged or reported is counted once, and as kept exactly if it gets no line.
-- By those counts, a feed passes its checks exactly if each checked list has kept an item and lost no
-  more than its share, with nothing rounded.
-
-Finding the items that are unreadable or fail a `require` is only tested. So are what the report
-says, that both modes act on these decisions, and that an item changes nothing outside itself until
-it has been judged.
-
-**Unused fields are never held.** It's proved that:
-- A scalar or a list counts as used exactly if the output or a check mentions it, and a record
-  exactly if one of its fields is used.
-- An unused field gets no area, and is never given to the function that turns a feed's text into a
-  value.
-
-That none of the skipped bytes stay in memory is only measured, as below.
-
-**The lines, joined by commas and put in brackets, are the `--compact` line.** It's proved that the
-code that writes JSON, given the same list both ways, ends each entry with a line feed and otherwise
-differs only by the list's own brackets and commas. That proof trusts the same code to tell where an
-entry ends, which is only tested. So are that an entry has no line feed inside it, that the command
-gives the same list both ways, and that a refused feed's lines end with a `[`.
-
-**Also proved:**
-- Adding, negating, multiplying and ordering numbers is exact. Reading, writing, dividing and
-  rounding them, `==` on them, and that each operator does the right one of these, are only tested.
-- There are as many warnings as there are areas for rows or joined texts. That each is printed, and
-  what it says, is only tested.
-
-**Tested** on random declarations, mappings and feeds, which include copies of records and lists,
-XML's attributes and `#text`, comma numbers, nulls, and a list as the root:
-- Streaming gives the same bytes as `--whole`, and XML the same as JSON. The two modes share the
-  parser, the readers, the operators and the writer. Those have tests of their own, and a copy of a
-  whole feed is compared with the data that it was made from.
-- Lookups through nested lists, with keys at each level, give the same bytes in both modes.
-- In both modes, each of the `--lines` is JSON, and joined they're the `--compact` output. With
-  checks, the report is the same too.
-- A product comes out the same as if it were the only one in the feed.
-- A field that the mapping's text doesn't mention is never reported by the JSON reader, or held.
-- With no warning, no area ever holds rows or a joined text.
-- Each area is dropped by the last handler that can read it, with checks or without.
-- With two checked lists of spoiled items, both modes give the output of the feed without the bad
-  items, and the report that's worked out by mapping each item alone with no check.
-- After each event, the texts that are held are exactly those that the output needs and can't write
-  yet, except that a list's first item may wait with the rest. That's tried on feeds with no field
-  missing, and on mappings of copies, loops, `+`, `count`, and conditions that are just a flag.
-- A JSON or XML feed that's out of order is refused or converted correctly, and one that's cut short
-  is refused. The output of a refused feed isn't valid JSON.
-
-The XML reader is also compared with XML's grammar, on a sample with each stretch cut out and with
-stray characters at each place. Damage that leaves a feed well formed can't be noticed.
-
-Refusing XML text where a record's elements are used, half a surrogate pair, and a feed that's over
-a limit are only tested too: on each pair of kinds of content in a record, on each run of three
-escapes, and on both sides of each limit. So is refusing a JSON key that isn't UTF-8, or an entity,
-which is tried on each pair of kinds of content, in each kind of record.
-
-Keeping the output and the report apart is only tested, by test/destinations.sh, which sends them to
-each pair of places by each route. test/lookups.sh times some twenty ways of writing a lookup, on
-80,000 products.
-
-**Measured** by test/memory.sh, which needs GNU time: the built program's peak memory stays within
-4 MB of a tiny feed's, with 40 MB of blanks, comments or unused fields, and with 40 MB of products
-or of output, with `--lines` or without, or of items that are set aside. So it does with the longest
-names at every level, with a feed that's far over either limit, and with any one byte of a sample of
-unused markup repeated for 8 MB.
+To check all of it, run `stet prove --thorough` and then `stet test --thorough --scripts`.
