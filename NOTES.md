@@ -36,7 +36,8 @@
   instead. That includes a lone `&` in XML, and a number with too many digits.
 - A field that's undeclared or unused is passed over. Its syntax is checked, but not its type, its
   order, its encoding or its entities. An XML name's encoding is always checked. A JSON key's is
-  never checked if the key has at least six times as many bytes as the longest declared name.
+  checked where README.md says, but only if the key has fewer than six times as many bytes as the
+  longest declared name.
 - A used field that comes twice in one record, or isn't of its declared type, refuses the feed.
 - Even with no warning, a used value is in memory whole while it's read.
 - When a feed is refused, what was already printed stays printed, without the closing bracket.
